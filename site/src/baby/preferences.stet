@@ -1,0 +1,85 @@
+// How much the baby likes each movement in each pose, and how it chooses by that.
+import ./body { Move, Movement, Pose }
+
+pub type Points = Int where it >= 0
+
+pub type Preferences { likings: Map<Movement, Points> }
+
+pub fn Preferences.new() -> Preferences {
+  // A newborn has no leaning toward anything.
+  claim every movement: Movement { result.liking(movement) == 0 }
+
+  Preferences { likings: Map() }
+}
+
+pub fn Preferences.liking(self, movement: Movement) -> Points { @likings.get(movement) else 0 }
+
+// The fourth power lets two or three cheers make a movement dependable. With less, a chain of eight
+// would almost never hold together.
+pub fn weight_of(liking: Points) -> Int {
+  claim result > 0
+
+  square = (100 + liking) * (100 + liking)
+  square * square
+}
+
+// A move's chance in a pose is its share of that pose's total weight.
+pub fn Preferences.weight(self, pose: Pose, move: Move) -> Int {
+  if pose.allows(move) { weight_of(@liking(Movement { from: pose, move })) } else { 0 }
+}
+
+pub fn Preferences.total_weight(self, pose: Pose) -> Int {
+  claim result > 0
+
+  Move.all.sum(move => @weight(pose, move))
+}
+
+pub fn Preferences.chance(self, movement: Movement) -> F64 {
+  F64(@weight(movement.from, movement.move)) / F64(@total_weight(movement.from))
+}
+
+// Lays the pose's moves end to end, each as long as its weight, and picks the one that the roll
+// lands on.
+pub fn Preferences.choose(self, pose: Pose, roll: Int) -> Movement {
+  require 0 <= roll < @total_weight(pose)
+  spec start = Move.all[..Int(result.move)].sum(move => @weight(pose, move))
+  claim result.from == pose and start <= roll < start + @weight(pose, result.move)
+
+  var end = 0
+  for move in Move.all {
+    end += @weight(pose, move)
+    if roll < end { return Movement { from: pose, move } }
+  }
+
+  panic("the roll is less than the total weight")
+}
+
+// The other movements from the same pose lose half as much, so a good cheer also mends a bad one.
+pub fn Preferences.reward(edit self, movement: Movement, points: Points) {
+  claim @liking(movement) == old @liking(movement) + points
+  claim every other: Movement {
+    if other.from != movement.from {
+      @liking(other) == old @liking(other)
+    } else {
+      other == movement or @liking(other) <= old @liking(other)
+    }
+  }
+
+  for move in Move.all {
+    if move == movement.move or not movement.from.allows(move) { continue }
+    rival = Movement { from: movement.from, move }
+    @likings[rival] = max(0, @liking(rival) - points / 2)
+  }
+
+  @likings[movement] = @liking(movement) + points
+}
+
+// A favorite wears off a little each time it's used, and quickly when the baby is just going back
+// and forth. Without this, one bad habit could trap the baby for good.
+pub fn Preferences.wear_off(edit self, movement: Movement, is_back_and_forth: Bool) {
+  claim @liking(movement) <= old @liking(movement)
+  claim every other: Movement { other == movement or @liking(other) == old @liking(other) }
+
+  liking = @liking(movement)
+  @likings[movement] = liking - (if is_back_and_forth { liking / 3 } else { liking / 50 })
+}

@@ -1,0 +1,43 @@
+import ./body { all_poses, lying_flat }
+
+const lift = Movement { from: lying_flat, move: :lift }
+const stretch = Movement { from: lying_flat, move: :straighten }
+
+test "a newborn is equally likely to make any movement" {
+  for pose in all_poses() {
+    for movement in pose.movements() {
+      expect Preferences().chance(movement) == 1.0 / F64(pose.movements().size)
+    }
+  }
+}
+
+test "a hundred points make a movement sixteen times as likely as each other one" {
+  var preferences = Preferences()
+  preferences.reward(lift, 100)
+  expect preferences.chance(lift) == 16.0 / 19.0
+  expect preferences.chance(stretch) == 1.0 / 19.0
+}
+
+test "evenly spread rolls pick each move as often as its chance says" {
+  var preferences = Preferences()
+  preferences.reward(lift, 100)
+  step = preferences.total_weight(lying_flat) / 19
+  picked = List.filled_by(19, i => preferences.choose(lying_flat, i * step).move)
+  expect Move.all.map(move => picked.count(it => it == move)) == [1, 1, 16, 0, 0, 1, 0]
+}
+
+test "rewarding one movement takes half as much from its rivals" {
+  var preferences = Preferences()
+  preferences.reward(stretch, 100)
+  preferences.reward(lift, 60)
+  expect (preferences.liking(lift), preferences.liking(stretch)) == (60, 70)
+}
+
+test "a liking wears off slowly, unless the baby is going back and forth" {
+  var preferences = Preferences()
+  preferences.reward(lift, 100)
+  preferences.wear_off(lift, false)
+  expect preferences.liking(lift) == 98
+  preferences.wear_off(lift, true)
+  expect preferences.liking(lift) == 66
+}
