@@ -83,3 +83,44 @@ pub fn Preferences.wear_off(edit self, movement: Movement, is_back_and_forth: Bo
   liking = @liking(movement)
   @likings[movement] = liking - (if is_back_and_forth { liking / 3 } else { liking / 50 })
 }
+
+// Whether the movement has a larger share of its pose's weight than it had before.
+pub spec fn is_likelier(now: Preferences, before: Preferences, movement: Movement) -> Bool {
+  (pose, move) = (movement.from, movement.move)
+  now.weight(pose, move) * before.total_weight(pose)
+    > before.weight(pose, move) * now.total_weight(pose)
+}
+
+proof fn weight_grows(less: Points, more: Points) {
+  claim if less < more { weight_of(less) < weight_of(more) }
+}
+
+pub proof fn gaining_on_rivals_is_likelier(
+  now: Preferences,
+  before: Preferences,
+  movement: Movement,
+) {
+  require now.liking(movement) > before.liking(movement)
+  require every rival: Movement {
+    if rival.from == movement.from and rival != movement {
+      now.liking(rival) <= before.liking(rival)
+    }
+  }
+
+  claim is_likelier(now, before, movement)
+
+  pose = movement.from
+  weight_grows(before.liking(movement), now.liking(movement))
+  prove every move: Move {
+    move == movement.move or now.weight(pose, move) <= before.weight(pose, move)
+  } by {
+    if pose.allows(move) {
+      rival = Movement { from: pose, move }
+      weight_grows(now.liking(rival), before.liking(rival))
+    }
+  }
+
+  rivals_now = now.total_weight(pose) - now.weight(pose, movement.move)
+  rivals_before = before.total_weight(pose) - before.weight(pose, movement.move)
+  prove 0 < rivals_now <= rivals_before
+}

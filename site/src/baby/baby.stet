@@ -1,0 +1,101 @@
+// The baby, who wriggles and is cheered. Nothing in this folder knows what the player is after.
+import ./body { Movement, Pose, lying_flat }
+import ./credit { Charm, full_charm, looking_back, share_out }
+import ./preferences { Points, Preferences, gaining_on_rivals_is_likelier, is_likelier }
+
+const charm_per_cheer = 3
+const charm_per_quiet_movement = 2
+
+// `after` is how many movements had been made, and `points` is what the last few of those got,
+// starting with the most recent.
+pub data Cheer { after: Size, charm: Charm, points: List<Points> }
+
+pub type Baby {
+  pub readonly preferences: Preferences,
+  pub readonly charm: Charm,
+  pub readonly movements: List<Movement>,
+  pub readonly cheers: List<Cheer>,
+}
+  // The record has no gaps: each movement starts where the one before it ended.
+  claim every i in 0..@movements.size {
+    @movements[i].from == if i == 0 { lying_flat } else { @movements[i - 1].to() }
+  }
+  claim every cheer in @cheers { cheer.points.size <= cheer.after <= @movements.size }
+
+pub fn Baby.new() -> Baby {
+  claim every movement: Movement { result.preferences.liking(movement) == 0 }
+  claim result.movements.is_empty() and result.cheers.is_empty()
+
+  Baby { preferences: Preferences(), charm: full_charm, movements: [], cheers: [] }
+}
+
+pub fn Baby.pose(self) -> Pose { @movements.last()?.to() else lying_flat }
+
+// How many movements have been made since the last cheer.
+pub fn Baby.quiet_movements(self) -> Int { @movements.size - (@cheers.last()?.after else 0) }
+
+pub fn Baby.was_just_cheered(self) -> Bool { @cheers.last()?.after == @movements.size }
+
+pub fn Baby.make(edit self, movement: Movement) {
+  require movement.from == @pose()
+  claim @movements == old @movements + [movement] and @cheers == old @cheers
+
+  // Moving never raises a liking, so no cheer can reach a movement that comes after it.
+  claim every other: Movement { @preferences.liking(other) <= old @preferences.liking(other) }
+
+  // Charm only comes back when a movement has gone by without a cheer.
+  claim if old @was_just_cheered() {
+    @charm == old @charm
+  } else {
+    @charm > old @charm or @charm == full_charm
+  }
+
+  if not @was_just_cheered() { @charm = min(full_charm, @charm + charm_per_quiet_movement) }
+  is_back_and_forth = @movements.size >= 2 and looking_back(@movements, 1) == movement
+  @preferences.wear_off(movement, is_back_and_forth)
+  @movements.push(movement)
+}
+
+pub fn Baby.cheer(edit self) -> ignorable Cheer {
+  claim @movements == old @movements and @cheers == old @cheers + [result]
+  claim result.after == @movements.size and result.charm == old @charm
+
+  // The most recent movement gets the most, and gets something unless the charm has run out.
+  claim result.points.is_empty() == (old @charm == 0 or @movements.is_empty())
+  claim every back in 0..result.points.size {
+    result.points[back] > 0 and (back == 0 or result.points[back] < result.points[back - 1])
+  }
+
+  // The points go to those very movements, in the poses where they happened.
+  claim every back in 0..result.points.size {
+    movement = looking_back(@movements, back)
+    @preferences.liking(movement) == old @preferences.liking(movement) + result.points[back]
+  }
+
+  // Each of them really is likelier than it was.
+  claim every back in 0..result.points.size {
+    is_likelier(@preferences, old @preferences, looking_back(@movements, back))
+  }
+
+  // Nothing gains but the last four movements that the baby has already made.
+  claim every movement: Movement {
+    if @preferences.liking(movement) > old @preferences.liking(movement) {
+      any back in 0..min(4, @movements.size) { looking_back(@movements, back) == movement }
+    }
+  }
+
+  // Four cheers with no quiet movement among them use up all the charm.
+  claim @charm == max(0, old @charm - 3)
+
+  cheer = Cheer { after: @movements.size, charm: @charm, points: share_out(@movements, @charm) }
+  for back, points in cheer.points { @preferences.reward(looking_back(@movements, back), points) }
+  prove every back in 0..cheer.points.size {
+    is_likelier(@preferences, old @preferences, looking_back(@movements, back))
+  } by {
+    gaining_on_rivals_is_likelier(@preferences, old @preferences, looking_back(@movements, back))
+  }
+
+  @charm = max(0, @charm - charm_per_cheer)
+  @cheers.push(cheer)
+  cheer
+}
