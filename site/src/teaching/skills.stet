@@ -1,0 +1,31 @@
+// The five skills that lead up to the toe grab. Only the grown-up knows about these.
+import ../baby/body { Movement, Pose }
+
+// `within` is how many movements the baby is allowed for it, starting from lying flat.
+pub table Skill | title: Str        | noun: Str      | within: Int {
+  kick          | "The kick"        | "kick"         | 4
+  sky           | "Toes to the sky" | "sky-high leg" | 6
+  tuck          | "The tuck"        | "tuck"         | 10
+  reach         | "The reach"       | "reach"        | 16
+  grab          | "The toe grab"    | "toe grab"     | 20
+}
+
+pub const holding_toes = Pose { arm: :out, hip: :tucked, knee: :straight }
+
+fn is_reaching(pose: Pose) -> Bool { pose.arm == :out and pose.hip == :tucked }
+
+pub fn Skill.is_shown_by(self, movement: Movement) -> Bool {
+  (from, to) = (movement.from, movement.to())
+  match self {
+    :kick => movement.move == :straighten and from.hip != :flat
+    :sky => movement.move == :lift and to.hip == :high
+    :tuck => movement.move == :lift and to.hip == :tucked
+    :reach => is_reaching(to) and not is_reaching(from)
+    :grab => to == holding_toes
+  }
+}
+
+// The hardest skill that this movement shows.
+pub fn skill_shown_by(movement: Movement) -> Skill? {
+  Skill.all.last_where(skill => skill.is_shown_by(movement))
+}
