@@ -1,0 +1,74 @@
+// One baby's schooling. The game watches the baby and takes notes, but never steers it.
+import ../baby/baby { Baby, Cheer }
+import ../baby/body { Movement }
+import ./habits { Habit, habit_chance, habit_of }
+import ./knack { knack, percent }
+import ./skills { Skill }
+
+// A skill is learned when the baby shows it while its knack is at least this percentage.
+pub const pass_mark = 60
+
+// In each of these, `at` is a position in the baby's record of movements.
+pub data Milestone { skill: Skill, at: Size }
+pub data Accident { habit: Habit, at: Size }
+
+pub type Game {
+  pub readonly baby: Baby,
+  pub readonly milestones: List<Milestone>,
+  pub readonly accidents: List<Accident>,
+}
+  // Skills are learned in order, and each note points to a movement that really was made.
+  claim @milestones.size <= Skill.all.size
+  claim every i, milestone in @milestones {
+    milestone.skill == Skill.all[i]
+      and milestone.at < @baby.movements.size
+      and milestone.skill.is_shown_by(@baby.movements[milestone.at])
+  }
+  claim every accident in @accidents {
+    accident.at < @baby.movements.size and habit_of(@baby.movements[accident.at]) == accident.habit
+  }
+
+pub fn Game.new() -> Game { Game { baby: Baby(), milestones: [], accidents: [] } }
+
+// The skill that's being taught, or none once they're all learned.
+pub fn Game.lesson(self) -> Skill? { Skill.all.get(@milestones.size) }
+
+pub fn Game.make(edit self, movement: Movement) {
+  require movement.from == @baby.pose()
+  claim @baby.movements == old @baby.movements + [movement] and @baby.cheers == old @baby.cheers
+
+  // Even the movement that passes a lesson earns the baby nothing unless it's cheered.
+  claim every other: Movement {
+    @baby.preferences.liking(other) <= old @baby.preferences.liking(other)
+  }
+
+  passed = @lesson_passed_by(movement)
+  @baby.make(movement)
+  if passed is some(skill) {
+    @milestones.push(Milestone { skill, at: @baby.movements.size - 1 })
+  }
+}
+
+fn Game.lesson_passed_by(self, movement: Movement) -> Skill? {
+  skill = try @lesson()
+  if not skill.is_shown_by(movement) { return none }
+  if percent(knack(@baby.preferences, skill)) >= pass_mark { skill } else { none }
+}
+
+pub fn Game.cheer(edit self) -> ignorable Cheer {
+  claim @baby.movements == old @baby.movements and @baby.cheers == old @baby.cheers + [result]
+
+  cheer = @baby.cheer()
+  for at in cheer.after - cheer.points.size..cheer.after { @note_accident(at) }
+
+  cheer
+}
+
+fn Game.note_accident(edit self, at: Size) {
+  movement = @baby.movements[at]
+  habit = habit_of(movement) else return
+  is_new = @accidents.all(accident => accident.habit != habit)
+  if is_new and @baby.preferences.chance(movement) >= habit_chance {
+    @accidents.push(Accident { habit, at })
+  }
+}
