@@ -1,0 +1,94 @@
+// The baby book. It keeps no totals of its own, and is counted afresh from the record.
+import ../baby/baby { Baby, Cheer }
+import ../baby/body { Move, Movement }
+import ./game { Accident, Game }
+import ./habits { Habit, habit_of }
+import ./skills { Skill }
+
+// `first` and `learned` are positions in the record.
+pub data SkillPage { key skill: Skill, times: Int, first: Int?, learned: Int? }
+
+pub data HabitPage { key habit: Habit, times: Int, taught: Int, example: Movement, is_kept: Bool }
+
+// `cheers` counts the cheers that came straight after this move, whatever they were worth.
+pub data MoveCount { move: Move, times: Int, cheers: Int }
+
+pub data Book {
+  movements: Int,
+  cheers: Int,
+  skills: List<SkillPage>,
+  habits: List<HabitPage>,
+  moves: List<MoveCount>,
+}
+
+pub fn write_up(game: Game) -> Book {
+  spec record = game.baby.movements
+  claim result.movements == record.size and result.cheers == game.baby.cheers.size
+
+  // Every skill has a page, which counts the movements that showed it and names the first.
+  claim result.skills.map(page => page.skill) == Skill.all
+  claim every page in result.skills {
+    page.times == record.count(movement => page.skill.is_shown_by(movement))
+      and page.first == record.find_where(movement => page.skill.is_shown_by(movement))
+  }
+
+  claim every page in result.skills {
+    if page.learned is some(at) { 0 <= at < record.size and page.skill.is_shown_by(record[at]) }
+  }
+
+  // So does every habit that was taught.
+  claim result.habits.size == game.accidents.size
+  claim every i, page in result.habits {
+    page.habit == game.accidents[i].habit
+      and habit_of(record[page.taught]) == page.habit
+      and page.times == record.count(movement => habit_of(movement) == page.habit)
+  }
+
+  claim result.moves.map(row => row.move) == Move.all
+  claim every row in result.moves {
+    row.times == record.count(movement => movement.move == row.move)
+      and row.cheers == game.baby.cheers.count(cheer => {
+        cheer.after > 0 and record[cheer.after - 1].move == row.move
+      })
+  }
+
+  // No movement is left out of the table, or counted twice.
+  claim result.moves.sum(row => row.times) == result.movements
+
+  Book {
+    movements: game.baby.movements.size,
+    cheers: game.baby.cheers.size,
+    skills: Skill.all.map(skill => skill_page(game, skill)),
+    habits: game.accidents.map(accident => habit_page(game.baby, accident)),
+    moves: Move.all.map(move => move_count(game.baby, move)),
+  }
+}
+
+fn skill_page(game: Game, skill: Skill) -> SkillPage {
+  SkillPage {
+    skill,
+    times: game.baby.movements.count(movement => skill.is_shown_by(movement)),
+    first: game.baby.movements.find_where(movement => skill.is_shown_by(movement)),
+    learned: game.milestones.get(Int(skill))?.at,
+  }
+}
+
+fn habit_page(baby: Baby, accident: Accident) -> HabitPage {
+  HabitPage {
+    habit: accident.habit,
+    times: baby.movements.count(movement => habit_of(movement) == accident.habit),
+    taught: accident.at,
+    example: baby.movements[accident.at],
+    is_kept: accident.habit.is_kept(baby.preferences),
+  }
+}
+
+fn move_count(baby: Baby, move: Move) -> MoveCount {
+  MoveCount {
+    move,
+    times: baby.movements.count(movement => movement.move == move),
+    cheers: baby.cheers.count(cheer => move_before(baby, cheer) == move),
+  }
+}
+
+fn move_before(baby: Baby, cheer: Cheer) -> Move? { baby.movements[..cheer.after].last()?.move }
