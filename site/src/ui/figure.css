@@ -1,0 +1,38 @@
+/* The page sets --skin, and the other tones are mixed from it. */
+.figure {
+  --tone: var(--skin);
+  --edge: color-mix(in oklab, var(--skin) 68%, #4a1c10);
+  --cloth: #7cc4b8;
+  stroke-linecap: round;
+  stroke-linejoin: round;
+}
+
+.far {
+  --tone: color-mix(in oklab, var(--skin) 88%, #4a1c10);
+  --cloth: #62ab9f;
+}
+
+.limb { --extra: 0px; fill: var(--tone); stroke: var(--tone); stroke-width: var(--extra) }
+.limb.outline { --extra: 5px; fill: var(--edge); stroke: var(--edge) }
+.limb polyline { fill: none }
+.thigh { stroke-width: calc(40px + var(--extra)) }
+.shin { stroke-width: calc(29px + var(--extra)) }
+.arm { stroke-width: calc(25px + var(--extra)) }
+
+.onesie { fill: var(--cloth); stroke: #3f8a80; stroke-width: 2.5 }
+.stripes { fill: none; stroke: #e9f8f3; stroke-width: 8 }
+
+.face { fill: var(--tone); stroke: var(--edge); stroke-width: 2.5 }
+.hair { fill: none; stroke: #3d2418; stroke-width: 4 }
+.cheek { fill: #f2706b; opacity: 0.35 }
+.nose { fill: none; stroke: var(--edge); stroke-width: 3 }
+.feature { fill: none; stroke: #26140f; stroke-width: 4 }
+.eye { fill: #26140f }
+.mouth { fill: #6e1f26 }
+
+.ghost {
+  fill: none;
+  stroke: var(--ghost);
+  stroke-linecap: round;
+  stroke-linejoin: round;
+}

@@ -1,0 +1,27 @@
+// The state of the page, and everything that changes it.
+import ../baby/body { Movement }
+import ../teaching/game { Game }
+import ./rhythm { Beat, Pace }
+
+pub var game = Game()
+pub var beat = Beat {}
+pub var pace = Pace.wriggly
+
+task wriggle {
+  var last_frame = await Window.next_frame()
+  loop {
+    now = await Window.next_frame()
+
+    // A hidden tab gets no frames, so a long gap counts as a short one.
+    if @beat.advance(min(now - last_frame, 100.0)) is some(movement) { land(movement) }
+    if @beat.is_over(@pace) { @beat = Beat { swing: next_movement() } }
+    last_frame = now
+  }
+}
+
+fn next_movement() -> Movement {
+  (pose, preferences) = (@game.baby.pose(), @game.baby.preferences)
+  preferences.choose(pose, Random.below(preferences.total_weight(pose)))
+}
+
+fn land(movement: Movement) { @game.make(movement) }

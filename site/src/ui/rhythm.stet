@@ -1,0 +1,35 @@
+// When the baby moves. A movement takes a moment to swing into place, and is then held for the rest
+// of the beat. It only counts as made, and can only be credited, once it has landed.
+import ../baby/body { Movement, Pose }
+import ./rig { Stance, stance_of }
+
+const swing_ms = 300.0
+
+pub table Pace | label: Str | beat_ms: F64 {
+  drowsy       | "Drowsy"   | 1800.0
+  wriggly      | "Wriggly"  | 1200.0
+  wild         | "Wild"     | 800.0
+}
+
+// `elapsed_ms` is the time since the beat began.
+pub data Beat { swing: Movement? = none, elapsed_ms: F64 = 0.0 }
+
+pub fn Beat.is_over(self, pace: Pace) -> Bool { @swing is none and @elapsed_ms >= pace.beat_ms }
+
+// Returns the movement that landed in this time, if one did.
+pub fn Beat.advance(edit self, ms: F64) -> Movement? {
+  @elapsed_ms += ms
+  if @elapsed_ms >= swing_ms { @swing.take() } else { none }
+}
+
+// How a baby whose last movement ended in this pose should be drawn.
+pub fn Beat.stance(self, pose: Pose) -> Stance {
+  movement = @swing else return stance_of(pose)
+  stance_of(pose).toward(stance_of(movement.to()), overshoot(@elapsed_ms / swing_ms))
+}
+
+// Goes from 0 to 1, a little too far and back, as a baby's limbs do.
+fn overshoot(time: F64) -> F64 {
+  left = time - 1.0
+  1.0 + 2.2 * left * left * left + 1.2 * left * left
+}
