@@ -1,8 +1,25 @@
+import ./ui/cheer_button { CharmMeter, CheerButton }
+import ./ui/play
 import ./ui/stage { Stage }
+import ./ui/strip { Strip }
 
 view Page() {
-  <main class="light" style.--skin="#f3c6a0">
-    <h1>"Those Are Your Feet"</h1>
-    <Stage/>
+  <main
+    class="light"
+    style.--skin="#f3c6a0"
+    on.keydown.space.prevent={if not event.repeat { play.cheer() }}
+    on.keyup.space.prevent={}
+  >
+    <header><h1>"Those Are Your Feet"</h1></header>
+    <div class="floor">
+      <div class="nursery">
+        <Stage/>
+        <div class="cheering">
+          <CharmMeter/>
+          <CheerButton/>
+        </div>
+        <Strip/>
+      </div>
+    </div>
   </main>
 }

@@ -22,7 +22,7 @@ test "a lucky kick isn't learned, but one that follows good cheers is" {
 
   game = played([:lift, :straighten, none, :flop, :lift, :straighten])
   expect game.milestones == [Milestone { skill: :kick, at: 4 }]
-  expect game.lesson() == :sky
+  expect game.lesson() == :flagpole
 }
 
 test "a late cheer is noted as a habit, once" {

@@ -21,7 +21,9 @@ test "the knack is the sum over every way that it could go" (events: List<Move?>
 }
 
 test "a newborn sometimes kicks, and hardly ever finds its toes" {
-  expect (knack(Preferences(), :sky) - slow_knack(Preferences(), :sky, lying_flat, 6)).abs() < 1e-9
+  expect (
+    knack(Preferences(), :flagpole) - slow_knack(Preferences(), :flagpole, lying_flat, 6)
+  ).abs() < 1e-9
   expect 0.1 < knack(Preferences(), :kick) < 0.2
   expect 0.0 < knack(Preferences(), :grab) < 0.005
 }

@@ -2,12 +2,12 @@
 import ../baby/body { Movement, Pose }
 
 // `within` is how many movements the baby is allowed for it, starting from lying flat.
-pub table Skill | title: Str        | noun: Str      | within: Int {
-  kick          | "The kick"        | "kick"         | 4
-  sky           | "Toes to the sky" | "sky-high leg" | 6
-  tuck          | "The tuck"        | "tuck"         | 10
-  reach         | "The reach"       | "reach"        | 16
-  grab          | "The toe grab"    | "toe grab"     | 20
+pub table Skill | label: Str | noun: Str  | within: Int {
+  kick          | "Kick"     | "kick"     | 4
+  flagpole      | "Flagpole" | "flagpole" | 6
+  tuck          | "Tuck"     | "tuck"     | 10
+  reach         | "Reach"    | "reach"    | 16
+  grab          | "Toe grab" | "toe grab" | 20
 }
 
 pub const holding_toes = Pose { arm: :out, hip: :tucked, knee: :straight }
@@ -18,7 +18,7 @@ pub fn Skill.is_shown_by(self, movement: Movement) -> Bool {
   (from, to) = (movement.from, movement.to())
   match self {
     :kick => movement.move == :straighten and from.hip != :flat
-    :sky => movement.move == :lift and to.hip == :high
+    :flagpole => movement.move == :lift and to.hip == :high
     :tuck => movement.move == :lift and to.hip == :tucked
     :reach => is_reaching(to) and not is_reaching(from)
     :grab => to == holding_toes
@@ -28,4 +28,9 @@ pub fn Skill.is_shown_by(self, movement: Movement) -> Bool {
 // The hardest skill that this movement shows.
 pub fn skill_shown_by(movement: Movement) -> Skill? {
   Skill.all.last_where(skill => skill.is_shown_by(movement))
+}
+
+// What the page calls a movement.
+pub fn name_of(movement: Movement) -> Str {
+  skill_shown_by(movement)?.label else movement.move.label
 }

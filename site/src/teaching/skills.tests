@@ -2,7 +2,7 @@ import ../baby/body { from_flat, lying_flat, to_the_toes }
 
 test "the way to the toes passes each skill in turn" {
   shown = from_flat(to_the_toes).map(skill_shown_by)
-  expect shown == [none, :kick, :sky, none, :tuck, none, :reach, :grab]
+  expect shown == [none, :kick, :flagpole, none, :tuck, none, :reach, :grab]
 }
 
 test "stretching out on the rug isn't a kick" {

@@ -19,6 +19,7 @@
 .shin { stroke-width: calc(29px + var(--extra)) }
 .arm { stroke-width: calc(25px + var(--extra)) }
 
+.cloth { fill: var(--cloth) }
 .onesie { fill: var(--cloth); stroke: #3f8a80; stroke-width: 2.5 }
 .stripes { fill: none; stroke: #e9f8f3; stroke-width: 8 }
 

@@ -52,7 +52,8 @@ view Leg(stance: Stance) {
     </g>
   }
   <g transform="translate({@bones.hip.x} {@bones.hip.y}) rotate({-stance.thigh})">
-    <path class="onesie" d="M-6-27L20-25Q27 0 20 25L-6 27"/>
+    <circle class="cloth" r="26"/>
+    <path class="onesie" d="M-4-26L20-25Q27 0 20 25L-4 26"/>
   </g>
 }
 
@@ -72,7 +73,8 @@ view Arm(stance: Stance) {
     </g>
   }
   <g transform="translate({@bones.shoulder.x} {@bones.shoulder.y}) rotate({-stance.upper_arm})">
-    <path class="onesie" d="M-6-18H20Q25 0 20 18H-6"/>
+    <circle class="cloth" r="18"/>
+    <path class="onesie" d="M-4-18H20Q25 0 20 18H-4"/>
   </g>
 }
 

@@ -1,4 +1,5 @@
 // The state of the page, and everything that changes it.
+import ../baby/baby { Cheer }
 import ../baby/body { Movement }
 import ../teaching/game { Game }
 import ./rhythm { Beat, Pace }
@@ -6,6 +7,9 @@ import ./rhythm { Beat, Pace }
 pub var game = Game()
 pub var beat = Beat {}
 pub var pace = Pace.wriggly
+
+// The latest cheer, for as long as it hangs in the air.
+pub var echo: Cheer? = none
 
 task wriggle {
   var last_frame = await Window.next_frame()
@@ -25,3 +29,13 @@ fn next_movement() -> Movement {
 }
 
 fn land(movement: Movement) { @game.make(movement) }
+
+pub fn cheer() { ring_out(@game.cheer()) }
+
+action ring_out(heard: Cheer) {
+  restart if running
+
+  @echo = heard
+  await sleep(1100ms)
+  @echo = none
+}

@@ -1,17 +1,46 @@
 // The nursery, with the baby wriggling on the rug.
-import ./figure { Figure }
+import ../baby/baby { Cheer }
+import ../teaching/skills { holding_toes, name_of }
+import ./figure { Figure, Mood }
 import ./play
 import ./room { Room }
 
-pub view Stage() {
-  live pose = play.game.baby.pose()
+const cheer_words: List<Text> = ["Yay!", "Hooray!", "Clever you!", "Yes!", "Wow!", "Look at you!"]
 
+live pose = play.game.baby.pose()
+
+live mood: Mood = match play.echo {
+  some(cheer) if cheer.charm >= 7 => :delighted
+  some(cheer) if cheer.charm >= 3 => :pleased
+  some(_) => :unimpressed
+  none if @pose == holding_toes => :delighted
+  none if play.game.baby.charm == 0 => :unimpressed
+  none => :curious
+}
+
+pub view Stage() {
   <div class="stage">
     <svg viewBox="0 0 800 440" role="img" aria-label="A baby lying on a rug">
       <Room/>
       <g id="baby" transform="translate(432 374) scale(1.32)">
-        <Figure stance={play.beat.stance(@pose)} mood={:curious}/>
+        <Figure stance={play.beat.stance(@pose)} mood={@mood}/>
       </g>
+      if play.echo is some(cheer) {
+        <Bubble key={play.game.baby.cheers.size} cheer={cheer} number={play.game.baby.cheers.size}/>
+      }
     </svg>
+    if play.game.baby.movements.last() is some(latest) {
+      <p id="latest" key={play.game.baby.movements.size}>{name_of(latest)}</p>
+    }
   </div>
+}
+
+// The grown-up's voice, which gets smaller as it loses its charm.
+view Bubble(cheer: Cheer, number: Int) {
+  <g transform="translate(4 196) scale({0.5 + F64(cheer.charm) / 20.0})">
+    <g class="bubble">
+      <path d="M60-90H196A34 34 0 0 1 196-22H68L0 0L30-40A34 34 0 0 1 60-90Z"/>
+      <text x="128" y="-47">{cheer_words[number % cheer_words.size]}</text>
+    </g>
+  </g>
 }

@@ -1,0 +1,25 @@
+main { max-width: 78rem; margin-inline: auto; padding: 0.75rem 1.25rem 1.5rem; background: none; color: var(--ink) }
+
+header { display: flex; flex-wrap: wrap; align-items: center; justify-content: space-between; gap: 0.25rem 1rem; margin-bottom: 0.75rem }
+h1 { margin: 0; font: italic 700 clamp(1.4rem, 3vw, 2.1rem) / 1.3 var(--font-heading) }
+
+/* The nursery gives up width on a short screen, so that the button stays in view. */
+.floor {
+  display: grid;
+  grid-template-columns: minmax(0, max(34rem, (100dvh - 19rem) * 800 / 440)) minmax(20rem, 24rem);
+  justify-content: center;
+  align-items: start;
+  gap: 1.25rem;
+}
+
+.nursery { display: grid; grid-template-columns: minmax(0, 1fr); gap: 1.1rem }
+.cheering { display: grid; grid-template-columns: 1fr auto 1fr; align-items: center; gap: 0.75rem 1.25rem }
+
+@media (max-width: 900px) {
+  .floor { grid-template-columns: minmax(0, 1fr) }
+}
+
+@media (max-width: 600px) {
+  main { padding-inline: 0.75rem }
+  .cheering { grid-template-columns: auto 1fr; column-gap: 0.75rem }
+}

@@ -1,0 +1,1 @@
+.snapshot { --ghost: #e6dccf; display: block; width: 100%; height: auto }
