@@ -1,4 +1,5 @@
 import ./ui/cheer_button { CharmMeter, CheerButton }
+import ./ui/lesson { Lesson }
 import ./ui/play
 import ./ui/stage { Stage }
 import ./ui/strip { Strip }
@@ -17,9 +18,13 @@ view Page() {
         <div class="cheering">
           <CharmMeter/>
           <CheerButton/>
+          <p id="verdict" role="status">
+            {play.verdict?.words(play.name) else "Or press the space bar."}
+          </p>
         </div>
         <Strip/>
       </div>
+      <Lesson/>
     </div>
   </main>
 }

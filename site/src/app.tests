@@ -63,3 +63,11 @@ test "the baby loves the first cheer, and is unimpressed by the fifth" {
   expect hearts == [7, 4, 1, 0, 0]
   expect points(tab) == ["+220"]
 }
+
+test "the first lesson shows a newborn's odds of a kick" {
+  tab = open_tab("/")
+  expect tab.texts(css(".lesson h2")) == ["Lesson 1 of 5 The kick"]
+  expect tab.texts(css("#chain .name")) == ["Legs up", "Kick"]
+  expect tab.texts(css("#chain .chance")) == ["25%", "20%"]
+  expect tab.texts(css("#chain .wobbly .name")) == ["Kick"]
+}

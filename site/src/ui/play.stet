@@ -1,15 +1,23 @@
 // The state of the page, and everything that changes it.
 import ../baby/baby { Cheer }
 import ../baby/body { Movement }
+import ../teaching/coach { Verdict, judge }
 import ../teaching/game { Game }
+import ../teaching/knack { likeliest_chain }
+import ../teaching/skills { Skill }
 import ./rhythm { Beat, Pace }
 
+pub var name = "Pip"
 pub var game = Game()
 pub var beat = Beat {}
 pub var pace = Pace.wriggly
 
 // The latest cheer, for as long as it hangs in the air.
 pub var echo: Cheer? = none
+pub var verdict: Verdict? = none
+
+pub live goal: Skill = @game.lesson() else :grab
+pub live chain = likeliest_chain(@game.baby.preferences, @goal)
 
 task wriggle {
   var last_frame = await Window.next_frame()
@@ -30,7 +38,11 @@ fn next_movement() -> Movement {
 
 fn land(movement: Movement) { @game.make(movement) }
 
-pub fn cheer() { ring_out(@game.cheer()) }
+pub fn cheer() {
+  heard = @game.cheer()
+  @verdict = judge(@game, heard, @beat.swing)
+  ring_out(heard)
+}
 
 action ring_out(heard: Cheer) {
   restart if running

@@ -14,6 +14,9 @@
   white-space: nowrap;
 }
 
+#baby { --ghost: #f5cf6b8c }
+#latest.wanted { background: var(--gold) }
+
 .bubble path { fill: white; stroke: var(--coral); stroke-width: 3; stroke-linejoin: round }
 .bubble text { fill: var(--coral); font: italic 700 27px var(--font-heading); text-anchor: middle }
 

@@ -1,8 +1,10 @@
 // The nursery, with the baby wriggling on the rug.
 import ../baby/baby { Cheer }
+import ../teaching/coach { wanted_skill }
 import ../teaching/skills { holding_toes, name_of }
-import ./figure { Figure, Mood }
+import ./figure { Figure, Ghost, Mood }
 import ./play
+import ./rig { stance_of }
 import ./room { Room }
 
 const cheer_words: List<Text> = ["Yay!", "Hooray!", "Clever you!", "Yes!", "Wow!", "Look at you!"]
@@ -23,16 +25,28 @@ pub view Stage() {
     <svg viewBox="0 0 800 440" role="img" aria-label="A baby lying on a rug">
       <Room/>
       <g id="baby" transform="translate(432 374) scale(1.32)">
+        if play.chain.last() is some(last) { <Ghost stance={stance_of(last.movement.to())}/> }
         <Figure stance={play.beat.stance(@pose)} mood={@mood}/>
       </g>
       if play.echo is some(cheer) {
         <Bubble key={play.game.baby.cheers.size} cheer={cheer} number={play.game.baby.cheers.size}/>
       }
     </svg>
-    if play.game.baby.movements.last() is some(latest) {
-      <p id="latest" key={play.game.baby.movements.size}>{name_of(latest)}</p>
-    }
+    <div aria-live="polite"><Caption/></div>
   </div>
+}
+
+// Names the movement that a cheer would credit most.
+view Caption() {
+  live at = play.game.baby.movements.size - 1
+
+  movement = play.game.baby.movements.last() else return
+
+  if wanted_skill(play.game, @at) is some(skill) {
+    <p id="latest" class="wanted" key={@at}>"★ {skill.label}! ★"</p>
+  } else {
+    <p id="latest" key={@at}>{name_of(movement)}</p>
+  }
 }
 
 // The grown-up's voice, which gets smaller as it loses its charm.

@@ -1,0 +1,62 @@
+// What the page tells the player about their timing, and about what to cheer next.
+import ../baby/baby { Cheer }
+import ../baby/body { Movement }
+import ./game { Game }
+import ./habits { habit_of }
+import ./knack { Link }
+import ./skills { Skill, name_of }
+
+// A link that the baby takes less often than this is worth a cheer of its own.
+const steady_chance = 0.8
+
+pub type Verdict =
+  | nothing_yet
+  | worn_out
+  | on_time(Skill)
+  | early(Skill)
+  | late(Skill, Movement)
+  | helpful(Movement)
+  | unhelpful(Movement)
+
+// Judges the cheer that has just been given. `swing` is a movement that hadn't landed yet.
+pub fn judge(game: Game, cheer: Cheer, swing: Movement?) -> Verdict {
+  if cheer.charm == 0 { return :worn_out }
+  latest = game.baby.movements.last() else return :nothing_yet
+  if wanted_skill(game, cheer.after - 1) is some(skill) { return :on_time(skill) }
+
+  lesson = game.lesson() else :grab
+  if swing is some(coming) and lesson.is_shown_by(coming) { return :early(lesson) }
+  if habit_of(latest) is none { return :helpful(latest) }
+  if wanted_skill(game, cheer.after - 2) is some(skill) {
+    :late(skill, latest)
+  } else {
+    :unhelpful(latest)
+  }
+}
+
+// The skill shown at this position in the record, if it's the lesson's or it passed a lesson.
+pub fn wanted_skill(game: Game, at: Int) -> Skill? {
+  movement = try game.baby.movements.get(at)
+  if game.milestones.first_where(it => it.at == at) is some(milestone) { return milestone.skill }
+  lesson = game.lesson() else :grab
+  if lesson.is_shown_by(movement) { lesson } else { none }
+}
+
+pub fn Verdict.words(self, name: Str) -> Text {
+  match self {
+    :nothing_yet => "Lovely, but {name} hasn't done anything yet."
+    :worn_out => "{name} has heard it all before. Stay quiet for a bit."
+    :on_time(skill) => "Right on time! That {skill.noun} got the most."
+    :early(skill) => "Too soon! The {skill.noun} hadn't landed yet."
+    :late(skill, movement) => "A beat late. “{name_of(movement)}” got more than the {skill.noun}."
+    :helpful(movement) => "“{name_of(movement)}” got the most. It's a step toward the toes."
+    :unhelpful(movement) =>
+      "Oops. “{name_of(movement)}” got the most, and it leads away from the toes."
+  }
+}
+
+// The position of the chain's least likely link, unless they're all steady.
+pub fn wobbliest(chain: [Link]) -> Int? {
+  lowest = try chain.map(link => link.chance).min_by(chance => chance)
+  if lowest < steady_chance { chain.find_where(link => link.chance == lowest) } else { none }
+}

@@ -1,0 +1,91 @@
+// The card that says what to cheer for, and how close the baby is to having it.
+import ../teaching/coach { wobbliest }
+import ../teaching/game { pass_mark }
+import ../teaching/knack { knack, percent }
+import ../teaching/skills { Skill, name_of }
+import ./play
+import ./snapshot { Snapshot }
+
+table instruction(skill: Skill) -> Str {
+  :kick     => "Cheer the moment that a lifted leg shoots out straight."
+  :flagpole => "A kick is old news. Cheer when the legs go on up to the ceiling."
+  :tuck     => "From the flagpole, the knees bend and then roll in over the tummy."
+  :reach    => "There's something up there! Cheer when a hand goes out to the tucked legs."
+  :grab     => "One stretch to go. Cheer when the toes arrive in the hand."
+}
+
+pub view Lesson() {
+  <section class="lesson" aria-label="Lesson">
+    <Ladder/>
+    if play.game.lesson() is some(skill) {
+      <h2><small>"Lesson {Int(skill) + 1} of {Skill.all.size} "</small> "The {skill.noun}"</h2>
+      <p>{instruction(skill)}</p>
+    } else {
+      <h2><small>"All five learned "</small> "Those are your feet!"</h2>
+      <p>"{play.name} has found them, and they were there the whole time."</p>
+    }
+    <Knack skill={play.goal}/>
+    <Chain/>
+  </section>
+}
+
+view Ladder() {
+  <ol class="ladder" aria-label="Skills">
+    for skill in Skill.all {
+      <li
+        class.learned={Int(skill) < play.game.milestones.size}
+        aria-current={if play.game.lesson() == skill { "step" } else { none }}
+      >
+        {skill.label}
+      </li>
+    }
+  </ol>
+}
+
+view Knack(skill: Skill) {
+  live chance = percent(knack(play.game.baby.preferences, skill))
+  live is_lesson = play.game.lesson() == skill
+
+  <div class="knack">
+    <h3>"Knack" <b id="knack">"{@chance}%"</b></h3>
+    <div class="bar">
+      <div class="filled" style.width="{@chance}%"></div>
+      if @is_lesson { <div class="mark" style.left="{pass_mark}%"></div> }
+    </div>
+    <p id="knack-note" class="note">
+      if @is_lesson and @chance >= pass_mark {
+        <strong>"Ready! One more {skill.noun} and it goes in the baby book."</strong>
+      } else {
+        "The chance of a {skill.noun} within {skill.within} wriggles of lying flat."
+        if @is_lesson { " Get it to {pass_mark}%." }
+      }
+    </p>
+  </div>
+}
+
+view Chain() {
+  live weakest = wobbliest(play.chain)
+
+  <div>
+    <h3>"{play.name}'s likeliest way there"</h3>
+    <ol id="chain">
+      for i, link in play.chain key i {
+        <li
+          class.wobbly={@weakest == i}
+          class.now={play.game.baby.movements.last() == link.movement}
+        >
+          <Snapshot movement={link.movement}/>
+          <span class="name">{name_of(link.movement)}</span>
+          <b class="chance">"{percent(link.chance)}%"</b>
+        </li>
+      }
+    </ol>
+    <p id="advice" class="note">
+      if @weakest is some(i) {
+        "Step {i + 1} is the wobbliest. Any step can be cheered, and not just the last."
+      } else {
+        "Every step is steady."
+      }
+    </p>
+  </div>
+}
