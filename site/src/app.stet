@@ -3,15 +3,19 @@ import ./ui/lesson { Lesson }
 import ./ui/play
 import ./ui/stage { Stage }
 import ./ui/strip { Strip }
+import ./ui/toolbar { Toolbar }
+import ./ui/welcome { Welcome }
+
+// Space is the big button, wherever the focus is, unless a control keeps the key for itself.
+fn press_space(event: KeyEvent) {
+  if event.key != " " { return }
+  event.prevent_default()
+  if not event.repeat { play.press() }
+}
 
 view Page() {
-  <main
-    class="light"
-    style.--skin="#f3c6a0"
-    on.keydown.space.prevent={if not event.repeat { play.cheer() }}
-    on.keyup.space.prevent={}
-  >
-    <header><h1>"Those Are Your Feet"</h1></header>
+  <main class="light" style.--skin={play.profile.skin.color} on.keydown={press_space(event)}>
+    <header><h1>"Those Are Your Feet"</h1><Toolbar/></header>
     <div class="floor">
       <div class="nursery">
         <Stage/>
@@ -24,7 +28,7 @@ view Page() {
         </div>
         <Strip/>
       </div>
-      <Lesson/>
+      if play.phase == :newborn { <Welcome/> } else { <Lesson/> }
     </div>
   </main>
 }

@@ -2,6 +2,13 @@ import test_tabs { BrowserTab, css, open_tab, wait }
 
 with test_tabs
 
+fn start() -> BrowserTab {
+  tab = open_tab("/")
+  tab.set_frame_rate(20)
+  tab.click("Start with a kick")
+  tab
+}
+
 // Where the near arm and leg are drawn.
 fn limbs(tab: BrowserTab) -> List<Text?> {
   [
@@ -11,7 +18,7 @@ fn limbs(tab: BrowserTab) -> List<Text?> {
 }
 
 test "the baby wriggles by itself" {
-  tab = open_tab("/")
+  tab = start()
   before = limbs(tab)
   wait(2s)
   expect limbs(tab) != before
@@ -21,7 +28,7 @@ fn points(tab: BrowserTab) -> List<Text> { tab.texts(css("#recent .points")) }
 fn charm(tab: BrowserTab) -> Text? { tab.attribute(css(".charm"), "aria-valuenow") }
 
 test "a cheer credits the movement that has landed, and not the one that's on its way" {
-  tab = open_tab("/")
+  tab = start()
 
   // The second movement starts at 2.4 seconds, and lands at 2.7.
   wait(2550ms)
@@ -33,7 +40,7 @@ test "a cheer credits the movement that has landed, and not the one that's on it
 }
 
 test "a press counts when it starts, and only once however long it's held" {
-  tab = open_tab("/")
+  tab = start()
   tab.point_at("Cheer!", 60.0, 25.0)
   tab.pointer_down()
   expect charm(tab) == "7"
@@ -50,12 +57,12 @@ test "a press counts when it starts, and only once however long it's held" {
 }
 
 test "the baby loves the first cheer, and is unimpressed by the fifth" {
-  tab = open_tab("/")
+  tab = start()
   wait(2s)
   var moods = List<Text?>(), hearts = List<Int>()
   for _ in 0..5 {
     tab.click("Cheer!")
-    moods.push(tab.attribute(css("#baby .head"), "data-mood"))
+    moods.push(mood(tab))
     hearts.push(tab.count(css(".charm .full")))
   }
 
@@ -65,9 +72,65 @@ test "the baby loves the first cheer, and is unimpressed by the fifth" {
 }
 
 test "the first lesson shows a newborn's odds of a kick" {
-  tab = open_tab("/")
+  tab = start()
   expect tab.texts(css(".lesson h2")) == ["Lesson 1 of 5 The kick"]
   expect tab.texts(css("#chain .name")) == ["Legs up", "Kick"]
   expect tab.texts(css("#chain .chance")) == ["25%", "20%"]
   expect tab.texts(css("#chain .wobbly .name")) == ["Kick"]
+}
+
+fn mood(tab: BrowserTab) -> Text? { tab.attribute(css("#baby .head"), "data-mood") }
+
+test "the baby sleeps until it's woken, and a space in its name doesn't wake it" {
+  tab = open_tab("/")
+  tab.type("Baby's name", " Mary Lou ")
+  tab.press_in("Baby's name", "space")
+  tab.click("Deep")
+  wait(5s)
+  expect mood(tab) == "asleep" and tab.count(css("#recent li")) == 0
+  expect (tab.attribute(css("main"), "style") else "").contains("#8a5636")
+
+  tab.press_in("Baby's name", "enter")
+  expect tab.is_visible("Mary Lou's likeliest way there") and tab.is_focused("Cheer!")
+}
+
+test "a nap stops a movement halfway, and the press that ends it isn't a cheer" {
+  tab = start()
+  wait(2550ms)
+  tab.click("Nap")
+  halfway = limbs(tab)
+  wait(1m)
+  expect limbs(tab) == halfway and tab.count(css("#recent li")) == 1
+
+  tab.press("space")
+  wait(500ms)
+  expect tab.count(css("#recent li")) == 2 and charm(tab) == "10"
+}
+
+test "the pace sets how often the baby moves" {
+  (pace, movements) = each(("Drowsy", 3), ("Wriggly", 4), ("Wild", 7))
+  tab = start()
+  tab.click(pace)
+  wait(6100ms)
+  expect tab.count(css("#recent li")) == movements
+}
+
+test "space cheers after a click on the toolbar, but not for someone who has tabbed there" {
+  tab = start()
+  tab.click("Wild")
+  tab.press("space")
+  expect charm(tab) == "7"
+  tab.press_in("Nap", "space")
+  expect charm(tab) == "7" and mood(tab) == "asleep"
+}
+
+test "a baby who's left alone dozes off" {
+  set_time_limit(120s)
+  tab = start()
+  tab.set_frame_rate(10)
+  tab.click("Wild")
+  wait(75s)
+  expect tab.is_visible("Cheer!")
+  wait(10s)
+  expect tab.is_visible("Wake up") and mood(tab) == "asleep"
 }

@@ -9,10 +9,11 @@ pub view CheerButton() {
     id="cheer"
     class="cheer"
     aria-keyshortcuts="Space"
-    on.pointerdown={if event.button == 0 { play.cheer() }}
-    on.click={if event.click_count == 0 { play.cheer() }}
+    on.pointerdown={if event.button == 0 { play.press() }}
+    on.click={if event.click_count == 0 { play.press() }}
+    on.keyup.space.prevent={}
   >
-    "Cheer!"
+    if play.is_awake { "Cheer!" } else { "Wake up" }
   </button>
 }
 

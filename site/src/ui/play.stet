@@ -5,9 +5,17 @@ import ../teaching/coach { Verdict, judge }
 import ../teaching/game { Game }
 import ../teaching/knack { likeliest_chain }
 import ../teaching/skills { Skill }
+import ./profile { Profile, Skin }
 import ./rhythm { Beat, Pace }
 
-pub var name = "Pip"
+// A baby who hears nothing for this many movements dozes off, so a forgotten tab doesn't wear away
+// what it has learned.
+const movements_before_dozing = 100
+
+pub type Phase = newborn | awake | napping
+
+pub var phase = Phase.newborn
+pub var profile = Profile {}
 pub var game = Game()
 pub var beat = Beat {}
 pub var pace = Pace.wriggly
@@ -16,10 +24,16 @@ pub var pace = Pace.wriggly
 pub var echo: Cheer? = none
 pub var verdict: Verdict? = none
 
+var unattended_movements = 0
+
+pub live name: Text = @profile.name()
+pub live is_awake = @phase == :awake
 pub live goal: Skill = @game.lesson() else :grab
 pub live chain = likeliest_chain(@game.baby.preferences, @goal)
 
 task wriggle {
+  run while @is_awake
+
   var last_frame = await Window.next_frame()
   loop {
     now = await Window.next_frame()
@@ -36,9 +50,19 @@ fn next_movement() -> Movement {
   preferences.choose(pose, Random.below(preferences.total_weight(pose)))
 }
 
-fn land(movement: Movement) { @game.make(movement) }
+fn land(movement: Movement) {
+  @game.make(movement)
+  @unattended_movements += 1
+  if @unattended_movements >= movements_before_dozing { nap() }
+}
 
-pub fn cheer() {
+// The big button cheers a baby who's awake, and wakes one who isn't.
+pub fn press() {
+  if @is_awake { cheer() } else { wake() }
+}
+
+fn cheer() {
+  @unattended_movements = 0
   heard = @game.cheer()
   @verdict = judge(@game, heard, @beat.swing)
   ring_out(heard)
@@ -51,3 +75,18 @@ action ring_out(heard: Cheer) {
   await sleep(1100ms)
   @echo = none
 }
+
+pub fn wake() {
+  @phase = :awake
+  @unattended_movements = 0
+  Window.focus("cheer")
+}
+
+pub fn nap() {
+  if @is_awake { @phase = :napping }
+  @verdict = none
+}
+
+pub fn rename(typed_name: Str) { @profile.typed_name = typed_name }
+pub fn choose_skin(skin: Skin) { @profile.skin = skin }
+pub fn choose_pace(chosen: Pace) { @pace = chosen }

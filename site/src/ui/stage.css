@@ -17,11 +17,18 @@
 #baby { --ghost: #f5cf6b8c }
 #latest.wanted { background: var(--gold) }
 
+.snores { fill: var(--teal); font: italic 700 26px var(--font-heading); letter-spacing: 6px }
+
 .bubble path { fill: white; stroke: var(--coral); stroke-width: 3; stroke-linejoin: round }
 .bubble text { fill: var(--coral); font: italic 700 27px var(--font-heading); text-anchor: middle }
 
 @media (prefers-reduced-motion: no-preference) {
   #latest, .bubble { animation: pop 180ms ease-out }
+  .snores { animation: drift 2s ease-in-out infinite alternate }
+}
+
+@keyframes drift {
+  to { translate: 4px -8px; opacity: 0.5 }
 }
 
 @keyframes pop {

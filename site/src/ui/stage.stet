@@ -12,6 +12,7 @@ const cheer_words: List<Text> = ["Yay!", "Hooray!", "Clever you!", "Yes!", "Wow!
 live pose = play.game.baby.pose()
 
 live mood: Mood = match play.echo {
+  _ if not play.is_awake => :asleep
   some(cheer) if cheer.charm >= 7 => :delighted
   some(cheer) if cheer.charm >= 3 => :pleased
   some(_) => :unimpressed
@@ -22,17 +23,26 @@ live mood: Mood = match play.echo {
 
 pub view Stage() {
   <div class="stage">
-    <svg viewBox="0 0 800 440" role="img" aria-label="A baby lying on a rug">
+    <svg viewBox="0 0 800 440" role="img" aria-label="{play.name}, lying on a rug">
       <Room/>
       <g id="baby" transform="translate(432 374) scale(1.32)">
-        if play.chain.last() is some(last) { <Ghost stance={stance_of(last.movement.to())}/> }
+        if play.is_awake and play.chain.last() is some(last) {
+          <Ghost stance={stance_of(last.movement.to())}/>
+        }
         <Figure stance={play.beat.stance(@pose)} mood={@mood}/>
       </g>
+      if not play.is_awake {
+        <text class="snores" x="270" y="185">
+          "z" <tspan dy="-18" font-size="36">"z"</tspan> <tspan dy="-24" font-size="48">"z"</tspan>
+        </text>
+      }
       if play.echo is some(cheer) {
         <Bubble key={play.game.baby.cheers.size} cheer={cheer} number={play.game.baby.cheers.size}/>
       }
     </svg>
-    <div aria-live="polite"><Caption/></div>
+    <div aria-live="polite">
+      if play.is_awake { <Caption/> }
+    </div>
   </div>
 }
 

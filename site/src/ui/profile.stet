@@ -1,0 +1,17 @@
+// Who the baby is. None of this changes how it learns.
+
+pub const usual_name = "Pip"
+
+pub table Skin | label: Str | color: Literal {
+  fair         | "Fair"     | "#fbdcc6"
+  light        | "Light"    | "#f3c6a0"
+  tan          | "Tan"      | "#dba677"
+  brown        | "Brown"    | "#b57a50"
+  deep         | "Deep"     | "#8a5636"
+}
+
+pub data Profile { typed_name: Text = "", skin: Skin = :tan }
+
+pub fn Profile.name(self) -> Str {
+  if @typed_name.is_blank() { usual_name } else { @typed_name.trim() }
+}

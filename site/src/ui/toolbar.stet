@@ -1,0 +1,24 @@
+// The controls that are for the grown-up. The baby takes no notice of them.
+import icons { Icon }
+import ./play
+import ./rhythm { Pace }
+
+pub view Toolbar() {
+  // Space works these buttons for someone who has tabbed to one. After a click, it's for cheering.
+  <div
+    class="toolbar"
+    on.keydown={event.stop_propagation()}
+    on.click={if event.click_count > 0 { Window.focus("cheer") }}
+  >
+    <div class="segmented" role="group" aria-label="Pace">
+      for pace in Pace.all {
+        <button aria-pressed={play.pace == pace} on.click={play.choose_pace(pace)}>
+          {pace.label}
+        </button>
+      }
+    </div>
+    <button class="ghost" disabled={not play.is_awake} on.click={play.nap()}>
+      <Icon name={icons.moon}/>"Nap"
+    </button>
+  </div>
+}
