@@ -1,4 +1,4 @@
-import test_tabs { BrowserTab, css, open_tab, wait }
+import test_tabs { BrowserTab, css, open_blank_tab, open_tab, wait }
 
 with test_tabs
 
@@ -133,4 +133,71 @@ test "a baby who's left alone dozes off" {
   expect tab.is_visible("Cheer!")
   wait(10s)
   expect tab.is_visible("Wake up") and mood(tab) == "asleep"
+}
+
+// Opens the page on a baby who has made these moves, and was cheered after those numbers of them.
+fn resume(moves: Str, cheers: [Int]) -> BrowserTab {
+  names = moves.words().list().map(move => "\"{move}\"").join(",")
+  times = cheers.map(after => "{after}").join(",")
+  tab = open_blank_tab()
+  tab.store(:local, "baby", `{"diary":{"moves":[` + names + `],"cheers":[` + times + "]}}")
+  tab.visit("/")
+  tab.set_frame_rate(20)
+  tab
+}
+
+test "a reload finds the same baby, napping" {
+  tab = open_tab("/")
+  tab.type("Baby's name", "Ada")
+  tab.click("Wild")
+  tab.click("Start with a kick")
+  wait(5s)
+  tab.press("space")
+  (strip, lesson) = (tab.texts(css("#recent li")), tab.texts(css(".lesson")))
+  tab.reload()
+  expect tab.texts(css("#recent li")) == strip and tab.texts(css(".lesson")) == lesson
+  expect tab.is_visible("Ada's likeliest way there") and charm(tab) == "7" and mood(tab) == "asleep"
+  expect tab.attribute("Wild", "aria-pressed") == "true"
+}
+
+test "two tabs share one baby, and only one of them plays at a time" {
+  first = start()
+  wait(3s)
+  second = open_tab("/")
+  second.press("space")
+  wait(3s)
+  expect mood(first) == "asleep" and second.count(css("#recent li")) == 4
+  expect first.texts(css("#recent li")) == second.texts(css("#recent li"))
+}
+
+test "a save that can't be true gives a new baby" {
+  expect resume(each("lift lift", "somersault"), []).is_visible("Start with a kick")
+}
+
+test "the game goes on when nothing can be saved" {
+  tab = start()
+  tab.set_storage_full(true)
+  wait(4s)
+  tab.press("space")
+  expect tab.count(css("#recent li")) == 3 and points(tab).last() == "+100"
+}
+
+test "the strip and the chain show what a cheer did" {
+  tab = resume("lift straighten flop", [2])
+  expect tab.texts(css("#recent .name")) == ["Legs up", "Kick", "Flop"]
+  expect points(tab) == ["+70", "+100"] and tab.texts(css("#recent .cheered .name")) == ["Kick"]
+
+  // 1.7⁴ against three other moves is 73.6%, and 2⁴ against four is 80%.
+  expect tab.texts(css("#chain .chance")) == ["73%", "80%"]
+  expect tab.texts(css("#chain .wobbly .name")) == ["Legs up"]
+  expect tab.has_text(css("#advice"), "Step 1 is the wobbliest.")
+  expect tab.texts(css("#knack-note")) == ["Ready! One more kick and it goes in the baby book."]
+}
+
+test "a late cheer is called late, and the flop gets the most" {
+  tab = resume("lift straighten flop", [])
+  tab.press("space")
+  tab.press("space")
+  expect tab.texts(css("#verdict")) == ["A beat late. “Flop” got more than the kick."]
+  expect points(tab) == ["+40", "+70", "+100"]
 }

@@ -34,7 +34,7 @@ test "a little stray credit isn't a habit" {
   expect played([:arm_in, :lift, :straighten, :lift, none]).accidents == []
 }
 
-type Parent = attentive | late | constant | silent
+pub type Parent = attentive | late | constant | silent
 
 // Whether the latest movement is the lesson's skill, or a weak link on the way to it.
 fn deserves_cheer(game: Game, skill: Skill) -> Bool {

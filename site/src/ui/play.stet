@@ -1,12 +1,16 @@
 // The state of the page, and everything that changes it.
+import json { Json }
+import storage
 import ../baby/baby { Cheer }
 import ../baby/body { Movement }
 import ../teaching/coach { Verdict, judge }
+import ../teaching/diary { Diary, diary_of }
 import ../teaching/game { Game }
 import ../teaching/knack { likeliest_chain }
 import ../teaching/skills { Skill }
 import ./profile { Profile, Skin }
-import ./rhythm { Beat, Pace }
+import ./rhythm { Beat }
+import ./settings
 
 // A baby who hears nothing for this many movements dozes off, so a forgotten tab doesn't wear away
 // what it has learned.
@@ -14,11 +18,17 @@ const movements_before_dozing = 100
 
 pub type Phase = newborn | awake | napping
 
-pub var phase = Phase.newborn
-pub var profile = Profile {}
-pub var game = Game()
+// `saves` makes every save a change, so other tabs hear even one that only wakes the baby.
+data SavedBaby { profile: Profile = Profile {}, diary: Diary = Diary {}, saves: Int = 0 }
+SavedBaby is Json
+
+// When another tab plays with the baby, this one follows along and stays out of the way.
+live saved = storage.slot("baby", SavedBaby {}, on.outside_change: load())
+
+pub var profile = @saved.value.profile
+pub var game = saved_game()
+pub var phase = resting_phase(@game)
 pub var beat = Beat {}
-pub var pace = Pace.wriggly
 
 // The latest cheer, for as long as it hangs in the air.
 pub var echo: Cheer? = none
@@ -40,7 +50,7 @@ task wriggle {
 
     // A hidden tab gets no frames, so a long gap counts as a short one.
     if @beat.advance(min(now - last_frame, 100.0)) is some(movement) { land(movement) }
-    if @beat.is_over(@pace) { @beat = Beat { swing: next_movement() } }
+    if @beat.is_over(settings.pace) { @beat = Beat { swing: next_movement() } }
     last_frame = now
   }
 }
@@ -52,6 +62,7 @@ fn next_movement() -> Movement {
 
 fn land(movement: Movement) {
   @game.make(movement)
+  save()
   @unattended_movements += 1
   if @unattended_movements >= movements_before_dozing { nap() }
 }
@@ -65,6 +76,7 @@ fn cheer() {
   @unattended_movements = 0
   heard = @game.cheer()
   @verdict = judge(@game, heard, @beat.swing)
+  save()
   ring_out(heard)
 }
 
@@ -79,6 +91,7 @@ action ring_out(heard: Cheer) {
 pub fn wake() {
   @phase = :awake
   @unattended_movements = 0
+  save()
   Window.focus("cheer")
 }
 
@@ -89,4 +102,26 @@ pub fn nap() {
 
 pub fn rename(typed_name: Str) { @profile.typed_name = typed_name }
 pub fn choose_skin(skin: Skin) { @profile.skin = skin }
-pub fn choose_pace(chosen: Pace) { @pace = chosen }
+
+fn save() {
+  @saved.set(SavedBaby { profile: @profile, diary: diary_of(@game), saves: @saved.value.saves + 1 })
+}
+
+fn load() {
+  @profile = @saved.value.profile
+  take_up(saved_game())
+}
+
+fn saved_game() -> Game { @saved.value.diary.replay() else Game() }
+
+fn take_up(other: Game) {
+  @game = other
+  @phase = resting_phase(other)
+  @beat = Beat {}
+  @echo = none
+  @verdict = none
+}
+
+fn resting_phase(of: Game) -> Phase {
+  if of.baby.movements.is_empty() { :newborn } else { :napping }
+}

@@ -1,4 +1,5 @@
 // Who the baby is. None of this changes how it learns.
+import json { Json }
 
 pub const usual_name = "Pip"
 
@@ -11,6 +12,7 @@ pub table Skin | label: Str | color: Literal {
 }
 
 pub data Profile { typed_name: Text = "", skin: Skin = :tan }
+pub Profile is Json
 
 pub fn Profile.name(self) -> Str {
   if @typed_name.is_blank() { usual_name } else { @typed_name.trim() }

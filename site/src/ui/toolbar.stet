@@ -2,6 +2,7 @@
 import icons { Icon }
 import ./play
 import ./rhythm { Pace }
+import ./settings
 
 pub view Toolbar() {
   // Space works these buttons for someone who has tabbed to one. After a click, it's for cheering.
@@ -12,7 +13,7 @@ pub view Toolbar() {
   >
     <div class="segmented" role="group" aria-label="Pace">
       for pace in Pace.all {
-        <button aria-pressed={play.pace == pace} on.click={play.choose_pace(pace)}>
+        <button aria-pressed={settings.pace == pace} on.click={settings.choose_pace(pace)}>
           {pace.label}
         </button>
       }
