@@ -1,3 +1,5 @@
+import widgets/dialog
+import ./ui/baby_book { BabyBook }
 import ./ui/cheer_button { CharmMeter, CheerButton }
 import ./ui/lesson { Lesson }
 import ./ui/play
@@ -14,8 +16,20 @@ fn press_space(event: KeyEvent) {
 }
 
 view Page() {
+  var is_book_open = false
+
+  fn open_book() {
+    play.nap()
+    @is_book_open = true
+  }
+
+  fn close_book() {
+    @is_book_open = false
+    Window.focus("cheer")
+  }
+
   <main class="light" style.--skin={play.profile.skin.color} on.keydown={press_space(event)}>
-    <header><h1>"Those Are Your Feet"</h1><Toolbar/></header>
+    <header><h1>"Those Are Your Feet"</h1><Toolbar on.open_book={open_book()}/></header>
     <div class="floor">
       <div class="nursery">
         <Stage/>
@@ -30,5 +44,7 @@ view Page() {
       </div>
       if play.phase == :newborn { <Welcome/> } else { <Lesson/> }
     </div>
+    if @is_book_open { <BabyBook on.close={close_book()}/> }
+    <dialog.ConfirmDialog/>
   </main>
 }

@@ -103,6 +103,12 @@ pub fn nap() {
 pub fn rename(typed_name: Str) { @profile.typed_name = typed_name }
 pub fn choose_skin(skin: Skin) { @profile.skin = skin }
 
+pub fn start_over() {
+  @profile = Profile { skin: @profile.skin }
+  take_up(Game())
+  save()
+}
+
 fn save() {
   @saved.set(SavedBaby { profile: @profile, diary: diary_of(@game), saves: @saved.value.saves + 1 })
 }

@@ -4,7 +4,7 @@ import ./play
 import ./rhythm { Pace }
 import ./settings
 
-pub view Toolbar() {
+pub view Toolbar(on.open_book) {
   // Space works these buttons for someone who has tabbed to one. After a click, it's for cheering.
   <div
     class="toolbar"
@@ -21,5 +21,6 @@ pub view Toolbar() {
     <button class="ghost" disabled={not play.is_awake} on.click={play.nap()}>
       <Icon name={icons.moon}/>"Nap"
     </button>
+    <button on.click={on.open_book()}><Icon name={icons.book_heart}/>"Baby book"</button>
   </div>
 }
