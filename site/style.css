@@ -18,3 +18,8 @@
 }
 
 html, body { background: #fdf5ea; color: var(--ink) }
+
+/* On a phone, a toast at the bottom could land on the cheer button. */
+@media (max-width: 900px) {
+  .toasts { --toasts-inset: 0.5rem 0.5rem auto auto }
+}

@@ -1,4 +1,5 @@
 import widgets/dialog
+import widgets/toasts
 import ./ui/baby_book { BabyBook }
 import ./ui/cheer_button { CharmMeter, CheerButton }
 import ./ui/lesson { Lesson }
@@ -42,9 +43,10 @@ view Page() {
         </div>
         <Strip/>
       </div>
-      if play.phase == :newborn { <Welcome/> } else { <Lesson/> }
+      if play.phase == :newborn { <Welcome/> } else { <Lesson on.open_book={open_book()}/> }
     </div>
     if @is_book_open { <BabyBook on.close={close_book()}/> }
     <dialog.ConfirmDialog/>
+    <toasts.ToastList/>
   </main>
 }

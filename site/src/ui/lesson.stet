@@ -14,7 +14,7 @@ table instruction(skill: Skill) -> Str {
   :grab     => "One stretch to go. Cheer when the toes arrive in the hand."
 }
 
-pub view Lesson() {
+pub view Lesson(on.open_book) {
   <section class="lesson" aria-label="Lesson">
     <Ladder/>
     if play.game.lesson() is some(skill) {
@@ -23,6 +23,9 @@ pub view Lesson() {
     } else {
       <h2><small>"All five learned "</small> "Those are your feet!"</h2>
       <p>"{play.name} has found them, and they were there the whole time."</p>
+      <button class="primary" on.keydown={event.stop_propagation()} on.click={on.open_book()}>
+        "Read the Book of {play.name}"
+      </button>
     }
     <Knack skill={play.goal}/>
     <Chain/>

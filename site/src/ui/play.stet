@@ -1,6 +1,7 @@
 // The state of the page, and everything that changes it.
 import json { Json }
 import storage
+import widgets/toasts
 import ../baby/baby { Cheer }
 import ../baby/body { Movement }
 import ../teaching/coach { Verdict, judge }
@@ -61,10 +62,21 @@ fn next_movement() -> Movement {
 }
 
 fn land(movement: Movement) {
+  lesson = @game.lesson()
   @game.make(movement)
   save()
+  if lesson is some(skill) and @game.lesson() != skill { celebrate(skill) }
   @unattended_movements += 1
   if @unattended_movements >= movements_before_dozing { nap() }
+}
+
+// The baby holds the pose, which gives the player time to read the next lesson.
+pub action celebrate(skill: Skill) {
+  restart if running
+
+  @beat.linger(2000.0)
+  toasts.show("{@name} learned the {skill.noun}!", kind: :success)
+  await sleep(2500ms)
 }
 
 // The big button cheers a baby who's awake, and wakes one who isn't.
@@ -74,7 +86,12 @@ pub fn press() {
 
 fn cheer() {
   @unattended_movements = 0
+  known_habits = @game.accidents.size
   heard = @game.cheer()
+  for accident in @game.accidents[known_habits..] {
+    toasts.show("New habit: {accident.habit.title}")
+  }
+
   @verdict = judge(@game, heard, @beat.swing)
   save()
   ring_out(heard)

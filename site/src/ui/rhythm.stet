@@ -22,6 +22,9 @@ pub fn Beat.advance(edit self, ms: F64) -> Movement? {
   if @elapsed_ms >= swing_ms { @swing.take() } else { none }
 }
 
+// Holds the pose for this much longer.
+pub fn Beat.linger(edit self, ms: F64) { @elapsed_ms -= ms }
+
 // How a baby whose last movement ended in this pose should be drawn.
 pub fn Beat.stance(self, pose: Pose) -> Stance {
   movement = @swing else return stance_of(pose)

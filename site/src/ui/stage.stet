@@ -2,6 +2,7 @@
 import ../baby/baby { Cheer }
 import ../teaching/coach { wanted_skill }
 import ../teaching/skills { holding_toes, name_of }
+import ./confetti { Confetti }
 import ./figure { Figure, Ghost, Mood }
 import ./play
 import ./rig { stance_of }
@@ -16,7 +17,7 @@ live mood: Mood = match play.echo {
   some(cheer) if cheer.charm >= 7 => :delighted
   some(cheer) if cheer.charm >= 3 => :pleased
   some(_) => :unimpressed
-  none if @pose == holding_toes => :delighted
+  none if @pose == holding_toes or play.celebrate.running => :delighted
   none if play.game.baby.charm == 0 => :unimpressed
   none => :curious
 }
@@ -39,6 +40,7 @@ pub view Stage() {
       if play.echo is some(cheer) {
         <Bubble key={play.game.baby.cheers.size} cheer={cheer} number={play.game.baby.cheers.size}/>
       }
+      if play.celebrate.running { <Confetti/> }
     </svg>
     <div aria-live="polite">
       if play.is_awake { <Caption/> }
