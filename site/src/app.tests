@@ -194,6 +194,21 @@ test "the strip and the chain show what a cheer did" {
   expect tab.texts(css("#knack-note")) == ["Ready! One more kick and it goes in the baby book."]
 }
 
+test "the caption stars the skill and an unsteady step toward it, and nothing else" {
+  (moves, caption) =
+    each(("lift", "☆ Step 1: Legs up"), ("lift straighten", "★ Kick! ★"), ("straighten", "Stretch"))
+  tab = resume(moves, [])
+  tab.press("space")
+  expect tab.texts(css("#latest")) == [caption]
+}
+
+test "the yellow shadow is where the legs go in the lesson's skill" {
+  tab = resume("lift straighten", [])
+  tab.press("space")
+  shadow = tab.attribute(css("#baby .ghost polyline:nth-child(2)"), "points") else ""
+  expect shadow.ends_with(limbs(tab)[1] else "no shin")
+}
+
 test "a late cheer is called late, and the flop gets the most" {
   tab = resume("lift straighten flop", [])
   tab.press("space")
@@ -267,10 +282,7 @@ test "an accidental habit is announced" {
 // Follows the page's own advice: cheer for the stars, and for a step that isn't steady yet.
 fn cheer_if_deserved(tab: BrowserTab) {
   hearts = tab.count(css(".charm .full"))
-  is_weak_step = tab.texts(css("#chain .now .chance")).any(text => {
-    (text.replace("%", "").to_int() else panic("a chance is a number")) < 80
-  })
-
+  is_weak_step = tab.count(css("#latest.step")) == 1
   is_starred = tab.count(css("#latest.wanted")) == 1
   if (is_starred and hearts >= 4) or (is_weak_step and hearts >= 7) { tab.press("space") }
 }

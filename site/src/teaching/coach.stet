@@ -55,6 +55,11 @@ pub fn Verdict.words(self, name: Str) -> Text {
   }
 }
 
+// The movement's position in the chain, if it's a link that still needs cheering.
+pub fn unsteady_step(chain: [Link], movement: Movement) -> Int? {
+  chain.find_where(link => link.movement == movement and link.chance < steady_chance)
+}
+
 // The position of the chain's least likely link, unless they're all steady.
 pub fn wobbliest(chain: [Link]) -> Int? {
   lowest = try chain.map(link => link.chance).min_by(chance => chance)

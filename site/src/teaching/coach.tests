@@ -32,3 +32,5 @@ fn chain_of(chances: [F64]) -> List<Link> {
 
 expect wobbliest(chain_of([0.7, 0.3, 0.9, 0.3])) == 1
 expect wobbliest(chain_of([0.8, 0.95])) is none
+expect unsteady_step(chain_of([0.9, 0.5]), from_flat([:lift])[0]) == 1
+expect unsteady_step(chain_of([0.5]), from_flat([:arm_in])[0]) is none

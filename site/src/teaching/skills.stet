@@ -17,7 +17,7 @@ fn is_reaching(pose: Pose) -> Bool { pose.arm == :out and pose.hip == :tucked }
 pub fn Skill.is_shown_by(self, movement: Movement) -> Bool {
   (from, to) = (movement.from, movement.to())
   match self {
-    :kick => movement.move == :straighten and from.hip != :flat
+    :kick => movement.move == :straighten and from.hip != :flat and to != holding_toes
     :flagpole => movement.move == :lift and to.hip == :high
     :tuck => movement.move == :lift and to.hip == :tucked
     :reach => is_reaching(to) and not is_reaching(from)
@@ -32,5 +32,6 @@ pub fn skill_shown_by(movement: Movement) -> Skill? {
 
 // What the page calls a movement.
 pub fn name_of(movement: Movement) -> Str {
+  if Skill.tuck.is_shown_by(movement) and Skill.reach.is_shown_by(movement) { return "Tuck, reach" }
   skill_shown_by(movement)?.label else movement.move.label
 }

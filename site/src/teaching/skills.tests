@@ -9,6 +9,13 @@ test "stretching out on the rug isn't a kick" {
   expect skill_shown_by(from_flat([:straighten])[0]) is none
 }
 
+test "a toe grab isn't a kick" { expect not Skill.kick.is_shown_by(from_flat(to_the_toes)[7]) }
+
+test "a tuck that meets a waiting hand is a reach as well" {
+  movements = from_flat([:arm_out, :arm_out, :lift, :straighten, :lift, :bend, :lift])
+  expect name_of(movements[6]) == "Tuck, reach"
+}
+
 test "there's no way to the toes that leaves out a skill" {
   for skipped in Skill.all {
     var reached: List<Pose> = [lying_flat], next = 0

@@ -7,7 +7,7 @@ import ./play
 import ./snapshot { Snapshot }
 
 table instruction(skill: Skill) -> Str {
-  :kick     => "Cheer the moment that a lifted leg shoots out straight."
+  :kick     => "Cheer the moment that a lifted leg shoots out straight, like the yellow shadow."
   :flagpole => "A kick is old news. Cheer when the legs go on up to the ceiling."
   :tuck     => "From the flagpole, the knees bend and then roll in over the tummy."
   :reach    => "There's something up there! Cheer when a hand goes out to the tucked legs."

@@ -15,6 +15,7 @@
 }
 
 #baby { --ghost: #f5cf6b8c }
+#latest.step { background: #ffeeb3; outline: 2px dashed var(--coral) }
 #latest.wanted { background: var(--gold) }
 
 .snores { fill: var(--teal); font: italic 700 26px var(--font-heading); letter-spacing: 6px }

@@ -1,6 +1,6 @@
 // The nursery, with the baby wriggling on the rug.
 import ../baby/baby { Cheer }
-import ../teaching/coach { wanted_skill }
+import ../teaching/coach { unsteady_step, wanted_skill }
 import ../teaching/skills { holding_toes, name_of }
 import ./confetti { Confetti }
 import ./figure { Figure, Ghost, Mood }
@@ -54,8 +54,10 @@ view Caption() {
 
   movement = play.game.baby.movements.last() else return
 
-  if wanted_skill(play.game, @at) is some(skill) {
-    <p id="latest" class="wanted" key={@at}>"★ {skill.label}! ★"</p>
+  if wanted_skill(play.game, @at) is not none {
+    <p id="latest" class="wanted" key={@at}>"★ {name_of(movement)}! ★"</p>
+  } else if unsteady_step(play.chain, movement) is some(step) {
+    <p id="latest" class="step" key={@at}>"☆ Step {step + 1}: {name_of(movement)}"</p>
   } else {
     <p id="latest" key={@at}>{name_of(movement)}</p>
   }
