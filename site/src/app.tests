@@ -2,8 +2,16 @@ import test_tabs { BrowserTab, css, open_blank_tab, open_tab, wait }
 
 with test_tabs
 
+// Only Chromium has sound, so tests that aren't about it run much faster with it off.
+fn muted_tab() -> BrowserTab {
+  tab = open_blank_tab()
+  tab.store(:local, "settings", `{"has_sound":false}`)
+  tab
+}
+
 fn start() -> BrowserTab {
-  tab = open_tab("/")
+  tab = muted_tab()
+  tab.visit("/")
   tab.set_frame_rate(20)
   tab.click("Start with a kick")
   tab
@@ -139,7 +147,7 @@ test "a baby who's left alone dozes off" {
 fn resume(moves: Str, cheers: [Int]) -> BrowserTab {
   names = moves.words().list().map(move => "\"{move}\"").join(",")
   times = cheers.map(after => "{after}").join(",")
-  tab = open_blank_tab()
+  tab = muted_tab()
   tab.store(:local, "baby", `{"diary":{"moves":[` + names + `],"cheers":[` + times + "]}}")
   tab.visit("/")
   tab.set_frame_rate(20)
@@ -333,4 +341,17 @@ test "a player who follows the page's advice teaches the toe grab, and the book 
   expect tab.texts(css("#skills li:nth-child(2) b")) == [flagpoles.with_noun("time", "times")]
   expect tab.texts(css("#skills li:nth-child(5) b")) == [grabs.with_noun("time", "times")]
   expect tab.count(css("#skills .learned")) == 5
+}
+
+test "the game plays with its sound on, which can be turned off and stays off" {
+  tab = open_tab("/")
+  tab.click("Start with a kick")
+  wait(2s)
+  for _ in 0..5 { tab.press("space") }
+
+  expect points(tab) == ["+220"]
+  expect tab.attribute("Sound", "aria-pressed") == "true"
+  tab.click("Sound")
+  tab.reload()
+  expect tab.attribute("Sound", "aria-pressed") == "false"
 }

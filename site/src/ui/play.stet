@@ -12,6 +12,7 @@ import ../teaching/skills { Skill }
 import ./profile { Profile, Skin }
 import ./rhythm { Beat }
 import ./settings
+import ./sound
 
 // A baby who hears nothing for this many movements dozes off, so a forgotten tab doesn't wear away
 // what it has learned.
@@ -65,6 +66,7 @@ fn land(movement: Movement) {
   lesson = @game.lesson()
   @game.make(movement)
   save()
+  sound.land(movement)
   if lesson is some(skill) and @game.lesson() != skill { celebrate(skill) }
   @unattended_movements += 1
   if @unattended_movements >= movements_before_dozing { nap() }
@@ -75,6 +77,7 @@ pub action celebrate(skill: Skill) {
   restart if running
 
   @beat.linger(2000.0)
+  sound.fanfare()
   toasts.show("{@name} learned the {skill.noun}!", kind: :success)
   await sleep(2500ms)
 }
@@ -101,6 +104,7 @@ action ring_out(heard: Cheer) {
   restart if running
 
   @echo = heard
+  sound.cheer(heard.charm)
   await sleep(1100ms)
   @echo = none
 }

@@ -18,9 +18,19 @@ pub view Toolbar(on.open_book) {
         </button>
       }
     </div>
-    <button class="ghost" disabled={not play.is_awake} on.click={play.nap()}>
-      <Icon name={icons.moon}/>"Nap"
+    <button
+      class="ghost"
+      aria-label="Sound"
+      aria-pressed={settings.has_sound}
+      on.click={settings.toggle_sound()}
+    >
+      <Icon name={if settings.has_sound { icons.volume_2 } else { icons.volume_x }}/>
     </button>
-    <button on.click={on.open_book()}><Icon name={icons.book_heart}/>"Baby book"</button>
+    <button class="ghost" aria-label="Nap" disabled={not play.is_awake} on.click={play.nap()}>
+      <Icon name={icons.moon}/><span class="wide-only">"Nap"</span>
+    </button>
+    <button class="book" aria-label="Baby book" on.click={on.open_book()}>
+      <Icon name={icons.book_heart}/><span class="wide-only">"Baby book"</span>
+    </button>
   </div>
 }

@@ -1,0 +1,46 @@
+// The page's few sounds, which are all made of soft notes.
+import browser
+import ../baby/body { Movement }
+import ../baby/credit { Charm, full_charm }
+import ./settings
+
+// A browser allows sound only after a click or a key press, so this is made for the first note.
+var audio: AudioContext? = none
+
+// The notes of a pentatonic scale, in semitones above middle C.
+const scale = [0, 2, 4, 7, 9, 12, 14, 16]
+
+// The note rises with the limbs, so a chain that's going well plays a rising tune.
+pub fn land(movement: Movement) {
+  pose = movement.to()
+  note(scale[Int(pose.hip) + Int(pose.arm) + Int(pose.knee)], 0.05)
+}
+
+// A cheer loses its notes along with its charm.
+pub fn cheer(charm: Charm) {
+  if charm == 0 { return note(-12, 0.1) }
+  for i in 0..(charm * 4).ceil_div(full_charm) {
+    note([12, 16, 19, 24][i], 0.1, delay: F64(i) * 0.05)
+  }
+}
+
+pub fn fanfare() {
+  for i, pitch in [7, 12, 16, 19, 16, 19, 24] { note(pitch, 0.12, delay: F64(i) * 0.13) }
+}
+
+fn note(semitones: Int, loudness: F64, delay: F64 = 0.0) {
+  if not settings.has_sound { return }
+  if @audio is none and window.supports("AudioContext") { @audio = AudioContext() }
+  context = @audio else return
+  start = context.current_time + delay
+  tone =
+    OscillatorNode(context, frequency: 261.63 * 2.0.pow(F64(semitones) / 12.0), type: :triangle)
+  volume = GainNode(context, gain: 0.0)
+  volume.gain.set_value_at_time(0.0, start)
+  volume.gain.linear_ramp_to_value_at_time(loudness, start + 0.01)
+  volume.gain.exponential_ramp_to_value_at_time(0.001, start + 0.4)
+  tone.connect(volume)
+  volume.connect(context.destination)
+  tone.start(start)
+  tone.stop(start + 0.4)
+}
