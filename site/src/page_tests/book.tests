@@ -1,0 +1,60 @@
+// The baby book.
+import test_tabs { css, wait }
+import ../app { resume, start }
+
+with test_tabs
+
+// Two good kicks, a flop that's cheered by mistake, a lucky flagpole and a cheered thumb.
+const afternoon =
+  "lift straighten flop lift straighten flop lift straighten lift flop straighten bend arm_in"
+
+test "every count in the baby book matches what happened" {
+  tab = resume(afternoon, [2, 6, 13, 13])
+  tab.click("Baby book")
+  expect tab.texts(css("#totals")) == ["13 wriggles and 4 cheers so far"]
+  expect tab.texts(css("#skills li:nth-child(1) p"))
+    == ["3 times", "First on wriggle 2", "Learned on wriggle 5"]
+  expect tab.texts(css("#skills li:nth-child(2) p"))
+    == ["1 time", "First on wriggle 9", "Not learned yet"]
+  expect tab.texts(css("#skills li:nth-child(n + 3) p")) == ["Not yet", "Not yet", "Not yet"]
+  expect tab.texts(css("#habits h4")) == ["The dramatic flop", "The thumb break"]
+  expect tab.texts(css("#habits .facts")) == [
+    "3 times in all. Picked up on wriggle 6, and still a favorite.",
+    "1 time in all. Picked up on wriggle 13, and still a favorite.",
+  ]
+  expect tab.texts(css("tbody td")).join(" ")
+    == "Arm out 0 0 Arm in 1 2 Legs up 4 0 Legs down 0 0 Bend 1 0 Stretch 4 1 Flop 3 1"
+}
+
+test "a habit stays in the book after it's outgrown" {
+  tab = resume("arm_in arm_out lift", [1, 3])
+  tab.click("Baby book")
+  expect tab.texts(css("#habits .facts"))
+    == ["1 time in all. Picked up on wriggle 1, and since outgrown."]
+}
+
+test "the baby naps while the book is open, and space doesn't reach it" {
+  tab = start()
+  tab.click("Baby book")
+  tab.press_in("Print", "space")
+  wait(5s)
+  expect tab.texts(css("#totals")) == ["0 wriggles and 0 cheers so far"]
+  expect tab.is_visible("Nothing yet. There's still time.")
+  tab.press("escape")
+  tab.press("space")
+  expect tab.is_visible("Cheer!") and not tab.is_visible("The Book of Pip")
+}
+
+test "a new baby replaces the old one only after a yes" {
+  tab = resume(afternoon, [2])
+  tab.click("Baby book")
+  tab.click("New baby")
+  tab.click("Cancel")
+  expect tab.is_visible("13 wriggles and 1 cheer so far")
+
+  tab.click("New baby")
+  tab.click("Start again")
+  expect tab.is_visible("Start with a kick") and not tab.is_visible("The Book of Pip")
+  tab.reload()
+  expect tab.is_visible("Start with a kick") and tab.count(css("#recent li")) == 0
+}

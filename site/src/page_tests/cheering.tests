@@ -1,0 +1,57 @@
+// The cheer button, and what it credits.
+import test_tabs { css, wait }
+import ../app { charm, mood, points, resume, start }
+
+with test_tabs
+
+test "a cheer credits the movement that has landed, and not the one that's on its way" {
+  tab = start()
+
+  // The second movement starts at 2.4 seconds, and lands at 2.7.
+  wait(2550ms)
+  tab.click("Cheer!")
+  expect points(tab) == ["+100"]
+  wait(500ms)
+  expect tab.count(css("#recent li")) == 2
+  expect tab.texts(css("#recent li:first-child .points")) == ["+100"] and points(tab) == ["+100"]
+}
+
+test "a press counts when it starts, and only once however long it's held" {
+  tab = start()
+  tab.point_at("Cheer!", 60.0, 25.0)
+  tab.pointer_down()
+  expect charm(tab) == "7"
+  tab.pointer_up()
+  expect charm(tab) == "7"
+
+  tab.key_down("space")
+  tab.key_repeat("space")
+  tab.key_up("space")
+  expect charm(tab) == "4"
+
+  tab.press_in("Cheer!", "enter")
+  expect charm(tab) == "1"
+}
+
+test "the baby loves the first cheer, and is unimpressed by the fifth" {
+  tab = start()
+  wait(2s)
+  var moods = List<Text?>(), hearts = List<Int>()
+  for _ in 0..5 {
+    tab.click("Cheer!")
+    moods.push(mood(tab))
+    hearts.push(tab.count(css(".charm .full")))
+  }
+
+  expect moods == ["delighted", "delighted", "pleased", "unimpressed", "unimpressed"]
+  expect hearts == [7, 4, 1, 0, 0]
+  expect points(tab) == ["+220"]
+}
+
+test "a late cheer is called late, and the flop gets the most" {
+  tab = resume("lift straighten flop", [])
+  tab.press("space")
+  tab.press("space")
+  expect tab.texts(css("#verdict")) == ["A beat late. “Flop” got more than the kick."]
+  expect points(tab) == ["+40", "+70", "+100"]
+}

@@ -1,0 +1,79 @@
+// Starting, napping, the pace and the sound.
+import test_tabs { css, open_tab, wait }
+import ../app { charm, limbs, mood, points, start }
+
+with test_tabs
+
+test "the baby wriggles by itself" {
+  tab = start()
+  before = limbs(tab)
+  wait(2s)
+  expect limbs(tab) != before
+}
+
+test "the baby sleeps until it's woken, and a space in its name doesn't wake it" {
+  tab = open_tab("/")
+  tab.type("Baby's name", " Mary Lou ")
+  tab.press_in("Baby's name", "space")
+  tab.click("Deep")
+  wait(5s)
+  expect mood(tab) == "asleep" and tab.count(css("#recent li")) == 0
+  expect (tab.attribute(css("main"), "style") else "").contains("#8a5636")
+
+  tab.press_in("Baby's name", "enter")
+  expect tab.is_visible("Mary Lou's likeliest way there") and tab.is_focused("Cheer!")
+}
+
+test "a nap stops a movement halfway, and the press that ends it isn't a cheer" {
+  tab = start()
+  wait(2550ms)
+  tab.click("Nap")
+  halfway = limbs(tab)
+  wait(1m)
+  expect limbs(tab) == halfway and tab.count(css("#recent li")) == 1
+
+  tab.press("space")
+  wait(500ms)
+  expect tab.count(css("#recent li")) == 2 and charm(tab) == "10"
+}
+
+test "the pace sets how often the baby moves" {
+  (pace, movements) = each(("Drowsy", 3), ("Wriggly", 4), ("Wild", 7))
+  tab = start()
+  tab.click(pace)
+  wait(6100ms)
+  expect tab.count(css("#recent li")) == movements
+}
+
+test "space cheers after a click on the toolbar, but not for someone who has tabbed there" {
+  tab = start()
+  tab.click("Wild")
+  tab.press("space")
+  expect charm(tab) == "7"
+  tab.press_in("Nap", "space")
+  expect charm(tab) == "7" and mood(tab) == "asleep"
+}
+
+test "a baby who's left alone dozes off" {
+  set_time_limit(120s)
+  tab = start()
+  tab.set_frame_rate(10)
+  tab.click("Wild")
+  wait(75s)
+  expect tab.is_visible("Cheer!")
+  wait(10s)
+  expect tab.is_visible("Wake up") and mood(tab) == "asleep"
+}
+
+test "the game plays with its sound on, which can be turned off and stays off" {
+  tab = open_tab("/")
+  tab.click("Start with a kick")
+  wait(2s)
+  for _ in 0..5 { tab.press("space") }
+
+  expect points(tab) == ["+220"]
+  expect tab.attribute("Sound", "aria-pressed") == "true"
+  tab.click("Sound")
+  tab.reload()
+  expect tab.attribute("Sound", "aria-pressed") == "false"
+}

@@ -1,0 +1,47 @@
+// What the page says about the lesson.
+import test_tabs { css }
+import ../app { limbs, points, resume, start }
+
+with test_tabs
+
+test "the first lesson shows a newborn's odds of a kick" {
+  tab = start()
+  expect tab.texts(css(".lesson h2")) == ["Lesson 1 of 5 The kick"]
+  expect tab.texts(css("#chain .name")) == ["Legs up", "Kick"]
+  expect tab.texts(css("#chain .chance")) == ["25%", "20%"]
+  expect tab.texts(css("#chain .wobbly .name")) == ["Kick"]
+}
+
+test "the strip and the chain show what a cheer did" {
+  tab = resume("lift straighten flop", [2])
+  expect tab.texts(css("#recent .name")) == ["Legs up", "Kick", "Flop"]
+  expect points(tab) == ["+70", "+100"] and tab.texts(css("#recent .cheered .name")) == ["Kick"]
+
+  // 1.7⁴ against three other moves is 73.6%, and 2⁴ against four is 80%.
+  expect tab.texts(css("#chain .chance")) == ["73%", "80%"]
+  expect tab.texts(css("#chain .wobbly .name")) == ["Legs up"]
+  expect tab.has_text(css("#advice"), "Step 1 is the wobbliest.")
+  expect tab.texts(css("#knack-note")) == ["Ready! One more kick and it goes in the baby book."]
+}
+
+test "the caption stars the skill and an unsteady step toward it, and nothing else" {
+  (moves, caption) =
+    each(("lift", "☆ Step 1: Legs up"), ("lift straighten", "★ Kick! ★"), ("straighten", "Stretch"))
+  tab = resume(moves, [])
+  tab.press("space")
+  expect tab.texts(css("#latest")) == [caption]
+}
+
+test "the yellow shadow is where the legs go in the lesson's skill" {
+  tab = resume("lift straighten", [])
+  tab.press("space")
+  shadow = tab.attribute(css("#baby .ghost polyline:nth-child(2)"), "points") else ""
+  expect shadow.ends_with(limbs(tab)[1] else "no shin")
+}
+
+test "an accidental habit is announced" {
+  tab = resume("lift flop", [])
+  tab.press("space")
+  tab.press("space")
+  expect tab.is_visible("New habit: The dramatic flop")
+}
