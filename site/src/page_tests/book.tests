@@ -26,6 +26,16 @@ test "every count in the baby book matches what happened" {
     == "Arm out 0 0 Arm in 1 2 Legs up 4 0 Legs down 0 0 Bend 1 0 Stretch 4 1 Flop 3 1"
 }
 
+test "the growth chart has a tick for each skill shown and each cheer" {
+  tab = resume(afternoon, [2, 6])
+  tab.click("Baby book")
+  expect tab.attribute(css("#growth-kick"), "viewBox") == "0 0 13 1"
+  expect tab.attribute(css("#growth-kick path"), "d") == "M1.5 0.2V0.8M4.5 0.2V0.8M7.5 0.2V0.8"
+  expect tab.attribute(css("#growth-flagpole path"), "d") == "M8.5 0.2V0.8"
+  expect tab.attribute(css("#growth-cheers path"), "d") == "M2.0 0.2V0.8M6.0 0.2V0.8"
+  expect tab.count(css(".growth rect")) == 1 and tab.attribute(css("#growth-kick rect"), "x") == "4"
+}
+
 test "a habit stays in the book after it's outgrown" {
   tab = resume("arm_in arm_out lift", [1, 3])
   tab.click("Baby book")

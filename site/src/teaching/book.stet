@@ -5,8 +5,8 @@ import ./game { Accident, Game }
 import ./habits { Habit, habit_of }
 import ./skills { Skill }
 
-// `first` and `learned` are positions in the record.
-pub data SkillPage { key skill: Skill, times: Int, first: Int?, learned: Int? }
+// `moments`, `first` and `learned` are positions in the record.
+pub data SkillPage { key skill: Skill, times: Int, moments: List<Int>, first: Int?, learned: Int? }
 
 pub data HabitPage { key habit: Habit, times: Int, taught: Int, example: Movement, is_kept: Bool }
 
@@ -16,6 +16,7 @@ pub data MoveCount { move: Move, times: Int, cheers: Int }
 pub data Book {
   movements: Int,
   cheers: Int,
+  cheer_moments: List<Int>,
   skills: List<SkillPage>,
   habits: List<HabitPage>,
   moves: List<MoveCount>,
@@ -58,6 +59,7 @@ pub fn write_up(game: Game) -> Book {
   Book {
     movements: game.baby.movements.size,
     cheers: game.baby.cheers.size,
+    cheer_moments: game.baby.cheers.map(cheer => cheer.after),
     skills: Skill.all.map(skill => skill_page(game, skill)),
     habits: game.accidents.map(accident => habit_page(game.baby, accident)),
     moves: Move.all.map(move => move_count(game.baby, move)),
@@ -68,9 +70,19 @@ fn skill_page(game: Game, skill: Skill) -> SkillPage {
   SkillPage {
     skill,
     times: game.baby.movements.count(movement => skill.is_shown_by(movement)),
+    moments: moments_of(skill, game.baby.movements),
     first: game.baby.movements.find_where(movement => skill.is_shown_by(movement)),
     learned: game.milestones.get(Int(skill))?.at,
   }
+}
+
+fn moments_of(skill: Skill, movements: [Movement]) -> List<Int> {
+  var moments = List<Int>()
+  for at, movement in movements {
+    if skill.is_shown_by(movement) { moments.push(at) }
+  }
+
+  moments
 }
 
 fn habit_page(baby: Baby, accident: Accident) -> HabitPage {

@@ -4,6 +4,7 @@ import icons { Icon }
 import extra/data_table
 import widgets/dialog
 import ../teaching/book { HabitPage, MoveCount, SkillPage, write_up }
+import ./growth_chart { GrowthChart }
 import ./play
 import ./snapshot { Snapshot }
 
@@ -43,6 +44,11 @@ pub view BabyBook(on.close) {
     <ul id="habits">
       for page in @book.habits { <HabitNote page={page}/> }
     </ul>
+
+    if @book.movements > 0 {
+      <h3>"My growth chart"</h3>
+      <GrowthChart book={@book}/>
+    }
 
     <h3>"Every wriggle, counted"</h3>
     <MoveTable counts={@book.moves}/>
