@@ -17,11 +17,11 @@ h1 { margin: 0; font: italic 700 clamp(1.4rem, 3vw, 2.1rem) / 1.3 var(--font-hea
 #verdict { display: grid; align-content: center; min-height: 2.7em; margin: 0; font-size: 0.95rem; line-height: 1.35 }
 
 @media (max-width: 900px) {
-  .floor { grid-template-columns: minmax(0, 1fr) }
+  .floor { grid-template-columns: minmax(0, max(24rem, (100dvh - 12rem) * 800 / 440)) }
 }
 
 @media (max-width: 600px) {
   main { padding-inline: 0.75rem }
-  .cheering { grid-template-columns: auto 1fr; column-gap: 0.75rem }
+  .cheering { grid-template-columns: auto minmax(0, 1fr); column-gap: 0.75rem }
   #verdict { grid-column: 1 / -1; text-align: center }
 }

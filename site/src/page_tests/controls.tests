@@ -1,6 +1,6 @@
 // Starting, napping, the pace and the sound.
 import test_tabs { css, open_tab, wait }
-import ../app { charm, limbs, mood, points, start }
+import ../app { charm, limbs, mood, muted_tab, points, start }
 
 with test_tabs
 
@@ -76,4 +76,26 @@ test "the game plays with its sound on, which can be turned off and stays off" {
   tab.click("Sound")
   tab.reload()
   expect tab.attribute("Sound", "aria-pressed") == "false"
+}
+
+test "on a phone, the page fits and a tap is one cheer" {
+  tab = muted_tab()
+  tab.add_touch_screen()
+  tab.resize(each(320, 390), 700)
+  tab.visit("/")
+  expect not tab.overflows_horizontally(css("html"))
+
+  tab.tap("Wake up")
+  expect charm(tab) == "10"
+  wait(2s)
+  tab.tap("Cheer!")
+  expect points(tab) == ["+100"] and not tab.overflows_horizontally(css("html"))
+
+  tab.tap("Baby book")
+  expect not tab.overflows_horizontally(css("dialog"))
+}
+
+test "nothing breaks when someone presses things at random" {
+  set_time_limit(120s)
+  start().run_random_steps(60)
 }

@@ -14,13 +14,13 @@
 hgroup { text-align: center }
 h2, h3, h4 { font-family: var(--font-heading); font-style: italic }
 h2 { font-size: clamp(1.7rem, 5vw, 2.6rem); overflow-wrap: anywhere }
-h3 { margin: 1.25rem 0 0; border-bottom: 2px dotted #e3c9ab; color: var(--teal); font-size: 1.35rem; line-height: 1.7; break-after: avoid }
+h3 { margin: 1.75rem 0 0.9rem; border-bottom: 2px dotted #e3c9ab; color: var(--teal); font-size: 1.35rem; line-height: 1.7; break-after: avoid }
 h4 { margin: 0; font-size: 1.2rem }
 p, li { margin: 0 }
 ul { display: grid; margin-bottom: 0; padding: 0; list-style: none }
 li { break-inside: avoid }
 #totals, .blank, .facts, .photo p { color: var(--soft-ink) }
-.blank { font-size: 0.9rem }
+.blank { margin-top: 0.5rem; font-size: 0.9rem }
 
 #skills { grid-template-columns: repeat(auto-fit, minmax(8.5rem, 1fr)); gap: 1.4rem 0.9rem; padding-top: 0.5rem }
 .photo { position: relative; padding: 0.5rem 0.5rem 0.7rem; border: 2px dashed var(--line); text-align: center }

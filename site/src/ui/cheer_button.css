@@ -1,5 +1,7 @@
 .cheer {
   width: 13rem;
+  max-width: 100%;
+  padding: 0;
   height: 3.75rem;
   border: 0;
   border-radius: 2rem;
@@ -12,6 +14,7 @@
   transition: translate 60ms, box-shadow 60ms;
 }
 
+.cheer:focus-visible { outline: 3px solid var(--gold); outline-offset: 5px }
 .cheer:active { translate: 0 4px; box-shadow: 0 1px 0 #8f2a1e }
 
 .charm { display: flex; align-items: center; gap: 3px }
@@ -19,3 +22,8 @@
 .charm svg { width: 1.6rem; height: 1.5rem }
 .charm path { fill: #e9dccd; transition: fill 200ms }
 .charm .full { fill: #e2574a }
+
+@media (max-width: 600px) {
+  .cheer { width: 100% }
+  .charm svg { width: 1.25rem }
+}

@@ -9,7 +9,6 @@
 
 .far {
   --tone: color-mix(in oklab, var(--skin) 88%, #4a1c10);
-  --cloth: #62ab9f;
 }
 
 .limb { --extra: 0px; fill: var(--tone); stroke: var(--tone); stroke-width: var(--extra) }
@@ -19,6 +18,7 @@
 .shin { stroke-width: calc(29px + var(--extra)) }
 .arm { stroke-width: calc(25px + var(--extra)) }
 
+.far .onesie, .far .cloth { display: none }
 .cloth { fill: var(--cloth) }
 .onesie { fill: var(--cloth); stroke: #3f8a80; stroke-width: 2.5 }
 .stripes { fill: none; stroke: #e9f8f3; stroke-width: 8 }
@@ -30,6 +30,15 @@
 .feature { fill: none; stroke: #26140f; stroke-width: 4 }
 .eye { fill: #26140f }
 .mouth { fill: #6e1f26 }
+
+@media (prefers-reduced-motion: no-preference) {
+  :global(#baby) .blinking { animation: blink 4.3s infinite }
+}
+
+@keyframes blink {
+  95%, 100% { scale: 1 1 }
+  97.5% { scale: 1 0.1 }
+}
 
 .ghost {
   fill: none;
