@@ -1,12 +1,12 @@
-main { max-width: 86rem; margin-inline: auto; padding: 0.75rem 1.25rem 1.5rem; background: none; color: var(--ink) }
+/* The page gives up width on a short screen, so that the button stays in view under the nursery. */
+main { max-width: calc(clamp(34rem, (100dvh - 17.5rem) * 800 / 440, 62rem) + 27.75rem); margin-inline: auto; padding: 0.75rem 1.25rem 1.5rem; background: none; color: var(--ink) }
 
 header { display: flex; flex-wrap: wrap; align-items: center; justify-content: space-between; gap: 0.25rem 1rem; margin-bottom: 0.75rem }
 h1 { margin: 0; font: italic 700 clamp(1.4rem, 3vw, 2.1rem) / 1.3 var(--font-heading) }
 
-/* The nursery gives up width on a short screen, so that the button stays in view. */
 .floor {
   display: grid;
-  grid-template-columns: minmax(0, max(34rem, (100dvh - 17.5rem) * 800 / 440)) minmax(20rem, 24rem);
+  grid-template-columns: minmax(0, 1fr) clamp(20rem, 30vw, 24rem);
   justify-content: center;
   align-items: start;
   gap: 1.25rem;
@@ -18,6 +18,9 @@ h1 { margin: 0; font: italic 700 clamp(1.4rem, 3vw, 2.1rem) / 1.3 var(--font-hea
 
 @media (max-width: 900px) {
   .floor { grid-template-columns: minmax(0, max(24rem, (100dvh - 12rem) * 800 / 440)) }
+
+  /* In one column, the welcome card goes straight under the picture. */
+  .newborn .nursery > :global(:not(.stage)) { display: none }
 }
 
 @media (max-width: 600px) {

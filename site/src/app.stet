@@ -31,14 +31,18 @@ view Page() {
 
   <main class="light" style.--skin={play.profile.skin.color} on.keydown={press_space(event)}>
     <header><h1>"Those Are Your Feet"</h1><Toolbar on.open_book={open_book()}/></header>
-    <div class="floor">
+    <div class="floor" class.newborn={play.phase == :newborn}>
       <div class="nursery">
         <Stage/>
         <div class="cheering">
           <CharmMeter/>
           <CheerButton/>
           <p id="verdict" role="status">
-            {play.verdict?.words(play.name) else "Or press the space bar."}
+            if play.verdict is some(verdict) {
+              {verdict.words(play.name)}
+            } else {
+              <span class="wide-only">"Or press the space bar."</span>
+            }
           </p>
         </div>
         <Strip/>

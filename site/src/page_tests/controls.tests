@@ -85,6 +85,8 @@ test "on a phone, the page fits and a tap is one cheer" {
   tab.visit("/")
   expect not tab.overflows_horizontally(css("html"))
 
+  tab.tap("Start with a kick")
+  tab.tap("Nap")
   tab.tap("Wake up")
   expect charm(tab) == "10"
   wait(2s)

@@ -6,9 +6,6 @@ import ./habits { habit_of }
 import ./knack { Link }
 import ./skills { Skill, name_of }
 
-// A link that the baby takes less often than this is worth a cheer of its own.
-const steady_chance = 0.8
-
 pub type Verdict =
   | nothing_yet
   | worn_out
@@ -57,11 +54,11 @@ pub fn Verdict.words(self, name: Str) -> Text {
 
 // The movement's position in the chain, if it's a link that still needs cheering.
 pub fn unsteady_step(chain: [Link], movement: Movement) -> Int? {
-  chain.find_where(link => link.movement == movement and link.chance < steady_chance)
+  chain.find_where(link => link.movement == movement and not link.is_steady())
 }
 
 // The position of the chain's least likely link, unless they're all steady.
 pub fn wobbliest(chain: [Link]) -> Int? {
-  lowest = try chain.map(link => link.chance).min_by(chance => chance)
-  if lowest < steady_chance { chain.find_where(link => link.chance == lowest) } else { none }
+  weakest = try chain.min_by(link => link.chance)
+  if weakest.is_steady() { none } else { chain.find(weakest) }
 }

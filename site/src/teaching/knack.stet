@@ -6,6 +6,9 @@ import ./skills { Skill }
 // One movement, and the chance that the baby picks it when it's in that pose.
 pub data Link { movement: Movement, chance: F64 }
 
+// A link that isn't steady is worth a cheer of its own.
+pub fn Link.is_steady(self) -> Bool { @chance >= 0.8 }
+
 // The links that lead out of each pose, by the pose's index.
 fn links_by_pose(preferences: Preferences) -> List<List<Link>> {
   all_poses().map(pose => {

@@ -113,7 +113,9 @@ view MoveTable(counts: List<MoveCount>) {
   live table = data_table.table(@rows, row => row.movement, @columns)
 
   <data_table.Table table={@table} label="Movements" cards={false}/>
-  <p class="blank">"Skills and habits are counted here too. A kick, for one, is a kind of stretch."</p>
+  <p class="blank">
+    "Skills and habits are counted here too. A kick, for one, is a kind of stretch."
+  </p>
 }
 
 fn times(count: Int) -> Text { count.with_noun("time", "times") }

@@ -1,14 +1,14 @@
 /* The page sets --skin, and the other tones are mixed from it. */
 .figure {
   --tone: var(--skin);
-  --edge: color-mix(in oklab, var(--skin) 68%, #4a1c10);
+  --edge: color-mix(in oklab, var(--skin) 62%, #3a1208);
   --cloth: #7cc4b8;
   stroke-linecap: round;
   stroke-linejoin: round;
 }
 
 .far {
-  --tone: color-mix(in oklab, var(--skin) 88%, #4a1c10);
+  --tone: color-mix(in oklab, var(--skin) 86%, #3a1208);
 }
 
 .limb { --extra: 0px; fill: var(--tone); stroke: var(--tone); stroke-width: var(--extra) }
@@ -42,6 +42,7 @@
 
 .ghost {
   fill: none;
+  opacity: 0.55;
   stroke: var(--ghost);
   stroke-linecap: round;
   stroke-linejoin: round;

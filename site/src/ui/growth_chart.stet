@@ -5,7 +5,11 @@ pub view GrowthChart(book: Book) {
   <div class="growth" role="img" aria-label="When each skill was shown, and when you cheered">
     for page in book.skills.reversed() {
       <span>{page.skill.label}</span>
-      <svg id="growth-{page.skill.name}" viewBox="0 0 {book.movements} 1" preserveAspectRatio="none">
+      <svg
+        id="growth-{page.skill.name}"
+        viewBox="0 0 {book.movements} 1"
+        preserveAspectRatio="none"
+      >
         if page.learned is some(at) { <rect x={at} width={book.movements - at} height="1"/> }
         <path d={ticks(page.moments.map(at => F64(at) + 0.5))}/>
       </svg>

@@ -37,5 +37,5 @@ h3 { display: flex; align-items: baseline; justify-content: space-between; margi
 #chain li::before { content: counter(step); position: absolute; top: 1px; left: 6px; color: var(--soft-ink) }
 #chain .chance { display: block; color: var(--teal); font-size: 0.95rem }
 #chain .wobbly { border: 2px dashed var(--coral) }
-#chain .wobbly .chance { color: var(--coral) }
+#chain .unsteady { color: var(--coral) }
 #chain .now { background: #ffeeb3 }

@@ -9,7 +9,7 @@ import ./snapshot { Snapshot }
 table instruction(skill: Skill) -> Str {
   :kick     => "Cheer the moment that a lifted leg shoots out straight, like the yellow shadow."
   :flagpole => "A kick is old news. Cheer when the legs go on up to the ceiling."
-  :tuck     => "From the flagpole, the knees bend and then roll in over the tummy."
+  :tuck     => "After the flagpole, the knees bend. Cheer when they roll in over the tummy."
   :reach    => "There's something up there! Cheer when a hand goes out to the tucked legs."
   :grab     => "One stretch to go. Cheer when the toes arrive in the hand."
 }
@@ -79,7 +79,7 @@ view Chain() {
         >
           <Snapshot movement={link.movement}/>
           <span class="name">{name_of(link.movement)}</span>
-          <b class="chance">"{percent(link.chance)}%"</b>
+          <b class="chance" class.unsteady={not link.is_steady()}>"{percent(link.chance)}%"</b>
         </li>
       }
     </ol>

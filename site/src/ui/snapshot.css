@@ -1,1 +1,1 @@
-.snapshot { --ghost: #e6dccf; display: block; width: 100%; height: auto }
+.snapshot { --ghost: #d3c2ac; display: block; width: 100%; height: auto }

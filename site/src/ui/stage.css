@@ -14,7 +14,7 @@
   white-space: nowrap;
 }
 
-#baby { --ghost: #f5cf6b8c }
+#baby { --ghost: #f5c84f }
 #latest.step { background: #ffeeb3; outline: 2px dashed var(--coral) }
 #latest.wanted { background: var(--gold) }
 

@@ -7,4 +7,4 @@ button { justify-self: stretch; height: 2.9rem; font-size: 1.05rem }
 
 .skins { display: flex; gap: 0.7rem }
 .skins input { width: 2.4rem; height: 2.4rem; margin: 0; border: 0; border-radius: 50%; appearance: none; cursor: pointer }
-.skins input:checked { background-image: none; box-shadow: 0 0 0 3px var(--paper), 0 0 0 5px var(--ink) }
+.skins input:checked { box-shadow: 0 0 0 3px var(--paper), 0 0 0 5px var(--ink) }

@@ -12,8 +12,13 @@ pub view Welcome() {
       <li>
         <b>"Cheer what you like. "</b> "The last few wriggles get likelier, the latest most of all."
       </li>
-      <li><b>"Don't be late. "</b> "If the next wriggle has landed, that's the one you'll teach."</li>
-      <li><b>"Don't overdo it. "</b> "Constant cheering loses its charm. A little quiet brings it back."</li>
+      <li>
+        <b>"Don't be late. "</b> "If the next wriggle has landed, that's the one you'll teach."
+      </li>
+      <li>
+        <b>"Don't overdo it. "</b>
+        "Constant cheering loses its charm. A little quiet brings it back."
+      </li>
     </ul>
     <label>
       "Baby's name"
