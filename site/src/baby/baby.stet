@@ -51,9 +51,17 @@ pub fn Baby.make(edit self, movement: Movement) {
   }
 
   if not @was_just_cheered() { @charm = min(full_charm, @charm + charm_per_quiet_movement) }
-  is_back_and_forth = @movements.size >= 2 and looking_back(@movements, 1) == movement
-  @preferences.wear_off(movement, is_back_and_forth)
+  @preferences.wear_off(movement, is_in_circles(@movements, movement))
   @movements.push(movement)
+}
+
+// Whether the baby is going back and forth, or has made this movement already since it last lay
+// flat.
+fn is_in_circles(made: [Movement], next: Movement) -> Bool {
+  if made.size >= 2 and looking_back(made, 1) == next { return true }
+  if next.from == lying_flat { return false }
+  last_flat = made.find_last_where(movement => movement.from == lying_flat) else 0
+  made[last_flat..].has(next)
 }
 
 pub fn Baby.cheer(edit self) -> ignorable Cheer {

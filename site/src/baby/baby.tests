@@ -40,6 +40,13 @@ test "of two choices in one pose, only the later is credited" {
   expect likings(raised([:arm_in, :arm_out, :lift, none])) == [0, 70, 100]
 }
 
+test "practicing from lying flat isn't going in circles" {
+  kick = [some(Move.lift), :straighten, none]
+  expect likings(raised(kick + [:flop, :lift, :straighten]))[..2] == [69, 98]
+  expect likings(raised(kick + [:bend, :arm_in, :arm_out, :straighten]))[..2] == [70, 67]
+  expect likings(raised([:arm_in, none, :arm_out, :arm_in]))[0] == 67
+}
+
 test "cheering every movement uses up the charm, and quiet brings it back" {
   var baby = raised([:lift, none, :straighten, none, :lift, none, :bend, none, :lift, none])
   expect baby.cheers.map(it => it.points.first()) == [100, 70, 40, 10, none]

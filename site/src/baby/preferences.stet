@@ -3,6 +3,9 @@ import ./body { Move, Movement, Pose }
 
 pub type Points = Int where it >= 0
 
+// With this liking, and none for its rivals, a movement is picked about 98 times in 100.
+const plenty = 300
+
 pub type Preferences { likings: Map<Movement, Points> }
 
 pub fn Preferences.new() -> Preferences {
@@ -74,14 +77,16 @@ pub fn Preferences.reward(edit self, movement: Movement, points: Points) {
   @likings[movement] = @liking(movement) + points
 }
 
-// A favorite wears off a little each time it's used, and quickly when the baby is just going back
-// and forth. Without this, one bad habit could trap the baby for good.
-pub fn Preferences.wear_off(edit self, movement: Movement, is_back_and_forth: Bool) {
+// A favorite wears off a little each time it's used. It goes quickly if the baby is going in
+// circles, and so does whatever it has beyond plenty. Otherwise a habit could trap the baby for
+// good.
+pub fn Preferences.wear_off(edit self, movement: Movement, is_in_circles: Bool) {
   claim @liking(movement) <= old @liking(movement)
   claim every other: Movement { other == movement or @liking(other) == old @liking(other) }
 
   liking = @liking(movement)
-  @likings[movement] = liking - (if is_back_and_forth { liking / 3 } else { liking / 50 })
+  wear = if is_in_circles { liking / 3 } else { max(liking / 50, (liking - plenty) / 3) }
+  @likings[movement] = liking - wear
 }
 
 // Whether the movement has a larger share of its pose's weight than it had before.

@@ -33,11 +33,18 @@ test "rewarding one movement takes half as much from its rivals" {
   expect (preferences.liking(lift), preferences.liking(stretch)) == (60, 70)
 }
 
-test "a liking wears off slowly, unless the baby is going back and forth" {
+test "a liking wears off slowly, unless the baby is going in circles" {
   var preferences = Preferences()
   preferences.reward(lift, 100)
   preferences.wear_off(lift, false)
   expect preferences.liking(lift) == 98
   preferences.wear_off(lift, true)
   expect preferences.liking(lift) == 66
+}
+
+test "a liking far beyond plenty soon comes back down" {
+  var preferences = Preferences()
+  preferences.reward(lift, 900)
+  preferences.wear_off(lift, false)
+  expect preferences.liking(lift) == 700
 }

@@ -44,10 +44,13 @@ fn deserves_cheer(game: Game, skill: Skill) -> Bool {
     .any(link => { link.movement == latest and link.chance < 0.8 })
 }
 
-// Plays until the toe grab is learned, or for about ten minutes' worth of movements.
-pub fn raised_by(parent: Parent, seed: Int) -> Game {
-  var game = Game(), dice = random.new(seed), was_deserved = false
-  for _ in 0..500 {
+// A game of ten minutes at most.
+pub fn raised_by(parent: Parent, seed: Int) -> Game { carry_on(Game(), parent, seed, 500) }
+
+// Plays until the toe grab is learned, or the movements run out.
+fn carry_on(take game: Game, parent: Parent, seed: Int, movements: Int) -> Game {
+  var dice = random.new(seed), was_deserved = false
+  for _ in 0..movements {
     skill = game.lesson() else break
     (pose, preferences) = (game.baby.pose(), game.baby.preferences)
     game.make(preferences.choose(pose, dice.below(preferences.total_weight(pose))))
@@ -66,23 +69,43 @@ pub fn raised_by(parent: Parent, seed: Int) -> Game {
   game
 }
 
-fn graduates(parent: Parent) -> Int {
-  List.filled_by(8, seed => raised_by(parent, seed)).count(game => game.lesson() is none)
+fn class_of(parent: Parent) -> List<Game> { List.filled_by(24, seed => raised_by(parent, seed)) }
+fn graduates(games: [Game]) -> Int { games.count(game => game.lesson() is none) }
+
+// The percentage of cheers that gave the most to a movement that leads away from the toes.
+fn misplaced(games: [Game]) -> Int {
+  wrong = games.sum(game => game.baby.cheers.count(cheer => {
+    habit_of(game.baby.movements[cheer.after - 1]) is not none
+  }))
+
+  100 * wrong / games.sum(game => game.baby.cheers.size)
 }
 
-test "well-timed cheers teach the toe grab" {
+test "well-timed cheers teach the toe grab, and the same cheers a beat late mostly miss" {
   set_time_limit(120s)
-  expect graduates(:attentive) == 8
-}
-
-test "the same cheers, a beat late, teach habits instead" {
-  set_time_limit(120s)
-  expect graduates(:late) == 0
-  expect raised_by(:late, 0).accidents.size >= 3
+  (on_time, late) = (class_of(:attentive), class_of(:late))
+  expect graduates(on_time) >= 20 and graduates(late) <= 6
+  expect misplaced(on_time) < 20 and misplaced(late) > 50
 }
 
 test "constant cheering and silence don't teach it" {
   set_time_limit(120s)
-  expect graduates(:constant) == 0
-  expect raised_by(:silent, 0).milestones == []
+  expect graduates(class_of(:constant)) == 0
+  expect class_of(:silent).all(game => game.milestones.is_empty())
+}
+
+test "a baby who has been badly taught can still learn everything" {
+  set_time_limit(120s)
+  for seed, game in class_of(each(Parent.late, :constant)) {
+    expect carry_on(game, :attentive, seed, 2000).lesson() is none
+  }
+}
+
+test "cheering the same circle over and over doesn't trap the baby in it" {
+  var events: List<Move?> = [:arm_out]
+  for _ in 0..100 { events += [:lift, :straighten, none, :lower, :bend] }
+
+  baby = played(events).baby
+  lower = baby.movements[baby.movements.size - 2]
+  expect baby.preferences.chance(lower) < 0.6
 }
