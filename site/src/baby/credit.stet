@@ -11,6 +11,9 @@ const shares = [10, 7, 4, 2]
 
 // The movement that was made `back` movements before the latest one.
 pub fn looking_back(movements: [Movement], back: Int) -> Movement {
+  require 0 <= back < movements.size
+  claim result == movements.reversed()[back]
+
   movements[movements.size - 1 - back]
 }
 

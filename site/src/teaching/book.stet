@@ -37,7 +37,12 @@ pub fn write_up(game: Game) -> Book {
     if page.learned is some(at) { 0 <= at < record.size and page.skill.is_shown_by(record[at]) }
   }
 
-  // So does every habit that was taught.
+  // The growth chart has a tick for each of those movements, and none for the rest.
+  claim every page in result.skills {
+    every at in 0..record.size { page.moments.has(at) == page.skill.is_shown_by(record[at]) }
+  }
+
+  // Every habit that was taught has a page too.
   claim result.habits.size == game.accidents.size
   claim every i, page in result.habits {
     page.habit == game.accidents[i].habit
@@ -77,6 +82,8 @@ fn skill_page(game: Game, skill: Skill) -> SkillPage {
 }
 
 fn moments_of(skill: Skill, movements: [Movement]) -> List<Int> {
+  claim every at in 0..movements.size { result.has(at) == skill.is_shown_by(movements[at]) }
+
   var moments = List<Int>()
   for at, movement in movements {
     if skill.is_shown_by(movement) { moments.push(at) }
