@@ -10,6 +10,10 @@ test "the first lesson shows a newborn's odds of a kick" {
   expect tab.texts(css("#chain .name")) == ["Legs up", "Kick"]
   expect tab.texts(css("#chain .chance")) == ["25%", "20%"]
   expect tab.texts(css("#chain .wobbly .name")) == ["Kick"]
+
+  // Adding up every way to kick within four movements gives 14.4%.
+  expect tab.texts(css("#knack")) == ["14%"]
+  expect (tab.attribute(css(".filled"), "style") else "").contains("14%")
 }
 
 test "the strip and the chain show what a cheer did" {

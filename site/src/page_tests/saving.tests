@@ -39,3 +39,13 @@ test "the game goes on when nothing can be saved" {
   tab.press("space")
   expect tab.count(css("#recent li")) == 3 and points(tab).last() == "+100"
 }
+
+test "three hours of play still load, add up and go on" {
+  set_time_limit(120s)
+  tab = resume("lift straighten flop ".repeat(3000), List.filled_by(1000, i => i * 9 + 2))
+  tab.press("space")
+  wait(2s)
+  tab.click("Baby book")
+  expect tab.texts(css("#totals")) == ["9,001 wriggles and 1,000 cheers so far"]
+  expect tab.texts(css("#skills li:first-child b")) == ["3,000 times"]
+}

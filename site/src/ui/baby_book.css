@@ -22,7 +22,7 @@ li { break-inside: avoid }
 #totals, .blank, .facts, .photo p { color: var(--soft-ink) }
 .blank { margin-top: 0.5rem; font-size: 0.9rem }
 
-#skills { grid-template-columns: repeat(auto-fit, minmax(8.5rem, 1fr)); gap: 1.4rem 0.9rem; padding-top: 0.5rem }
+#skills { grid-template-columns: repeat(auto-fit, minmax(7.75rem, 1fr)); gap: 1.4rem 0.9rem; padding-top: 0.5rem }
 .photo { position: relative; padding: 0.5rem 0.5rem 0.7rem; border: 2px dashed var(--line); text-align: center }
 .photo p { font-size: 0.78rem; line-height: 1.45 }
 .photo b { color: var(--ink); font-size: 0.95rem }
