@@ -1,6 +1,6 @@
 // The baby book.
 import test_tabs { css, wait }
-import ../app { resume, start }
+import ../app { limbs, resume, start }
 
 with test_tabs
 
@@ -67,4 +67,25 @@ test "a new baby replaces the old one only after a yes" {
   expect tab.is_visible("Start with a kick") and not tab.is_visible("The Book of Pip")
   tab.reload()
   expect tab.is_visible("Start with a kick") and tab.count(css("#recent li")) == 0
+}
+
+test "a new baby doesn't finish the old one's movement" {
+  tab = resume("lift straighten", [])
+  tab.press("space")
+  wait(1350ms)
+  tab.click("Baby book")
+  tab.click("New baby")
+  tab.click("Start again")
+  tab.click("Start with a kick")
+  wait(1s)
+  expect tab.count(css("#recent li")) == 0
+  wait(1s)
+  expect tab.count(css("#recent li")) == 1
+}
+
+test "a skill's photo is of the time that it was learned" {
+  tab = resume("arm_in lift straighten flop lift straighten flop lift straighten", [6, 6])
+  tab.click("Baby book")
+  expect tab.is_visible("Learned on wriggle 9")
+  expect tab.attribute(css("#skills .learned .near .skin .arm"), "points") == limbs(tab)[0]
 }

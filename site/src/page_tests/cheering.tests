@@ -1,6 +1,6 @@
 // The cheer button, and what it credits.
 import test_tabs { css, wait }
-import ../app { charm, mood, points, resume, start }
+import ../app { charm, limbs, mood, points, resume, start }
 
 with test_tabs
 
@@ -54,4 +54,18 @@ test "a late cheer is called late, and the flop gets the most" {
   tab.press("space")
   expect tab.texts(css("#verdict")) == ["A beat late. “Flop” got more than the kick."]
   expect points(tab) == ["+40", "+70", "+100"]
+}
+
+test "a cheer for a kick that hasn't landed is too soon" {
+  // This baby is all but sure to kick next.
+  tab = resume("lift straighten flop lift", [2, 2])
+  tab.press("space")
+  wait(1350ms)
+  tab.press("space")
+  expect tab.texts(css("#verdict")) == ["Too soon! The kick hadn't landed yet."]
+}
+
+test "the strip's newest picture is the pose that the baby is in" {
+  tab = resume("arm_out lift straighten", [])
+  expect tab.attribute(css("#recent li:last-child .near .skin .shin"), "points") == limbs(tab)[1]
 }

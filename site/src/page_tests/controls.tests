@@ -54,15 +54,22 @@ test "space cheers after a click on the toolbar, but not for someone who has tab
   expect charm(tab) == "7" and mood(tab) == "asleep"
 }
 
-test "a baby who's left alone dozes off" {
+test "a baby tries everything, and dozes off a hundred movements after the last cheer" {
   set_time_limit(120s)
   tab = start()
   tab.set_frame_rate(10)
   tab.click("Wild")
+  wait(8700ms)
+  tab.press("space")
   wait(75s)
   expect tab.is_visible("Cheer!")
   wait(10s)
   expect tab.is_visible("Wake up") and mood(tab) == "asleep"
+
+  tab.click("Baby book")
+  expect tab.texts(css("#totals")) == ["110 wriggles and 1 cheer so far"]
+  counts = tab.texts(css("tbody td:nth-child(2)"))
+  expect counts.size == 7 and not counts.has("0")
 }
 
 test "the game plays with its sound on, which can be turned off and stays off" {

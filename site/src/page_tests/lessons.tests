@@ -49,3 +49,13 @@ test "an accidental habit is announced" {
   tab.press("space")
   expect tab.is_visible("New habit: The dramatic flop")
 }
+
+test "the second lesson has its own knack, and lights up the step that the baby is on" {
+  tab = resume("lift straighten flop lift straighten", [2])
+  expect tab.texts(css("#chain .name")) == ["Legs up", "Kick", "Flagpole"]
+  expect tab.texts(css("#chain .now .name")) == ["Kick"]
+
+  // The direct way is 73% × 79% × 17%, or nearly 10%, and the detours that fit add a little more.
+  knack = tab.texts(css("#knack"))[0].replace("%", "").to_int() else panic("a knack is a number")
+  expect 10 < knack < 25
+}
