@@ -1,14 +1,53 @@
-.lesson { display: grid; gap: 0.9rem; padding: 1.1rem 1.25rem; border-radius: 20px; background: var(--paper); box-shadow: var(--lift) }
+.lesson {
+  display: grid;
+  gap: 0.9rem;
+  padding: 1.1rem 1.25rem;
+  border-radius: 20px;
+  background: var(--paper);
+  box-shadow: var(--lift);
+}
+
 p, h2, h3, ol { margin: 0 }
 ol { padding: 0; list-style: none }
 h2 { font: italic 700 1.8rem / 1.15 var(--font-heading) }
-h2 small { display: block; color: var(--teal); font: 700 0.75rem / 1.8 var(--font-sans); letter-spacing: 0.08em; text-transform: uppercase }
+
+h2 small {
+  display: block;
+  color: var(--teal);
+  font: 700 0.75rem / 1.8 var(--font-sans);
+  letter-spacing: 0.08em;
+  text-transform: uppercase;
+}
+
 h2 + p { margin-top: -0.55rem }
-h3 { display: flex; align-items: baseline; justify-content: space-between; margin-bottom: 0.4rem; font: 700 0.95rem var(--font-sans) }
-.note { margin-top: 0.4rem; min-height: 2.7em; color: var(--soft-ink); font-size: 0.85rem; line-height: 1.35 }
+
+h3 {
+  display: flex;
+  align-items: baseline;
+  justify-content: space-between;
+  margin-bottom: 0.4rem;
+  font: 700 0.95rem var(--font-sans);
+}
+
+.note {
+  margin-top: 0.4rem;
+  min-height: 2.7em;
+  color: var(--soft-ink);
+  font-size: 0.85rem;
+  line-height: 1.35;
+}
+
 .note strong { color: var(--teal) }
 
-.ladder { display: grid; grid-template-columns: repeat(5, 1fr); gap: 4px; color: var(--soft-ink); font-size: 0.75rem; text-align: center }
+.ladder {
+  display: grid;
+  grid-template-columns: repeat(5, 1fr);
+  gap: 4px;
+  color: var(--soft-ink);
+  font-size: 0.75rem;
+  text-align: center;
+}
+
 .ladder li { margin: 0; padding-top: 0.2rem; border-top: 6px solid var(--line) }
 .ladder .learned { border-color: var(--teal); color: var(--teal) }
 .ladder [aria-current] { border-color: var(--gold); color: var(--ink); font-weight: 700 }
@@ -16,9 +55,21 @@ h3 { display: flex; align-items: baseline; justify-content: space-between; margi
 #knack { font: 700 1.4rem / 1 var(--font-heading) }
 .bar { position: relative; height: 0.9rem; border-radius: 1rem; background: var(--line) }
 .filled { height: 100%; border-radius: inherit; background: var(--teal); transition: width 400ms }
-.mark { position: absolute; inset-block: -4px; width: 3px; border-radius: 2px; background: var(--ink) }
 
-#chain { display: grid; grid-template-columns: repeat(4, minmax(0, 1fr)); gap: 6px; counter-reset: step }
+.mark {
+  position: absolute;
+  inset-block: -4px;
+  width: 3px;
+  border-radius: 2px;
+  background: var(--ink);
+}
+
+#chain {
+  display: grid;
+  grid-template-columns: repeat(4, minmax(0, 1fr));
+  gap: 6px;
+  counter-reset: step;
+}
 
 #chain li {
   position: relative;
@@ -34,7 +85,14 @@ h3 { display: flex; align-items: baseline; justify-content: space-between; margi
   transition: background-color 150ms;
 }
 
-#chain li::before { content: counter(step); position: absolute; top: 1px; left: 6px; color: var(--soft-ink) }
+#chain li::before {
+  content: counter(step);
+  position: absolute;
+  top: 1px;
+  left: 6px;
+  color: var(--soft-ink);
+}
+
 #chain .chance { display: block; color: var(--teal); font-size: 0.95rem }
 #chain .wobbly { border: 2px dashed var(--coral) }
 #chain .unsteady { color: var(--coral) }
