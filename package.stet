@@ -6,5 +6,6 @@ limits site
 
   // The baby never knows the goal: its folder can't call anything that does.
   only site/src/teaching/, site/src/ui/, site/src/app may use site/src/teaching/
+  only site/src/ui/, site/src/app may use site/src/ui/
 
 ui site/

@@ -31,10 +31,7 @@ pub fn Baby.new() -> Baby {
 
 pub fn Baby.pose(self) -> Pose { @movements.last()?.to() else lying_flat }
 
-// How many movements have been made since the last cheer.
-pub fn Baby.quiet_movements(self) -> Int { @movements.size - (@cheers.last()?.after else 0) }
-
-pub fn Baby.was_just_cheered(self) -> Bool { @cheers.last()?.after == @movements.size }
+fn Baby.was_just_cheered(self) -> Bool { @cheers.last()?.after == @movements.size }
 
 pub fn Baby.make(edit self, movement: Movement) {
   require movement.from == @pose()
