@@ -39,8 +39,8 @@ anything. The baby is saved in the browser, and dozes off after 100 movements wi
 ## The rules, and how they're checked
 
 **A cheer credits only movements made before it, and the most recent gets the most.**
-It's proved that a cheer raises no liking but those of the last four recorded movements, that each
-gets strictly less than the one after it, and that each one credited becomes likelier in its pose.
+It's proved that a cheer raises no liking but those of the last four recorded movements, and that
+each one credited gets strictly less than the one after it, and becomes likelier in its pose.
 The latest always gets something, unless the charm has run out. It's also proved that moving never
 raises a liking, and that four cheers with no quiet movement among them leave no charm. That the
 page records a movement when it lands, and cheers once for each press, is only tested.
