@@ -1,0 +1,44 @@
+// The verdict on a cheer, and whether it agrees with the advice that the page was giving.
+import test_tabs { BrowserTab, css }
+import ../app { resume }
+
+with test_tabs
+
+const detour = "“Arm in” got the most. It's a detour, but it's on Pip's way there."
+
+fn awake(moves: Str, cheers: [Int]) -> BrowserTab {
+  tab = resume(moves, cheers)
+  tab.press("space")
+  tab
+}
+
+fn cheer(tab: BrowserTab) -> Text {
+  tab.press("space")
+  tab.texts(css("#verdict"))[0]
+}
+
+test "a cheer for a detour that the page shows isn't a mistake, whether or not it's steady" {
+  tab = awake("arm_in lift straighten flop arm_in", [3])
+  expect tab.texts(css("#latest")) == ["☆ Step 1: Arm in"]
+  expect cheer(tab) == detour and tab.texts(css("#knack")) == ["73%"]
+
+  expect tab.texts(css("#chain .now .chance")) == ["90%"]
+  expect cheer(tab) == detour and tab.texts(css("#knack")) == ["81%"]
+}
+
+test "a cheer for a detour isn't late, even straight after a kick" {
+  tab = awake("lift straighten arm_in flop lift straighten arm_in", [2, 3, 6])
+  expect tab.texts(css("#latest")) == ["☆ Step 3: Arm in"]
+  expect cheer(tab) == detour
+}
+
+test "a movement that only this cheer puts on the way is still a mistake" {
+  tab = awake("arm_in", [])
+  expect tab.texts(css("#chain .name")) == ["Legs up", "Kick"]
+  expect cheer(tab) == "Oops. “Arm in” got the most, and it leads away from the toes."
+  expect tab.texts(css("#chain .name")).first() == "Arm in"
+}
+
+test "a step that leads toward the toes isn't called a detour" {
+  expect cheer(awake("lift", [])) == "“Legs up” got the most. It's a step toward the toes."
+}
