@@ -1,5 +1,8 @@
 // Ways to open the page and to read what it shows, for the tests in page_tests/.
 import test_tabs { BrowserTab, css, open_blank_tab }
+import ./baby/body { Move }
+import ./teaching/diary { diary_of }
+import ./teaching/game { played }
 
 // Only Chromium has sound, so tests that aren't about it run much faster with it off.
 pub fn muted_tab() -> BrowserTab {
@@ -39,4 +42,10 @@ pub fn resume(moves: Str, cheers: [Int]) -> BrowserTab {
   tab.visit("/")
   tab.set_frame_rate(20)
   tab
+}
+
+// The same, for a baby who has made whichever of these moves it could. Each `none` is a cheer.
+pub fn resume_after(events: [Move?]) -> BrowserTab {
+  diary = diary_of(played(events))
+  resume(diary.moves.map(move => move.name).join(" "), diary.cheers)
 }

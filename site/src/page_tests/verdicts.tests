@@ -1,6 +1,7 @@
 // The verdict on a cheer, and whether it agrees with the advice that the page was giving.
 import test_tabs { BrowserTab, css }
-import ../app { resume }
+import ../app { resume, resume_after }
+import ../baby/body { Move }
 
 with test_tabs
 
@@ -41,4 +42,20 @@ test "a movement that only this cheer puts on the way is still a mistake" {
 
 test "a step that leads toward the toes isn't called a detour" {
   expect cheer(awake("lift", [])) == "“Legs up” got the most. It's a step toward the toes."
+}
+
+// A cheer can put its movement on the way, so the later presses often meet a different way.
+test "every verdict agrees with the way that was showing before the press" (events: List<Move?>) {
+  set_time_limit(120s)
+  tab = resume_after(events)
+  tab.press_in("Wake up", "enter")
+  for _ in 0..3 {
+    is_on_the_way = tab.count(css("#chain .now")) > 0
+    verdict = cheer(tab)
+    if verdict.starts_with("Oops") or verdict.starts_with("A beat late") {
+      expect not is_on_the_way
+    }
+
+    if verdict.contains("detour") { expect is_on_the_way }
+  }
 }

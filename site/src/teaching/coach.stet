@@ -15,8 +15,14 @@ pub type Verdict =
   | helpful(Movement)
   | unhelpful(Movement)
 
-// Judges the cheer that has just been given. `swing` is a movement that hadn't landed yet.
-pub fn judge(game: Game, cheer: Cheer, swing: Movement?) -> Verdict {
+// Judges the cheer that has just been given. `swing` is a movement that hadn't landed yet, and
+// `shown` is the likeliest way there as the player saw it, before this cheer changed it.
+pub fn judge(game: Game, cheer: Cheer, swing: Movement?, shown: [Link]) -> Verdict {
+  spec is_on_the_way = any link in shown { link.movement == game.baby.movements.last() }
+
+  // A player who follows the page's advice is never told that it was a mistake, or late.
+  claim if is_on_the_way { result is not :unhelpful(_) | :late(_, _) }
+
   if cheer.charm == 0 { return :worn_out }
   latest = game.baby.movements.last() else return :nothing_yet
   if wanted_skill(game, cheer.after - 1) is some(skill) { return :on_time(skill) }

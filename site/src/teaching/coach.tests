@@ -1,11 +1,13 @@
 import ../baby/body { Move, from_flat }
 import ./game { played }
+import ./knack { likeliest_chain }
 
 fn verdict_after(events: [Move?], coming: Move? = none) -> Text {
   var game = played(events)
   swing = coming.map(move => Movement { from: game.baby.pose(), move })
+  shown = likeliest_chain(game.baby.preferences, game.lesson() else :grab)
   cheer = game.cheer()
-  judge(game, cheer, swing).words("Pip")
+  judge(game, cheer, swing, shown).words("Pip")
 }
 
 test "each kind of timing gets its own verdict" {

@@ -90,12 +90,13 @@ pub fn press() {
 fn cheer() {
   @unattended_movements = 0
   known_habits = @game.accidents.size
+  shown = @chain
   heard = @game.cheer()
   for accident in @game.accidents[known_habits..] {
     toasts.show("New habit: {accident.habit.title}")
   }
 
-  @verdict = judge(@game, heard, @beat.swing)
+  @verdict = judge(@game, heard, @beat.swing, shown)
   save()
   ring_out(heard)
 }
