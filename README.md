@@ -20,6 +20,11 @@ means the lesson's skill, and a dashed one means a step toward it that isn't ste
 under the rug shows where each cheer's credit went. When the baby's *knack* for a skill reaches 60%,
 the next time that it does it passes the lesson.
 
+Each cheer gets a verdict. A movement that leads away from the toes gets "Oops" or "A beat late",
+unless it's a step of the *likeliest way there* as that was shown just before the press, steady or
+not. Then it's called a detour. A cheer for a detour can still be "Too soon!", and can still teach a
+habit.
+
 The other controls set the pace and the sound, start a nap and open the book. None of them teaches
 anything. The baby is saved in the browser, and dozes off after 100 movements without a cheer.
 
@@ -57,11 +62,17 @@ the table equal a count of the record, that the table's rows add up to the total
 wriggle on which a skill was learned really shows that skill. Which movements count as each skill or
 habit is only tested, and so is the drawing of those figures on the page.
 
+**The page never calls a cheer a mistake, or late, when its latest movement was a step of the way
+that the page was showing.**
+It's proved that a step of the way that the judge is given never gets "Oops" or "A beat late", and
+is called a detour wherever it would have, and that nothing else is called one. That the page gives
+the judge the way shown just before the press is only tested, on drawn babies. So is the wording.
+
 The proofs are about calls that return, so they say nothing of a number that overflows.
 
 These are only tested too:
 
-- the knack and the likeliest chain, the verdict on each cheer, and when a lesson is passed or a
+- the knack and the likeliest chain, the rest of each verdict, and when a lesson is passed or a
   habit is noted or outgrown;
 - saving, reloading and sharing a baby between tabs;
 - that the game can be won, even after bad teaching, and that late, constant or no cheering does far

@@ -13,6 +13,7 @@ pub type Verdict =
   | early(Skill)
   | late(Skill, Movement)
   | helpful(Movement)
+  | detour(Movement)
   | unhelpful(Movement)
 
 // Judges the cheer that has just been given. `swing` is a movement that hadn't landed yet, and
@@ -23,6 +24,19 @@ pub fn judge(game: Game, cheer: Cheer, swing: Movement?, shown: [Link]) -> Verdi
   // A player who follows the page's advice is never told that it was a mistake, or late.
   claim if is_on_the_way { result is not :unhelpful(_) | :late(_, _) }
 
+  // A step that leads away from the toes is called a detour, and nothing else is. Only a lack of
+  // charm comes before that, or a skill that has landed or is about to.
+  spec is_about_a_skill = wanted_skill(game, cheer.after - 1) is not none
+    or (swing is some(next) and (game.lesson() else :grab).is_shown_by(next))
+  claim every movement: Movement {
+    (result == :detour(movement))
+      == (is_on_the_way
+        and movement == game.baby.movements.last()
+        and habit_of(movement) is not none
+        and cheer.charm > 0
+        and not is_about_a_skill)
+  }
+
   if cheer.charm == 0 { return :worn_out }
   latest = game.baby.movements.last() else return :nothing_yet
   if wanted_skill(game, cheer.after - 1) is some(skill) { return :on_time(skill) }
@@ -30,6 +44,7 @@ pub fn judge(game: Game, cheer: Cheer, swing: Movement?, shown: [Link]) -> Verdi
   lesson = game.lesson() else :grab
   if swing is some(coming) and lesson.is_shown_by(coming) { return :early(lesson) }
   if habit_of(latest) is none { return :helpful(latest) }
+  if shown.any(link => link.movement == latest) { return :detour(latest) }
   if wanted_skill(game, cheer.after - 2) is some(skill) {
     :late(skill, latest)
   } else {
@@ -53,6 +68,8 @@ pub fn Verdict.words(self, name: Str) -> Text {
     :early(skill) => "Too soon! The {skill.noun} hadn't landed yet."
     :late(skill, movement) => "A beat late. “{name_of(movement)}” got more than the {skill.noun}."
     :helpful(movement) => "“{name_of(movement)}” got the most. It's a step toward the toes."
+    :detour(movement) =>
+      "“{name_of(movement)}” got the most. It's a detour, but it's on {name}'s way there."
     :unhelpful(movement) =>
       "Oops. “{name_of(movement)}” got the most, and it leads away from the toes."
   }

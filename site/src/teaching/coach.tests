@@ -19,6 +19,22 @@ test "each kind of timing gets its own verdict" {
   expect verdict_after([:arm_in]).starts_with("Oops. “Arm in” got the most")
 }
 
+test "a detour is one movement from one pose, and doesn't excuse a cheer that's early or worn out" {
+  // This baby's way is Arm in, Legs up, Kick.
+  taught: List<Move?> = [:arm_in, :lift, :straighten, none, :flop]
+  expect verdict_after(taught + [:arm_in]).contains("It's a detour")
+  expect verdict_after(taught + [:arm_out, :arm_in]).starts_with("Oops.")
+  expect verdict_after(taught + [:arm_in, none, none, none]).starts_with("Pip has heard")
+
+  // This one's is Legs up, Arm in, Kick.
+  midway: List<Move?> = [:lift, :arm_in, :straighten, none, :flop, :lift, :arm_in]
+  expect verdict_after(midway).contains("It's a detour")
+  expect verdict_after(midway, coming: :straighten).starts_with("Too soon!")
+}
+
+expect Verdict.detour(from_flat([:straighten])[0]).words("Ada")
+  == "“Stretch” got the most. It's a detour, but it's on Ada's way there."
+
 test "a perfect cheer with no charm isn't praised" {
   expect verdict_after([:lift, :straighten, none, none, none, none]).starts_with("Pip has heard")
 }
