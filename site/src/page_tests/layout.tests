@@ -1,6 +1,6 @@
 // Where things are on the screen during play, whatever the page is saying.
 import test_tabs { BoundingBox, BrowserTab, css, wait }
-import ../app { resume }
+import ../app { muted_tab, resume }
 
 with test_tabs
 
@@ -13,6 +13,18 @@ const phones: List<Screen> = [
   Screen { width: 360, height: 640 },
   Screen { width: 390, height: 800 },
 ]
+
+// Screens from the smallest that the game has to fit, with some on each side of a change of layout.
+fn screens() -> List<Screen> {
+  var all = List<Screen>()
+  for width in [360, 480, 600, 601, 667, 768, 900, 901, 1024, 1280, 1920] {
+    for height in [375, 430, 500, 560, 640, 768, 901, 1200] {
+      if width >= 667 or height >= 640 { all.push(Screen { width, height }) }
+    }
+  }
+
+  all
+}
 
 // The height of three lines of the verdict, in pixels.
 const three_lines = 62.0
@@ -45,4 +57,77 @@ test "on a phone, a late cheer leaves the button where it was, and its notice co
   expect screen.holds(button) and tab.bounding_box("Cheer!") == button
   expect tab.is_visible("New habit: The dramatic flop")
   expect are_apart(tab, ".toast", "#latest, #cheer, .toolbar button")
+}
+
+fn expect_all_in_view(tab: BrowserTab, screen: Screen) {
+  for box in tab.bounding_boxes(css(".stage, #cheer, #verdict")) { expect screen.holds(box) }
+  expect not tab.overflows_horizontally(css("html, #verdict"))
+}
+
+// Cheers this many times, and checks on every screen that what the page says then does no harm.
+// The stage holds both the baby and the caption.
+fn expect_a_steady_page(tab: BrowserTab, presses: Int) {
+  tab.set_reduced_motion(true)
+  tab.press("space")
+  buttons = screens().map(screen => {
+    tab.resize(screen.width, screen.height)
+    tab.bounding_box("Cheer!")
+  })
+
+  for _ in 0..presses { tab.press("space") }
+
+  wait(300ms)
+  is_pip = tab.is_visible("Pip's likeliest way there")
+  notices = ".toast, #notices"
+  has_notices = not tab.texts(css(notices)).is_empty()
+  for i, screen in screens() {
+    tab.resize(screen.width, screen.height)
+    expect (screen, tab.bounding_box("Cheer!")) == (screen, buttons[i])
+    expect_all_in_view(tab, screen)
+    if is_pip {
+      expect tab.bounding_box(css("#verdict")).height <= three_lines
+    }
+
+    expect are_apart(tab, "#verdict", ".stage, #cheer, .toolbar button")
+    if has_notices {
+      for box in tab.bounding_boxes(css(notices)) { expect screen.holds(box) }
+      expect are_apart(tab, notices, ".stage, #cheer, #verdict, .toolbar button")
+    }
+  }
+}
+
+// These are the longest verdicts, and the widest name that can be typed.
+test "on every screen, the baby, the button and the verdict stay in view and in place" {
+  set_time_limit(300s)
+  (name, moves, presses, words) = each(
+    ("Pip", "lift", 1, "It's a step toward the toes."),
+    ("Pip", "lift lower", 1, "Oops. “Legs down” got the most"),
+    ("Pip", "arm_in", 2, "It's a detour"),
+    ("W".repeat(16), "arm_in", 2, "It's a detour"),
+  )
+  tab = resume(moves, [], name: name)
+  expect_a_steady_page(tab, presses)
+  expect tab.has_text(css("#verdict"), words)
+}
+
+test "on every screen, there's room for as many notices as can show at once" {
+  set_time_limit(300s)
+  tab = resume("lift straighten lift bend straighten lower bend", [])
+  is_storage_full = each(false, true)
+  tab.set_storage_full(is_storage_full)
+  expect_a_steady_page(tab, 2)
+  expect tab.count(css(".toast")) == 3
+  expect tab.has_text(css("body"), "couldn't be saved") == is_storage_full
+  if is_storage_full { expect are_apart(tab, ".toast", "#notices") }
+}
+
+test "play begins with everything in view, however far down the welcome card's button was" {
+  set_time_limit(120s)
+  screen = each(phones)
+  tab = muted_tab()
+  tab.resize(screen.width, screen.height)
+  tab.visit("/")
+  tab.click("Start with a kick")
+  wait(300ms)
+  expect_all_in_view(tab, screen)
 }
