@@ -68,6 +68,13 @@ It's proved that a step of the way that the judge is given never gets "Oops" or 
 is called a detour wherever it would have, and that nothing else is called one. That the page gives
 the judge the way shown just before the press is only tested, on drawn babies. So is the wording.
 
+**The Cheer button stays where your thumb is, whatever the page says.**
+On any screen from 360 by 640 upright or 667 by 375 sideways, play begins with the baby, the button
+and the whole verdict in view together, and a verdict about Pip takes three lines at most. Notices
+keep to the bottom right corner, where they may cover the lesson card or the strip, but not the
+baby, the caption, the button, the verdict or the toolbar. This is only tested, in Chromium, on 72
+sizes of screen.
+
 The proofs are about calls that return, so they say nothing of a number that overflows.
 
 These are only tested too:

@@ -15,11 +15,24 @@
   --gold: #f7cf62;
   --teal: #26776c;
   --lift: 0 1px 2px #46302a14, 0 8px 24px #46302a17;
+  --card-width: clamp(20rem, 30vw, 24rem);
+}
+
+@media (max-width: 730px) {
+  :root { --card-width: 18rem }
 }
 
 html, body { background: #fdf5ea; color: var(--ink) }
 
-/* On a phone, a toast at the bottom could land on the cheer button. */
-@media (max-width: 900px) {
-  .toasts { --toasts-inset: 0.5rem 0.5rem auto auto }
-}
+/* A scroll bar that came and went with a long verdict would move the cheer button. */
+html { scrollbar-gutter: stable }
+
+/* Notices keep to the bottom corner, and are no wider than the lesson card. So they lie over that
+   card when it's beside the nursery, and below the verdict when it isn't. */
+.toasts, #notices { width: var(--card-width); font-size: 0.9rem; line-height: 1.25 }
+.toasts { --toasts-inset: auto 0.5rem 0.5rem auto }
+.toast { padding-block: 0.3rem }
+
+/* This is Stet's own notice, which says when the baby can't be saved. The toasts go above it. */
+#notices { inset: auto 0.5rem 0.5rem auto; margin: 0 }
+.toasts.raised { --toasts-inset: auto 0.5rem 4.25rem auto }

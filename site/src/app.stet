@@ -1,3 +1,4 @@
+import notices
 import widgets/dialog
 import widgets/toasts
 import ./ui/baby_book { BabyBook }
@@ -51,6 +52,6 @@ view Page() {
     </div>
     if @is_book_open { <BabyBook on.close={close_book()}/> }
     <dialog.ConfirmDialog/>
-    <toasts.ToastList/>
+    <toasts.ToastList class.raised={not notices.all.is_empty()}/>
   </main>
 }

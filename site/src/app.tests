@@ -34,11 +34,12 @@ pub fn charm(tab: BrowserTab) -> Text? { tab.attribute(css(".charm"), "aria-valu
 pub fn mood(tab: BrowserTab) -> Text? { tab.attribute(css("#baby .head"), "data-mood") }
 
 // Opens the page on a baby who has made these moves, and was cheered after those numbers of them.
-pub fn resume(moves: Str, cheers: [Int], name: Str = "") -> BrowserTab {
+pub fn resume(moves: Str, cheers: [Int], name: Str = "", has_touch: Bool = false) -> BrowserTab {
   names = moves.words().list().map(move => "\"{move}\"").join(",")
   times = cheers.map(after => "{after}").join(",")
   diary = `{"moves":[` + names + `],"cheers":[` + times + "]}"
   tab = muted_tab()
+  if has_touch { tab.add_touch_screen() }
   tab.store(:local, "baby", `{"profile":{"typed_name":"` + name + `"},"diary":` + diary + "}")
   tab.visit("/")
   tab.set_frame_rate(20)

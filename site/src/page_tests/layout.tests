@@ -96,23 +96,24 @@ fn expect_a_steady_page(tab: BrowserTab, presses: Int) {
   }
 }
 
-// These are the longest verdicts, and the widest name that can be typed.
+// These are the longest verdicts, and the widest name that can be typed. A touch screen has a
+// taller toolbar, which leaves them less room.
 test "on every screen, the baby, the button and the verdict stay in view and in place" {
-  set_time_limit(300s)
+  set_time_limit(600s)
   (name, moves, presses, words) = each(
     ("Pip", "lift", 1, "It's a step toward the toes."),
     ("Pip", "lift lower", 1, "Oops. “Legs down” got the most"),
     ("Pip", "arm_in", 2, "It's a detour"),
     ("W".repeat(16), "arm_in", 2, "It's a detour"),
   )
-  tab = resume(moves, [], name: name)
+  tab = resume(moves, [], name: name, has_touch: true)
   expect_a_steady_page(tab, presses)
   expect tab.has_text(css("#verdict"), words)
 }
 
 test "on every screen, there's room for as many notices as can show at once" {
-  set_time_limit(300s)
-  tab = resume("lift straighten lift bend straighten lower bend", [])
+  set_time_limit(600s)
+  tab = resume("lift straighten lift bend straighten lower bend", [], has_touch: true)
   is_storage_full = each(false, true)
   tab.set_storage_full(is_storage_full)
   expect_a_steady_page(tab, 2)

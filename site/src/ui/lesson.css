@@ -46,6 +46,7 @@ h3 {
   color: var(--soft-ink);
   font-size: 0.75rem;
   text-align: center;
+  white-space: nowrap;
 }
 
 .ladder li { margin: 0; padding-top: 0.2rem; border-top: 6px solid var(--line) }

@@ -32,7 +32,7 @@ li.cheered { border-color: var(--coral) }
 
 .cheered .points { background: var(--coral); color: white }
 
-@media (max-width: 600px) {
+@media (max-width: 600px), (max-height: 480px), (max-width: 900px) and (max-height: 760px) {
   .strip { --slots: 4; min-height: 4.5rem }
   li:nth-last-child(n + 5) { display: none }
 }

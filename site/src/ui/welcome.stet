@@ -2,8 +2,14 @@
 import ./play
 import ./profile { Skin }
 
+// On a phone, the player has had to scroll away from the baby to get to this card's button.
+fn begin() {
+  play.wake()
+  Window.scroll("html", 0, 0)
+}
+
 pub view Welcome() {
-  <form class="welcome" on.submit={play.wake()} on.keydown={event.stop_propagation()}>
+  <form class="welcome" on.submit={begin()} on.keydown={event.stop_propagation()}>
     <h2>"This baby has no idea that it has feet."</h2>
     <p>
       "It wriggles at random. All you can do is cheer, and that's enough to teach it a toe grab."
