@@ -2,7 +2,7 @@
 import test_tabs { BrowserTab, css, open_blank_tab }
 import ./baby/body { Move }
 import ./teaching/diary { diary_of }
-import ./teaching/game { played }
+import ./teaching/game { Game, played, raised_by }
 
 // Only Chromium has sound, so tests that aren't about it run much faster with it off.
 pub fn muted_tab() -> BrowserTab {
@@ -46,8 +46,13 @@ pub fn resume(moves: Str, cheers: [Int], name: Str = "", has_touch: Bool = false
   tab
 }
 
-// The same, for a baby who has made whichever of these moves it could. Each `none` is a cheer.
-pub fn resume_after(events: [Move?]) -> BrowserTab {
-  diary = diary_of(played(events))
+fn resume_game(game: Game) -> BrowserTab {
+  diary = diary_of(game)
   resume(diary.moves.map(move => move.name).join(" "), diary.cheers)
 }
+
+// Opens it on a baby who has made whichever of these moves it could. Each `none` is a cheer.
+pub fn resume_after(events: [Move?]) -> BrowserTab { resume_game(played(events)) }
+
+// Opens it on a baby who has learned all five skills.
+pub fn resume_graduate() -> BrowserTab { resume_game(raised_by(:attentive, 2)) }
