@@ -81,11 +81,12 @@ These are only tested too:
 
 - the knack and the likeliest chain, the rest of each verdict, and when a lesson is passed or a
   habit is noted or outgrown;
+- that while the book is open, a printout holds the whole book and nothing else;
 - saving, reloading and sharing a baby between tabs;
 - that the game can be won, even after bad teaching, and that late, constant or no cheering does far
   worse. Simulated parents try that on 24 seeds, and one test plays a whole game through the page.
 
-No test hears the sound or looks at a printout.
+No test hears the sound, or splits a printout into sheets.
 
 ## The code
 

@@ -36,3 +36,7 @@ html { scrollbar-gutter: stable }
 /* This is Stet's own notice, which says when the baby can't be saved. The toasts go above it. */
 #notices { inset: auto 0.5rem 0.5rem auto; margin: 0 }
 .toasts.raised { --toasts-inset: auto 0.5rem 4.25rem auto }
+
+@media print {
+  html, body { background: none; scrollbar-gutter: auto }
+}

@@ -84,3 +84,8 @@ h1 { margin: 0; font: italic 700 clamp(1.4rem, 3vw, 2.1rem) / 1.3 var(--font-hea
   .nursery { gap: 0.6rem }
   .cheering { --button-height: 3.25rem }
 }
+
+/* While the book is open, it's all that goes on paper. Stet moves its notice into the open book. */
+@media print {
+  .reading > :global(:not(.book)), .reading :global(#notices) { display: none }
+}
