@@ -20,10 +20,9 @@ means the lesson's skill, and a dashed one means a step toward it that isn't ste
 under the rug shows where each cheer's credit went. When the baby's *knack* for a skill reaches 60%,
 the next time that it does it passes the lesson.
 
-Each cheer gets a verdict. A movement that leads away from the toes gets "Oops" or "A beat late",
-unless it's a step of the *likeliest way there* as that was shown just before the press, steady or
-not. Then it's called a detour. A cheer for a detour can still be "Too soon!", and can still teach a
-habit.
+Each cheer gets a verdict. It's never "Oops" or "A beat late" if the latest movement is a step of
+the *likeliest way there*, steady or not, as that was shown just before the press. Such a step is
+called a detour instead. A cheer for one can still be "Too soon!", and can still teach a habit.
 
 The other controls set the pace and the sound, start a nap and open the book. None of them teaches
 anything. The baby is saved in the browser, and dozes off after 100 movements without a cheer.

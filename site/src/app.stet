@@ -30,7 +30,12 @@ view Page() {
     Window.focus("cheer")
   }
 
-  <main class="light" class.reading={@is_book_open} style.--skin={play.profile.skin.color} on.keydown={press_space(event)}>
+  <main
+    class="light"
+    class.reading={@is_book_open}
+    style.--skin={play.profile.skin.color}
+    on.keydown={press_space(event)}
+  >
     <header><h1>"Those Are Your Feet"</h1><Toolbar on.open_book={open_book()}/></header>
     <div class="floor" class.newborn={play.phase == :newborn}>
       <div class="nursery">
