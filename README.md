@@ -27,6 +27,23 @@ called a detour instead. A cheer for one can still be "Too soon!", and can still
 The other controls set the pace and the sound, start a nap and open the book. None of them teaches
 anything. The baby is saved in the browser, and dozes off after 100 movements without a cheer.
 
+## How the baby moves
+
+A pose is a notch for each of three joints. The arm is at the *mouth*, at the *ear*, *up* or *out*.
+The legs are *flat*, *low*, *high* or *tucked*. The knees are *bent* or *straight*. The baby starts
+out *lying flat*, with its arm at its ear, its legs flat and its knees bent. A *movement* is one of
+these moves, from one pose.
+
+| Move | What it does | When the body allows it |
+|-|-|-|
+| Arm out | takes the arm a notch outward | unless it's out |
+| Arm in | takes the arm a notch inward | unless it's at the mouth |
+| Legs up | raises the legs a notch | from flat or high with bent knees, or from low with straight ones |
+| Legs down | lowers the legs a notch | unless they're flat |
+| Bend | bends the knees | if they're straight |
+| Stretch | straightens the knees | if they're bent |
+| Flop | ends lying flat, arm and all | unless the legs are flat |
+
 ## How the baby learns
 
 - The baby has a liking for each movement in each of its 32 poses. A movement's chance is in

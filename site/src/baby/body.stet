@@ -26,6 +26,16 @@ table can_lift(hip: Hip, knee: Knee) -> Bool {
 }
 
 pub fn Pose.allows(self, move: Move) -> Bool {
+  // A move is allowed if its joint has a notch left to go, and a lift also needs the right knees.
+  claim result == match move {
+    :arm_out => Int(@arm) < 3
+    :arm_in => Int(@arm) > 0
+    :lift => Int(@hip) < 3 and (@knee == :straight) == (@hip == :low)
+    :lower | :flop => Int(@hip) > 0
+    :bend => @knee != :bent
+    :straighten => @knee != :straight
+  }
+
   match move {
     :arm_out => @arm != :out
     :arm_in => @arm != :mouth
@@ -40,11 +50,32 @@ pub fn Pose.allows(self, move: Move) -> Bool {
 pub data Movement { from: Pose, move: Move } where from.allows(move)
 
 pub fn Pose.movements(self) -> List<Movement> {
+  claim every movement: Movement { result.has(movement) == (movement.from == self) }
+
+  // The baby is never stuck, and never left without a choice.
+  claim result.size >= 2
+
   Move.all.filter_map(move => if @allows(move) { Movement { from: self, move } } else { none })
 }
 
 pub fn Movement.to(self) -> Pose {
   claim result != @from
+
+  // A flop ends lying flat, and any other move takes one joint one notch.
+  spec notches = (
+    Int(result.arm) - Int(@from.arm),
+    Int(result.hip) - Int(@from.hip),
+    Int(result.knee) - Int(@from.knee),
+  )
+  claim match @move {
+    :arm_out => notches == (1, 0, 0)
+    :arm_in => notches == (-1, 0, 0)
+    :lift => notches == (0, 1, 0)
+    :lower => notches == (0, -1, 0)
+    :straighten => notches == (0, 0, 1)
+    :bend => notches == (0, 0, -1)
+    :flop => result == Pose { arm: :ear, hip: :flat, knee: :bent }
+  }
 
   match @move {
     :arm_out => Pose { ..@from, arm: further_out(@from.arm) }
