@@ -57,6 +57,38 @@ these moves, from one pose.
 - A liking wears off by 2% each time it's used. A third goes if the baby is going in circles, and so
   does a third of whatever is over 300. That lets bad habits be outgrown.
 
+## Skills and habits
+
+| Skill | The movements that show it | Within |
+|-|-|-|
+| Kick | Stretch with the legs off the rug, unless that's a toe grab | 4 |
+| Flagpole | Legs up, from low to high | 6 |
+| Tuck | Legs up, from high to tucked | 10 |
+| Reach | whichever of Arm out and Legs up brings an arm that's out and tucked legs together | 16 |
+| Toe grab | whichever of Arm out and Stretch ends with the arm out, and the legs tucked and straight | 20 |
+
+One movement can be both a tuck and a reach, or both a reach and a toe grab. The *knack* for a skill
+is the chance of showing it within that many movements of lying flat, if the likings stay as they
+are. The lessons come in this order. One is passed by the first movement that shows its skill while
+the knack is at least 60%, and a movement passes one lesson at most.
+
+| Habit | The movements that count as it |
+|-|-|
+| The thumb break | Arm in, from the ear |
+| The important call | Arm in, from up |
+| The royal wave | Arm in, from out |
+| The plank | Stretch, with the legs flat |
+| The can-can | Stretch, with the legs high |
+| The invisible bicycle | Bend, with the legs low |
+| The hedgehog | Bend, with the legs tucked |
+| The heel thump | Legs down, from low |
+| The drawbridge | Legs down, from high or tucked |
+| The dramatic flop | Flop |
+
+These are just the movements that get no closer to the toes. A habit goes in the book, once, when a
+cheer credits one of its movements and leaves that with a chance of at least 60%. It's "still a
+favorite" while any of its movements has such a chance, and "since outgrown" otherwise.
+
 ## The rules, and how they're checked
 
 **A cheer credits only movements made before it, and the most recent gets the most.**

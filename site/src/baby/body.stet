@@ -89,6 +89,8 @@ pub fn Movement.to(self) -> Pose {
 }
 
 pub fn all_poses() -> List<Pose> {
+  claim every pose: Pose { result.has(pose) }
+
   var poses = List<Pose>()
   for arm in Arm.all {
     for hip in Hip.all {
