@@ -50,12 +50,15 @@ these moves, from one pose.
   proportion to (100 + liking)⁴.
 - A movement counts as made once it has landed, 0.3 seconds after it starts.
 - A cheer with full charm adds 100, 70, 40 and 20 to the last four movements, latest first. The
-  other movements from those poses lose half as much. If the baby was in one pose twice, the credit
-  stops short of the earlier visit, since two choices in one pose can't both get likelier.
+  other movements from those poses lose half as much, down to 0, and every other pose is left alone.
+  If the baby was in one pose twice, the credit stops short of the earlier visit, since two choices
+  in one pose can't both get likelier.
 - Charm runs from 0 to 10, and scales the credit. A cheer costs 3, and a movement that goes by
   without one brings back 2.
-- A liking wears off by 2% each time it's used. A third goes if the baby is going in circles, and so
-  does a third of whatever is over 300. That lets bad habits be outgrown.
+- Each time a liking is used, it loses 2% or a third of whatever is over 300, whichever is more. If
+  the baby is going in circles, it loses a third instead, which lets bad habits be outgrown. Going
+  in circles is repeating the movement before last, or one made since the baby last left lying flat,
+  other than the one by which it left. Every loss is rounded down.
 
 ## Skills and habits
 

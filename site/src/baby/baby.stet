@@ -22,9 +22,14 @@ pub type Baby {
   }
   claim every cheer in @cheers { cheer.points.size <= cheer.after <= @movements.size }
 
+  // The cheers are recorded in the order that they came.
+  claim every later in 0..@cheers.size {
+    every earlier in 0..later { @cheers[earlier].after <= @cheers[later].after }
+  }
+
 pub fn Baby.new() -> Baby {
   claim every movement: Movement { result.preferences.liking(movement) == 0 }
-  claim result.movements.is_empty() and result.cheers.is_empty()
+  claim result.movements.is_empty() and result.cheers.is_empty() and result.charm == 10
 
   Baby { preferences: Preferences(), charm: full_charm, movements: [], cheers: [] }
 }
@@ -40,11 +45,24 @@ pub fn Baby.make(edit self, movement: Movement) {
   // Moving never raises a liking, so no cheer can reach a movement that comes after it.
   claim every other: Movement { @preferences.liking(other) <= old @preferences.liking(other) }
 
+  // Only the liking that was used wears off.
+  claim every other: Movement {
+    other == movement or @preferences.liking(other) == old @preferences.liking(other)
+  }
+
+  spec was = old @preferences.liking(movement)
+  claim was - @preferences.liking(movement)
+    == if is_in_circles(old @movements, movement) {
+      was / 3
+    } else {
+      max(was * 2 / 100, (was - 300) / 3)
+    }
+
   // Charm only comes back when a movement has gone by without a cheer.
-  claim if old @was_just_cheered() {
+  claim if (old @cheers).any(cheer => cheer.after == old @movements.size) {
     @charm == old @charm
   } else {
-    @charm > old @charm or @charm == full_charm
+    @charm == min(10, old @charm + 2)
   }
 
   if not @was_just_cheered() { @charm = min(full_charm, @charm + charm_per_quiet_movement) }
@@ -55,6 +73,13 @@ pub fn Baby.make(edit self, movement: Movement) {
 // Whether the baby is going back and forth, or has made this movement already since it last lay
 // flat.
 fn is_in_circles(made: [Movement], next: Movement) -> Bool {
+  spec is_back_and_forth = made.size >= 2 and made[made.size - 2] == next
+  spec is_a_repeat = any at in 0..made.size {
+    made[at] == next and every since in at..made.size { made[since].from != lying_flat }
+  }
+
+  claim result == (is_back_and_forth or is_a_repeat)
+
   if made.size >= 2 and looking_back(made, 1) == next { return true }
   if next.from == lying_flat { return false }
   last_flat = made.find_last_where(movement => movement.from == lying_flat) else 0
@@ -71,13 +96,43 @@ pub fn Baby.cheer(edit self) -> ignorable Cheer {
     result.points[back] > 0 and (back == 0 or result.points[back] < result.points[back - 1])
   }
 
+  // With full charm that's 100, 70, 40 and 20. It stops short only at a pose that it has credited.
+  claim result.points.size <= 4
+  claim every back in 0..result.points.size {
+    result.points[back] * 10 == [100, 70, 40, 20][back] * old @charm
+  }
+
+  claim if 0 < result.points.size < min(4, @movements.size) {
+    any back in 0..result.points.size {
+      looking_back(@movements, back).from == looking_back(@movements, result.points.size).from
+    }
+  }
+
   // The points go to those very movements, in the poses where they happened.
   claim every back in 0..result.points.size {
     movement = looking_back(@movements, back)
     @preferences.liking(movement) == old @preferences.liking(movement) + result.points[back]
   }
 
-  // Each of them really is likelier than it was.
+  // The other movements from those poses lose half as much.
+  claim every back in 0..result.points.size {
+    credited = looking_back(@movements, back)
+    every rival: Movement {
+      if rival.from == credited.from and rival != credited {
+        @preferences.liking(rival)
+          == max(0, old @preferences.liking(rival) - result.points[back] / 2)
+      }
+    }
+  }
+
+  // The likings of every other pose are left alone.
+  claim every other: Movement {
+    if every back in 0..result.points.size { looking_back(@movements, back).from != other.from } {
+      @preferences.liking(other) == old @preferences.liking(other)
+    }
+  }
+
+  // Each movement that's credited really is likelier than it was.
   claim every back in 0..result.points.size {
     is_likelier(@preferences, old @preferences, looking_back(@movements, back))
   }

@@ -28,11 +28,19 @@ pub fn weight_of(liking: Points) -> Int {
 
 // A move's chance in a pose is its share of that pose's total weight.
 pub fn Preferences.weight(self, pose: Pose, move: Move) -> Int {
+  // It depends on the liking alone, so no move has a head start.
+  claim if pose.allows(move) {
+    base = 100 + @liking(Movement { from: pose, move })
+    result == base * base * base * base
+  } else {
+    result == 0
+  }
+
   if pose.allows(move) { weight_of(@liking(Movement { from: pose, move })) } else { 0 }
 }
 
 pub fn Preferences.total_weight(self, pose: Pose) -> Int {
-  claim result > 0
+  claim result > 0 and result == Move.all.sum(move => @weight(pose, move))
 
   Move.all.sum(move => @weight(pose, move))
 }
@@ -64,11 +72,17 @@ pub fn Preferences.reward(edit self, movement: Movement, points: Points) {
     if other.from != movement.from {
       @liking(other) == old @liking(other)
     } else {
-      other == movement or @liking(other) <= old @liking(other)
+      other == movement or @liking(other) == max(0, old @liking(other) - points / 2)
     }
   }
 
-  for move in Move.all {
+  for done, move in Move.all {
+    invariant every other: Movement {
+      was = old @liking(other)
+      is_lowered = other.from == movement.from and other != movement and Int(other.move) < done
+      @liking(other) == if is_lowered { max(0, was - points / 2) } else { was }
+    }
+
     if move == movement.move or not movement.from.allows(move) { continue }
     rival = Movement { from: movement.from, move }
     @likings[rival] = max(0, @liking(rival) - points / 2)
@@ -81,7 +95,10 @@ pub fn Preferences.reward(edit self, movement: Movement, points: Points) {
 // circles, and so does whatever it has beyond plenty. Otherwise a habit could trap the baby for
 // good.
 pub fn Preferences.wear_off(edit self, movement: Movement, is_in_circles: Bool) {
-  claim @liking(movement) <= old @liking(movement)
+  spec was = old @liking(movement)
+  claim @liking(movement) <= was
+  claim was - @liking(movement)
+    == if is_in_circles { was / 3 } else { max(was * 2 / 100, (was - 300) / 3) }
   claim every other: Movement { other == movement or @liking(other) == old @liking(other) }
 
   liking = @liking(movement)
