@@ -1,7 +1,7 @@
 // The baby book. It keeps no totals of its own, and is counted afresh from the record.
 import ../baby/baby { Baby, Cheer }
 import ../baby/body { Move, Movement }
-import ./game { Accident, Game }
+import ./game { Accident, Game, Milestone }
 import ./habits { Habit, habit_of }
 import ./skills { Skill }
 
@@ -33,21 +33,45 @@ pub fn write_up(game: Game) -> Book {
       and page.first == record.find_where(movement => page.skill.is_shown_by(movement))
   }
 
+  // "Learned on" is there just for the lessons that were passed, and names the movement that did
+  // it.
   claim every page in result.skills {
-    if page.learned is some(at) { 0 <= at < record.size and page.skill.is_shown_by(record[at]) }
+    every at: Size {
+      (page.learned == at) == game.milestones.has(Milestone { skill: page.skill, at })
+    }
   }
 
-  // The growth chart has a tick for each of those movements, and none for the rest.
   claim every page in result.skills {
-    every at in 0..record.size { page.moments.has(at) == page.skill.is_shown_by(record[at]) }
+    if page.learned is some(at) {
+      0 <= at < record.size
+        and page.skill.is_shown_by(record[at])
+        and page.first is some(first)
+        and first <= at
+    }
   }
 
-  // Every habit that was taught has a page too.
+  // The growth chart has one tick for each of those movements and each cheer, and no others.
+  claim every page in result.skills {
+    page.moments == range_list(0, record.size).filter(at => page.skill.is_shown_by(record[at]))
+  }
+
+  claim result.cheer_moments == game.baby.cheers.map(cheer => cheer.after)
+
+  // Every habit that was taught has a page too, with a picture of the movement that taught it.
   claim result.habits.size == game.accidents.size
   claim every i, page in result.habits {
     page.habit == game.accidents[i].habit
-      and habit_of(record[page.taught]) == page.habit
+      and page.taught == game.accidents[i].at
+      and page.example == record[page.taught]
+      and habit_of(page.example) == page.habit
       and page.times == record.count(movement => habit_of(movement) == page.habit)
+  }
+
+  // It's "still a favorite" while there's a pose in which it has a chance of 60%.
+  claim every page in result.habits {
+    page.is_kept == any movement: Movement {
+      habit_of(movement) == page.habit and game.baby.preferences.chance(movement) >= 0.6
+    }
   }
 
   claim result.moves.map(row => row.move) == Move.all
@@ -82,7 +106,7 @@ fn skill_page(game: Game, skill: Skill) -> SkillPage {
 }
 
 fn moments_of(skill: Skill, movements: [Movement]) -> List<Int> {
-  claim every at in 0..movements.size { result.has(at) == skill.is_shown_by(movements[at]) }
+  claim result == range_list(0, movements.size).filter(at => skill.is_shown_by(movements[at]))
 
   var moments = List<Int>()
   for at, movement in movements {

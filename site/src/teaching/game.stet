@@ -24,11 +24,37 @@ pub type Game {
       and milestone.at < @baby.movements.size
       and milestone.skill.is_shown_by(@baby.movements[milestone.at])
   }
+  claim every i in 1..@milestones.size { @milestones[i - 1].at < @milestones[i].at }
   claim every accident in @accidents {
     accident.at < @baby.movements.size and habit_of(@baby.movements[accident.at]) == accident.habit
   }
 
-pub fn Game.new() -> Game { Game { baby: Baby(), milestones: [], accidents: [] } }
+  // No habit is noted twice.
+  claim every later in 0..@accidents.size {
+    every earlier in 0..later { @accidents[earlier].habit != @accidents[later].habit }
+  }
+
+pub fn Game.new() -> Game {
+  claim identical(result.baby, Baby())
+  claim result.milestones.is_empty() and result.accidents.is_empty()
+
+  Game { baby: Baby(), milestones: [], accidents: [] }
+}
+
+// What these would do to a baby with nobody watching it.
+spec fn after_making(baby: Baby, movement: Movement) -> Baby {
+  require movement.from == baby.pose()
+
+  var alone = baby
+  alone.make(movement)
+  alone
+}
+
+spec fn after_a_cheer(baby: Baby) -> Baby {
+  var alone = baby
+  alone.cheer()
+  alone
+}
 
 // The skill that's being taught, or none once they're all learned.
 pub fn Game.lesson(self) -> Skill? { Skill.all.get(@milestones.size) }
@@ -41,6 +67,20 @@ pub fn Game.make(edit self, movement: Movement) {
   claim every other: Movement {
     @baby.preferences.liking(other) <= old @baby.preferences.liking(other)
   }
+
+  // The lesson makes no difference to the baby.
+  claim identical(@baby, after_making(old @baby, movement))
+
+  // A lesson is passed by the first movement that shows its skill once the knack is 60%.
+  claim if Skill.all.get(old @milestones.size) is some(skill)
+      and skill.is_shown_by(movement)
+      and percent(knack(old @baby.preferences, skill)) >= 60 {
+    @milestones == old @milestones + [Milestone { skill, at: old @baby.movements.size }]
+  } else {
+    @milestones == old @milestones
+  }
+
+  claim @accidents == old @accidents
 
   passed = @lesson_passed_by(movement)
   @baby.make(movement)
@@ -57,6 +97,20 @@ fn Game.lesson_passed_by(self, movement: Movement) -> Skill? {
 
 pub fn Game.cheer(edit self) -> ignorable Cheer {
   claim @baby.movements == old @baby.movements and @baby.cheers == old @baby.cheers + [result]
+  claim identical(@baby, after_a_cheer(old @baby)) and @milestones == old @milestones
+
+  // A habit is noted when a cheer credits it and leaves its chance at 60%, and stays noted.
+  spec credited = result.after - result.points.size
+  claim @accidents[..old @accidents.size] == old @accidents
+  claim every accident in @accidents[old @accidents.size..] {
+    credited <= accident.at and @baby.preferences.chance(@baby.movements[accident.at]) >= 0.6
+  }
+
+  claim every movement in @baby.movements[credited..] {
+    if habit_of(movement) is some(habit) and @baby.preferences.chance(movement) >= 0.6 {
+      any accident in @accidents { accident.habit == habit }
+    }
+  }
 
   cheer = @baby.cheer()
   for at in cheer.after - cheer.points.size..cheer.after { @note_accident(at) }
