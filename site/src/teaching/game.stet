@@ -1,9 +1,11 @@
 // One baby's schooling. The game watches the baby and takes notes, but never steers it.
 import ../baby/baby { Baby, Cheer }
-import ../baby/body { Movement }
+import ../baby/body { Move, Movement }
 import ./habits { Habit, habit_chance, habit_of }
 import ./knack { knack, percent }
 import ./skills { Skill }
+
+part proofs/history
 
 // A skill is learned when the baby shows it while its knack is at least this percentage.
 pub const pass_mark = 60
@@ -33,6 +35,9 @@ pub type Game {
   claim every later in 0..@accidents.size {
     every earlier in 0..later { @accidents[earlier].habit != @accidents[later].habit }
   }
+
+  // All of it follows from the moves and the times of the cheers, which is all that's saved.
+  claim follows_from_record(@baby, @milestones, @accidents)
 
 pub fn Game.new() -> Game {
   claim identical(result.baby, Baby())
@@ -82,17 +87,21 @@ pub fn Game.make(edit self, movement: Movement) {
 
   claim @accidents == old @accidents
 
-  passed = @lesson_passed_by(movement)
-  @baby.make(movement)
+  watch_movement(edit @baby, edit @milestones, movement)
+}
+
+fn watch_movement(edit baby: Baby, edit milestones: List<Milestone>, movement: Movement) {
+  passed = lesson_passed_by(movement, baby, Skill.all.get(milestones.size))
+  baby.make(movement)
   if passed is some(skill) {
-    @milestones.push(Milestone { skill, at: @baby.movements.size - 1 })
+    milestones.push(Milestone { skill, at: baby.movements.size - 1 })
   }
 }
 
-fn Game.lesson_passed_by(self, movement: Movement) -> Skill? {
-  skill = try @lesson()
+fn lesson_passed_by(movement: Movement, baby: Baby, lesson: Skill?) -> Skill? {
+  skill = try lesson
   if not skill.is_shown_by(movement) { return none }
-  if percent(knack(@baby.preferences, skill)) >= pass_mark { skill } else { none }
+  if percent(knack(baby.preferences, skill)) >= pass_mark { skill } else { none }
 }
 
 pub fn Game.cheer(edit self) -> ignorable Cheer {
@@ -112,17 +121,21 @@ pub fn Game.cheer(edit self) -> ignorable Cheer {
     }
   }
 
-  cheer = @baby.cheer()
-  for at in cheer.after - cheer.points.size..cheer.after { @note_accident(at) }
+  watch_cheer(edit @baby, edit @accidents)
+}
+
+fn watch_cheer(edit baby: Baby, edit accidents: List<Accident>) -> ignorable Cheer {
+  cheer = baby.cheer()
+  for at in cheer.after - cheer.points.size..cheer.after { note_accident(edit accidents, baby, at) }
 
   cheer
 }
 
-fn Game.note_accident(edit self, at: Size) {
-  movement = @baby.movements[at]
+fn note_accident(edit accidents: List<Accident>, baby: Baby, at: Size) {
+  movement = baby.movements[at]
   habit = habit_of(movement) else return
-  is_new = @accidents.all(accident => accident.habit != habit)
-  if is_new and @baby.preferences.chance(movement) >= habit_chance {
-    @accidents.push(Accident { habit, at })
+  is_new = accidents.all(accident => accident.habit != habit)
+  if is_new and baby.preferences.chance(movement) >= habit_chance {
+    accidents.push(Accident { habit, at })
   }
 }
