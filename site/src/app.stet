@@ -1,14 +1,32 @@
 import notices
 import widgets/dialog
 import widgets/toasts
+import ./baby/baby
+import ./teaching/diary
+import ./teaching/game
 import ./ui/baby_book { BabyBook }
 import ./ui/cheer_button { CharmMeter, CheerButton }
 import ./ui/lesson { Lesson }
 import ./ui/play
+import ./ui/rhythm
 import ./ui/stage { Stage }
 import ./ui/strip { Strip }
 import ./ui/toolbar { Toolbar }
 import ./ui/welcome { Welcome }
+
+// The page can't steer the baby. These leave just one route from the dice to the record, and the
+// claims in ui/play.stet say what happens along it.
+claim never uses Random except [baby.Baby.pick]
+claim never uses baby.Baby.pick except [play.pass_time]
+claim never uses rhythm.Beat.advance except [play.pass_time]
+claim never uses game.Game.make except [play.pass_time, diary.Diary.replay]
+
+// A swing is only dropped along with its baby, for a new one or for another tab's.
+claim never uses rhythm.Beat.at_rest except [play.start_over, play.load, play.first_beat]
+
+// Nor can the page teach the baby. Only the big button and the space bar cheer it.
+claim never uses game.Game.cheer except [play.press, diary.Diary.replay]
+claim never uses play.press except [CheerButton, press_space]
 
 // Space is the big button, wherever the focus is, unless a control keeps the key for itself.
 fn press_space(event: KeyEvent) {

@@ -36,6 +36,18 @@ pub fn Baby.new() -> Baby {
 
 pub fn Baby.pose(self) -> Pose { @movements.last()?.to() else lying_flat }
 
+// The baby's next movement. The dice are rolled here, where nothing knows the lesson.
+pub fn Baby.pick(self) -> Movement {
+  // There's one roll, over the whole of the pose's weight, and the baby does what that roll says.
+  claim Random.below.calls.size == 1
+  claim every Random.below(sides) returned roll {
+    sides == @preferences.total_weight(@pose()) and result == @preferences.choose(@pose(), roll)
+  }
+
+  pose = @pose()
+  @preferences.choose(pose, Random.below(@preferences.total_weight(pose)))
+}
+
 fn Baby.was_just_cheered(self) -> Bool { @cheers.last()?.after == @movements.size }
 
 pub fn Baby.make(edit self, movement: Movement) {

@@ -88,3 +88,17 @@ test "one favorite, cheered for hours, never outgrows its number" {
 
   expect baby.preferences.chance(looking_back(baby.movements, 0)) > 0.99
 }
+
+test "the dice pick each movement about as often as its chance says" {
+  // Legs up has 16 of the 19 shares, and the other three moves have one each.
+  baby = raised([:lift, none, :flop])
+  picks = List.filled_by(19_000, _ => baby.pick().move)
+  for (move, expected) in [
+    (Move.lift, 16_000),
+    (:arm_out, 1000),
+    (:arm_in, 1000),
+    (:straighten, 1000),
+  ] {
+    expect (picks.count(it => it == move) - expected).abs() < 200
+  }
+}

@@ -2,7 +2,7 @@
 import json { Json }
 import storage
 import widgets/toasts
-import ../baby/baby { Cheer }
+import ../baby/baby { Baby, Cheer }
 import ../baby/body { Movement }
 import ../teaching/coach { Verdict, judge }
 import ../teaching/diary { Diary, diary_of }
@@ -30,7 +30,7 @@ live saved = storage.slot("baby", SavedBaby {}, on.outside_change: load())
 pub var profile = @saved.value.profile
 pub var game = saved_game()
 pub var phase = resting_phase(@game)
-pub var beat = Beat {}
+pub var beat = first_beat()
 
 // The latest cheer, for as long as it hangs in the air.
 pub var echo: Cheer? = none
@@ -43,6 +43,9 @@ pub live is_awake = @phase == :awake
 pub live goal: Skill = @game.lesson() else :grab
 pub live chain = likeliest_chain(@game.baby.preferences, @goal)
 
+// This has a name so that app.stet can tell it from code that drops a swing.
+fn first_beat() -> Beat { Beat.at_rest() }
+
 task wriggle {
   run while @is_awake
 
@@ -51,18 +54,32 @@ task wriggle {
     now = await Window.next_frame()
 
     // A hidden tab gets no frames, so a long gap counts as a short one.
-    if @beat.advance(min(now - last_frame, 100.0)) is some(movement) { land(movement) }
-    if @beat.is_over(settings.pace) { @beat = Beat { swing: next_movement() } }
+    pass_time(min(now - last_frame, 100.0))
     last_frame = now
   }
 }
 
-fn next_movement() -> Movement {
-  (pose, preferences) = (@game.baby.pose(), @game.baby.preferences)
-  preferences.choose(pose, Random.below(preferences.total_weight(pose)))
+// This file can see the lesson, so these claims leave it no way to favor the goal.
+fn pass_time(ms: F64) {
+  // The dice aren't rolled again for a better answer.
+  claim Baby.pick.calls.size <= 1
+  claim every Baby.pick(baby) returned picked {
+    identical(baby, @game.baby) and @beat.swing == picked
+  }
+
+  // What was picked is never dropped or swapped, and is what gets recorded.
+  claim before land(movement) { old @beat.swing == movement }
+  claim if old @beat.swing is some(movement) {
+    land(movement) called or (@beat.swing == movement and Baby.pick never called)
+  }
+
+  if @beat.advance(ms) is some(movement) { land(movement) }
+  if @beat.is_over(settings.pace) { @beat = Beat.begin(@game.baby) }
 }
 
 fn land(movement: Movement) {
+  claim Game.make.calls.size == 1 and Game.make(_, movement) called
+
   lesson = @game.lesson()
   @game.make(movement)
   save()
@@ -84,6 +101,8 @@ pub action celebrate(skill: Skill) {
 
 // The big button cheers a baby who's awake, and wakes one who isn't.
 pub fn press() {
+  claim Game.cheer.calls.size == if old @phase == :awake { 1 } else { 0 }
+
   if @is_awake { cheer() } else { wake() }
 }
 
@@ -145,7 +164,7 @@ fn saved_game() -> Game { @saved.value.diary.replay() else Game() }
 fn take_up(other: Game) {
   @game = other
   @phase = resting_phase(other)
-  @beat = Beat {}
+  @beat = Beat.at_rest()
   @echo = none
   @verdict = none
 }

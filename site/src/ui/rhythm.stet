@@ -1,5 +1,6 @@
 // When the baby moves. A movement takes a moment to swing into place, and is then held for the rest
 // of the beat. It only counts as made, and can only be credited, once it has landed.
+import ../baby/baby { Baby }
 import ../baby/body { Movement, Pose }
 import ./rig { Stance, stance_of }
 
@@ -11,13 +12,26 @@ pub table Pace | label: Str | beat_ms: F64 {
   wild         | "Wild"     | 800.0
 }
 
-// `elapsed_ms` is the time since the beat began.
-pub data Beat { swing: Movement? = none, elapsed_ms: F64 = 0.0 }
+// `elapsed_ms` is the time since the beat began. Other files can't set the swing, so it's always a
+// movement that a baby picked.
+pub type Beat { pub readonly swing: Movement?, elapsed_ms: F64 }
+  claim every method except [advance] { @swing == old @swing }
+
+pub fn Beat.at_rest() -> Beat {
+  claim result.swing is none
+
+  Beat { swing: none, elapsed_ms: 0.0 }
+}
+
+pub fn Beat.begin(baby: Baby) -> Beat { Beat { swing: baby.pick(), elapsed_ms: 0.0 } }
 
 pub fn Beat.is_over(self, pace: Pace) -> Bool { @swing is none and @elapsed_ms >= pace.beat_ms }
 
 // Returns the movement that landed in this time, if one did.
 pub fn Beat.advance(edit self, ms: F64) -> Movement? {
+  // A swing goes on as it was until it lands, and lands once.
+  claim if result is none { @swing == old @swing } else { result == old @swing and @swing is none }
+
   @elapsed_ms += ms
   if @elapsed_ms >= swing_ms { @swing.take() } else { none }
 }

@@ -2,7 +2,7 @@ import ../baby/body { lying_flat }
 
 test "a movement lands once, after its swing, and is held until the beat ends" {
   lift = Movement { from: lying_flat, move: :lift }
-  var beat = Beat { swing: lift }
+  var beat = Beat { swing: lift, elapsed_ms: 0.0 }
   expect beat.advance(299.0) is none
   expect beat.advance(1.0) == lift
   expect beat.advance(899.0) is none and not beat.is_over(:wriggly) and beat.is_over(:wild)
