@@ -1,5 +1,6 @@
 // The verdict on a cheer, and whether it agrees with the advice that the page was giving.
-import test_tabs { BrowserTab, css }
+import random
+import test_tabs { BrowserTab, css, wait }
 import ../app { resume, resume_after }
 import ../baby/body { Move }
 
@@ -44,18 +45,41 @@ test "a step that leads toward the toes isn't called a detour" {
   expect cheer(awake("lift", [])) == "“Legs up” got the most. It's a step toward the toes."
 }
 
+fn is_scolding(verdict: Str) -> Bool {
+  verdict.starts_with("Oops") or verdict.starts_with("A beat late")
+}
+
+// Cheers, and checks the verdict against the way that the page was showing just before.
+fn checked_cheer(tab: BrowserTab) -> Text {
+  is_on_the_way = tab.count(css("#chain .now")) > 0
+  verdict = cheer(tab)
+  if is_scolding(verdict) { expect not is_on_the_way }
+  if verdict.contains("detour") { expect is_on_the_way }
+  verdict
+}
+
 // A cheer can put its movement on the way, so the later presses often meet a different way.
 test "every verdict agrees with the way that was showing before the press" (events: List<Move?>) {
   set_time_limit(120s)
   tab = resume_after(events)
   tab.press_in("Wake up", "enter")
-  for _ in 0..3 {
-    is_on_the_way = tab.count(css("#chain .now")) > 0
-    verdict = cheer(tab)
-    if verdict.starts_with("Oops") or verdict.starts_with("A beat late") {
-      expect not is_on_the_way
-    }
+  for _ in 0..3 { _ = checked_cheer(tab) }
+}
 
-    if verdict.contains("detour") { expect is_on_the_way }
+// Between these cheers, likings wear off and lessons are passed, and both can change the way.
+test "so does every verdict for a careless parent, whose baby moves between cheers" {
+  set_time_limit(300s)
+  tab = awake("arm_in lift straighten flop", [3])
+  tab.set_frame_rate(10)
+  tab.click("Wild")
+  var dice = random.new(each(0..3)), verdicts = List<Text>(), changes_of_way = 0
+  for _ in 0..40 {
+    way = tab.texts(css("#chain .name"))
+    wait(100ms * (8 + dice.below(24)))
+    if tab.texts(css("#chain .name")) != way { changes_of_way += 1 }
+    verdicts.push(checked_cheer(tab))
   }
+
+  expect changes_of_way > 0
+  expect verdicts.any(is_scolding) and verdicts.any(verdict => verdict.contains("detour"))
 }

@@ -3,7 +3,7 @@ import ../baby/baby { Cheer }
 import ../baby/body { Movement }
 import ./game { Game }
 import ./habits { habit_of }
-import ./knack { Link }
+import ./knack { Link, likeliest_chain }
 import ./skills { Skill, name_of }
 
 pub type Verdict =
@@ -16,9 +16,49 @@ pub type Verdict =
   | detour(Movement)
   | unhelpful(Movement)
 
-// Judges the cheer that has just been given. `swing` is a movement that hadn't landed yet, and
-// `shown` is the likeliest way there as the player saw it, before this cheer changed it.
-pub fn judge(game: Game, cheer: Cheer, swing: Movement?, shown: [Link]) -> Verdict {
+// The likeliest way to the lesson's skill, which the page shows.
+pub fn way_there(game: Game) -> List<Link> {
+  likeliest_chain(game.baby.preferences, game.lesson() else :grab)
+}
+
+// `swing` is a movement that hasn't landed yet.
+pub fn cheer_and_judge(edit game: Game, swing: Movement?) -> (Cheer, Verdict) {
+  spec latest = (old game).baby.movements.last()
+  spec was_on_the_way = any link in way_there(old game) { link.movement == latest }
+
+  // The verdict goes by the way as it was before the cheer could change it.
+  claim if was_on_the_way { result.1 is not :unhelpful(_) | :late(_, _) }
+  claim if result.1 is :detour(_) { was_on_the_way }
+
+  // What a verdict says about the cheer is true.
+  spec got_the_most = if result.0.points.is_empty() { none } else { latest }
+  claim game.baby.cheers == old game.baby.cheers + [result.0]
+  claim (result.1 == :worn_out) == (old game.baby.charm == 0)
+  claim match result.1 {
+    :worn_out => got_the_most is none
+    :nothing_yet => latest is none
+    :on_time(skill) => got_the_most is some(movement) and skill.is_shown_by(movement)
+    :early(skill) => swing is some(coming) and skill.is_shown_by(coming)
+    :late(skill, movement) => got_the_most == movement
+      and game.baby.movements.get(result.0.after - 2) is some(before)
+      and skill.is_shown_by(before)
+    :helpful(movement) => got_the_most == movement and habit_of(movement) is none
+    :detour(movement) | :unhelpful(movement) =>
+      got_the_most == movement and habit_of(movement) is not none
+  }
+
+  // A cheer straight after the lesson's skill is always right on time, if there's charm left.
+  claim if got_the_most is some(movement) and (game.lesson() else :grab).is_shown_by(movement) {
+    result.1 is :on_time(_)
+  }
+
+  shown = way_there(game)
+  cheer = game.cheer()
+  (cheer, judge(game, cheer, swing, shown))
+}
+
+// Judges the cheer that has just been given. `shown` is the way there as the player saw it.
+fn judge(game: Game, cheer: Cheer, swing: Movement?, shown: [Link]) -> Verdict {
   spec is_on_the_way = any link in shown { link.movement == game.baby.movements.last() }
 
   // A player who follows the page's advice is never told that it was a mistake, or late.

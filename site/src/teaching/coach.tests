@@ -1,13 +1,10 @@
 import ../baby/body { Move, from_flat }
 import ./game { played }
-import ./knack { likeliest_chain }
 
 fn verdict_after(events: [Move?], coming: Move? = none) -> Text {
   var game = played(events)
   swing = coming.map(move => Movement { from: game.baby.pose(), move })
-  shown = likeliest_chain(game.baby.preferences, game.lesson() else :grab)
-  cheer = game.cheer()
-  judge(game, cheer, swing, shown).words("Pip")
+  cheer_and_judge(edit game, swing).1.words("Pip")
 }
 
 test "each kind of timing gets its own verdict" {

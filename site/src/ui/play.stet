@@ -4,10 +4,9 @@ import storage
 import widgets/toasts
 import ../baby/baby { Baby, Cheer }
 import ../baby/body { Movement }
-import ../teaching/coach { Verdict, judge }
+import ../teaching/coach { Verdict, cheer_and_judge, way_there }
 import ../teaching/diary { Diary, diary_of }
 import ../teaching/game { Game }
-import ../teaching/knack { likeliest_chain }
 import ../teaching/skills { Skill }
 import ./profile { Profile, Skin }
 import ./rhythm { Beat }
@@ -41,7 +40,7 @@ var unattended_movements = 0
 pub live name: Text = @profile.name()
 pub live is_awake = @phase == :awake
 pub live goal: Skill = @game.lesson() else :grab
-pub live chain = likeliest_chain(@game.baby.preferences, @goal)
+pub live chain = way_there(@game)
 
 // This has a name so that app.stet can tell it from code that drops a swing.
 fn first_beat() -> Beat { Beat.at_rest() }
@@ -109,13 +108,12 @@ pub fn press() {
 fn cheer() {
   @unattended_movements = 0
   known_habits = @game.accidents.size
-  shown = @chain
-  heard = @game.cheer()
+  (heard, judged) = cheer_and_judge(edit @game, @beat.swing)
   for accident in @game.accidents[known_habits..] {
     toasts.show("New habit: {accident.habit.title}")
   }
 
-  @verdict = judge(@game, heard, @beat.swing, shown)
+  @verdict = judged
   save()
   ring_out(heard)
 }
