@@ -7,6 +7,21 @@ pub data Glimpse { key at: Int, movement: Movement, points: Int, is_cheered: Boo
 
 // The oldest comes first.
 pub fn recent(baby: Baby, count: Size) -> List<Glimpse> {
+  claim result.size == min(count, baby.movements.size)
+  claim every i, glimpse in result {
+    glimpse.at == baby.movements.size - result.size + i
+      and glimpse.movement == baby.movements[glimpse.at]
+      and glimpse.is_cheered == baby.cheers.any(cheer => cheer.after == glimpse.at + 1)
+  }
+
+  // The points are those of all the cheers that came after the movement and reached back to it.
+  claim every glimpse in result {
+    glimpse.points == baby.cheers.sum(cheer => {
+      back = cheer.after - 1 - glimpse.at
+      if 0 <= back < cheer.points.size { cheer.points[back] } else { 0 }
+    })
+  }
+
   first = max(0, baby.movements.size - count)
   cheers = baby.cheers.filter(cheer => cheer.after > first)
   List.filled_by(baby.movements.size - first, i => Glimpse {

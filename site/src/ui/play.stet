@@ -78,6 +78,7 @@ fn pass_time(ms: F64) {
 
 fn land(movement: Movement) {
   claim Game.make.calls.size == 1 and Game.make(_, movement) called
+  claim after Game.make returned _ { save called }
 
   lesson = @game.lesson()
   @game.make(movement)
@@ -101,6 +102,7 @@ pub action celebrate(skill: Skill) {
 // The big button cheers a baby who's awake, and wakes one who isn't.
 pub fn press() {
   claim Game.cheer.calls.size == if old @phase == :awake { 1 } else { 0 }
+  claim after Game.cheer returned _ { save called }
 
   if @is_awake { cheer() } else { wake() }
 }
