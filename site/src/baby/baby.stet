@@ -1,7 +1,9 @@
 // The baby, who wriggles and is cheered. Nothing in this folder knows what the player is after.
 import ./body { Movement, Pose, lying_flat }
 import ./credit { Charm, full_charm, looking_back, share_out }
-import ./preferences { Points, Preferences, gaining_on_rivals_is_likelier, is_likelier }
+import ./preferences {
+  Points, Preferences, gaining_on_rivals_is_likelier, highest_liking, is_likelier, weights_fit,
+}
 
 const charm_per_cheer = 3
 const charm_per_quiet_movement = 2
@@ -27,6 +29,19 @@ pub type Baby {
     every earlier in 0..later { @cheers[earlier].after <= @cheers[later].after }
   }
 
+  // However long the game, no liking grows too large for the dice. That's because the last four
+  // movements always have room for all the credit that could still reach them.
+  claim @preferences.are_at_most(highest_liking)
+  claim every back in 0..min(4, @movements.size) {
+    @preferences.liking(looking_back(@movements, back)) + most_to_come(@charm, back)
+      <= highest_liking
+  }
+
+// Cheers in a row can spend all the charm, and each quiet movement is worth up to 70 points more.
+spec fn most_to_come(charm: Int, back: Int) -> Int {
+  10 * (charm + max(0, charm - 3) + max(0, charm - 6) + max(0, charm - 9)) + 70 * (3 - back)
+}
+
 pub fn Baby.new() -> Baby {
   claim every movement: Movement { result.preferences.liking(movement) == 0 }
   claim result.movements.is_empty() and result.cheers.is_empty() and result.charm == 10
@@ -44,7 +59,12 @@ pub fn Baby.pick(self) -> Movement {
     sides == @preferences.total_weight(@pose()) and result == @preferences.choose(@pose(), roll)
   }
 
+  // The baby can always move, and a browser's numbers hold the roll exactly.
+  claim never panics
+  claim before Random.below(sides) { 0 < sides < 1 << 53 }
+
   pose = @pose()
+  proof weights_fit(@preferences, pose)
   @preferences.choose(pose, Random.below(@preferences.total_weight(pose)))
 }
 

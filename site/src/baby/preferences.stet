@@ -6,6 +6,10 @@ pub type Points = Int where it >= 0
 // With this liking, and none for its rivals, a movement is picked about 98 times in 100.
 const plenty = 300
 
+// Nothing clamps a liking to this. A Baby's claims show that wear keeps it there.
+pub const highest_liking = 1600
+const heaviest = weight_of(highest_liking)
+
 pub type Preferences { likings: Map<Movement, Points> }
 
 pub fn Preferences.new() -> Preferences {
@@ -16,6 +20,10 @@ pub fn Preferences.new() -> Preferences {
 }
 
 pub fn Preferences.liking(self, movement: Movement) -> Points { @likings.get(movement) else 0 }
+
+pub spec fn Preferences.are_at_most(self, limit: Int) -> Bool {
+  every movement, _ in @likings { @liking(movement) <= limit }
+}
 
 // The fourth power lets two or three cheers make a movement dependable. With less, a chain of eight
 // would almost never hold together.
@@ -53,11 +61,16 @@ pub fn Preferences.chance(self, movement: Movement) -> F64 {
 // lands on.
 pub fn Preferences.choose(self, pose: Pose, roll: Int) -> Movement {
   require 0 <= roll < @total_weight(pose)
+  proved require @are_at_most(highest_liking)
   spec start = Move.all[..Int(result.move)].sum(move => @weight(pose, move))
   claim result.from == pose and start <= roll < start + @weight(pose, result.move)
+  claim never panics
 
+  proof weights_fit(self, pose)
   var end = 0
-  for move in Move.all {
+  for done, move in Move.all {
+    invariant 0 <= end <= done * heaviest
+
     end += @weight(pose, move)
     if roll < end { return Movement { from: pose, move } }
   }
@@ -111,6 +124,16 @@ pub spec fn is_likelier(now: Preferences, before: Preferences, movement: Movemen
   (pose, move) = (movement.from, movement.move)
   now.weight(pose, move) * before.total_weight(pose)
     > before.weight(pose, move) * now.total_weight(pose)
+}
+
+pub proof fn weights_fit(preferences: Preferences, pose: Pose) {
+  require preferences.are_at_most(highest_liking)
+  claim every move: Move {
+    not pose.allows(move) or preferences.liking(Movement { from: pose, move }) <= highest_liking
+  }
+
+  claim every move: Move { preferences.weight(pose, move) returns _ }
+  claim every move: Move { 0 <= preferences.weight(pose, move) <= heaviest }
 }
 
 proof fn weight_grows(less: Points, more: Points) {
