@@ -18,6 +18,23 @@ test "a hundred points make a movement sixteen times as likely as each other one
   expect preferences.chance(stretch) == 1.0 / 19.0
 }
 
+test "a movement's chance is the share of the rolls that pick it" (
+  rewards: List<(Move, u8)>,
+  pose: Pose,
+) {
+  var preferences = Preferences()
+  for (move, points) in rewards[..min(rewards.size, 6)] {
+    if pose.allows(move) { preferences.reward(Movement { from: pose, move }, points) }
+  }
+
+  total = preferences.total_weight(pose)
+  picked = List.filled_by(500, i => preferences.choose(pose, total * i / 500))
+  for movement in pose.movements() {
+    share = F64(picked.count(it => it == movement)) / 500.0
+    expect (share - preferences.chance(movement)).abs() <= 1.0 / 500.0
+  }
+}
+
 test "evenly spread rolls pick each move as often as its chance says" {
   var preferences = Preferences()
   preferences.reward(lift, 100)

@@ -20,6 +20,57 @@ test "the knack is the sum over every way that it could go" (events: List<Move?>
   expect (knack(preferences, :kick) - slow_knack(preferences, :kick, lying_flat, 4)).abs() < 1e-9
 }
 
+// README.md's allowance for each skill.
+const allowed = [4, 6, 10, 16, 20]
+
+// The real code works back from the skill. This works forward from lying flat, and keeps the odds
+// of being in each pose with the skill not yet shown. It returns the odds of all the ways there
+// together, and of the likeliest one.
+fn odds_going_forward(preferences: Preferences, skill: Skill) -> (F64, F64) {
+  var odds = Map<Pose, (F64, F64)>(), total = 0.0, best = 0.0
+  odds[lying_flat] = (1.0, 1.0)
+  for _ in 0..allowed[Int(skill)] {
+    var next = Map<Pose, (F64, F64)>()
+    for pose, (all_ways, best_way) in odds {
+      for movement in pose.movements() {
+        chance = preferences.chance(movement)
+        if skill.is_shown_by(movement) {
+          total += all_ways * chance
+          best = max(best, best_way * chance)
+        } else {
+          so_far = next.get(movement.to()) else (0.0, 0.0)
+          next[movement.to()] = (so_far.0 + all_ways * chance, max(so_far.1, best_way * chance))
+        }
+      }
+    }
+
+    odds = next
+  }
+
+  (total, best)
+}
+
+// Liking some of the way to the toes gives even the later skills odds that are worth comparing.
+test "every skill's knack and likeliest chain agree with working forward" (
+  events: List<Move?>,
+  points: [u8; 8],
+  skill: Skill,
+) {
+  var preferences = raised(events).preferences
+  for i, movement in from_flat(to_the_toes) { preferences.reward(movement, points[i]) }
+
+  (total, best) = odds_going_forward(preferences, skill)
+  expect (knack(preferences, skill) / total - 1.0).abs() < 1e-9
+
+  var odds = 1.0
+  for link in likeliest_chain(preferences, skill) {
+    expect link.chance == preferences.chance(link.movement)
+    odds *= link.chance
+  }
+
+  expect (odds / best - 1.0).abs() < 1e-9
+}
+
 test "a newborn sometimes kicks, and hardly ever finds its toes" {
   expect (
     knack(Preferences(), :flagpole) - slow_knack(Preferences(), :flagpole, lying_flat, 6)
