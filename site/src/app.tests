@@ -46,7 +46,7 @@ pub fn resume(moves: Str, cheers: [Int], name: Str = "", has_touch: Bool = false
   tab
 }
 
-fn resume_game(game: Game) -> BrowserTab {
+pub fn resume_game(game: Game) -> BrowserTab {
   diary = diary_of(game)
   resume(diary.moves.map(move => move.name).join(" "), diary.cheers)
 }

@@ -1,0 +1,94 @@
+// The book's figures are proved, but no claim says what a view draws. So these read it all back.
+import test_tabs { BrowserTab, css }
+import ../app { resume_game }
+import ../baby/body { Move, Movement }
+import ../teaching/book { Book, write_up }
+import ../teaching/game { Game, Parent, played, raised_by }
+import ../ui/rig { stance_of, through }
+
+with test_tabs
+
+fn times(count: Int) -> Text {
+  if count == 1 { "1 time" } else { "{count} times" }
+}
+
+// A picture has the limbs where the movement ended, and a ghost of where they began.
+fn expect_picture(tab: BrowserTab, inside: Str, movement: Movement) {
+  (from, to) = (stance_of(movement.from).skeleton(), stance_of(movement.to()).skeleton())
+  for (limb, points) in [
+    (".ghost polyline:nth-child(1)", through([from.shoulder, from.elbow, from.hand])),
+    (".ghost polyline:nth-child(2)", through([from.hip, from.knee, from.ankle])),
+    (".near .skin .arm", through([to.shoulder, to.elbow, to.hand])),
+    (".near .skin .shin", through([to.knee, to.ankle])),
+  ] {
+    expect tab.attribute(css("{inside} {limb}"), "points") == points
+  }
+}
+
+fn expect_skills(tab: BrowserTab, book: Book, record: [Movement]) {
+  expect tab.texts(css("#skills h4")) == ["Kick", "Flagpole", "Tuck", "Reach", "Toe grab"]
+  for i, page in book.skills {
+    photo = "#skills li:nth-child({i + 1})"
+    first = page.first else {
+      expect tab.texts(css("{photo} p")) == ["Not yet"]
+      continue
+    }
+
+    learned = page.learned.map(at => "Learned on wriggle {at + 1}") else "Not learned yet"
+    expect tab.texts(css("{photo} p"))
+      == [times(page.times), "First on wriggle {first + 1}", learned]
+    expect_picture(tab, photo, record[page.learned else first])
+  }
+}
+
+fn expect_habits(tab: BrowserTab, book: Book) {
+  expect tab.texts(css("#habits h4")) == book.habits.map(page => "{page.habit.title}")
+  for i, page in book.habits {
+    note = "#habits li:nth-child({i + 1})"
+    now = if page.is_kept { "still a favorite" } else { "since outgrown" }
+    expect tab.texts(css("{note} .facts"))
+      == ["{times(page.times)} in all. Picked up on wriggle {page.taught + 1}, and {now}."]
+    expect_picture(tab, note, page.example)
+  }
+}
+
+fn expect_chart(tab: BrowserTab, book: Book) {
+  for page in book.skills {
+    row = "#growth-{page.skill.name}"
+    expect tab.attribute(css(row), "viewBox") == "0 0 {book.movements} 1"
+    expect tab.attribute(css("{row} path"), "d")
+      == page.moments.map(at => "M{at}.5 0.2V0.8").join("")
+    expect tab.count(css("{row} rect")) == if page.learned is none { 0 } else { 1 }
+    if page.learned is some(at) {
+      expect tab.attribute(css("{row} rect"), "x") == "{at}"
+      expect tab.attribute(css("{row} rect"), "width") == "{book.movements - at}"
+    }
+  }
+
+  expect tab.attribute(css("#growth-cheers"), "viewBox") == "0 0 {book.movements} 1"
+  expect tab.attribute(css("#growth-cheers path"), "d")
+    == book.cheer_moments.map(after => "M{after}.0 0.2V0.8").join("")
+}
+
+fn expect_whole_book(game: Game) {
+  book = write_up(game)
+  tab = resume_game(game)
+  tab.press_in("Baby book", "enter")
+  expect tab.texts(css("#totals"))[0].words().list().filter_map(word => word.to_int())
+    == [book.movements, book.cheers]
+  expect_skills(tab, book, game.baby.movements)
+  expect_habits(tab, book)
+  if book.movements > 0 { expect_chart(tab, book) }
+  expect tab.texts(css("tbody td"))
+    == book.moves.flat_map(row => ["{row.move.label}", "{row.times}", "{row.cheers}"])
+}
+
+test "the page draws any short game's book as it was written up" (events: List<Move?>) {
+  set_time_limit(120s)
+  expect_whole_book(played(events))
+}
+
+test "and a whole childhood's, with skills learned and habits outgrown" {
+  set_time_limit(120s)
+  expect_whole_book(raised_by(each(Parent.all), each(1, 2)))
+}
