@@ -1,5 +1,6 @@
 // Keeping the baby between visits.
-import test_tabs { css, open_tab, wait }
+import random
+import test_tabs { BrowserTab, css, open_tab, wait }
 import ../app { charm, mood, points, resume, start }
 
 with test_tabs
@@ -26,6 +27,45 @@ test "two tabs share one baby, and only one of them plays at a time" {
   wait(3s)
   expect mood(first) == "asleep" and second.count(css("#recent li")) == 4
   expect first.texts(css("#recent li")) == second.texts(css("#recent li"))
+}
+
+type Step = press | nap | reload | wait_a_little | wait_a_beat
+
+fn baby_as_shown(tab: BrowserTab) -> (List<Text>, Text?) {
+  (tab.texts(css("#recent li, .lesson")), charm(tab))
+}
+
+test "whatever two tabs do by turns, they show one baby, and no cheer is lost or doubled" {
+  set_time_limit(120s)
+  tabs = [resume("lift straighten", [2]), open_tab("/")]
+  for tab in tabs { tab.set_frame_rate(10) }
+
+  // It takes two presses in a row to cheer, so those come up most.
+  steps = Step.all[..] + [Step.press, :press, :press]
+  var dice = random.new(each(0..4)), cheers = 1
+  for _ in 0..60 {
+    tab = tabs[dice.below(2)]
+    is_awake = tab.is_visible("Cheer!")
+    match steps[dice.below(steps.size)] {
+      :press => {
+        if is_awake { cheers += 1 }
+        tab.press_in(css("#cheer"), "enter")
+      }
+      :nap => if is_awake { tab.press_in("Nap", "enter") }
+      :reload => tab.reload()
+      :wait_a_little => wait(200ms)
+      :wait_a_beat => wait(1400ms)
+    }
+
+    expect baby_as_shown(tabs[0]) == baby_as_shown(tabs[1])
+    expect tabs.count(it => it.is_visible("Cheer!")) <= 1
+  }
+
+  expect cheers > 3
+  for tab in tabs {
+    tab.press_in("Baby book", "enter")
+    expect tab.texts(css("#totals"))[0].contains(" and {cheers} cheer")
+  }
 }
 
 test "a save that can't be true gives a new baby" {
