@@ -140,6 +140,11 @@ proof fn weight_grows(less: Points, more: Points) {
   claim if less < more { weight_of(less) < weight_of(more) }
 }
 
+proof fn share_grows(was: Int, rivals_were: Int, now: Int, rivals_now: Int) {
+  require 0 < was < now and 0 < rivals_now <= rivals_were
+  claim now * (was + rivals_were) > was * (now + rivals_now)
+}
+
 pub proof fn gaining_on_rivals_is_likelier(
   now: Preferences,
   before: Preferences,
@@ -168,4 +173,10 @@ pub proof fn gaining_on_rivals_is_likelier(
   rivals_now = now.total_weight(pose) - now.weight(pose, movement.move)
   rivals_before = before.total_weight(pose) - before.weight(pose, movement.move)
   prove 0 < rivals_now <= rivals_before
+  share_grows(
+    before.weight(pose, movement.move),
+    rivals_before,
+    now.weight(pose, movement.move),
+    rivals_now,
+  )
 }

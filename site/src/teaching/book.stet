@@ -85,6 +85,7 @@ pub fn write_up(game: Game) -> Book {
   // No movement is left out of the table, or counted twice.
   claim result.moves.sum(row => row.times) == result.movements
 
+  proof each_has_one_move(record)
   Book {
     movements: game.baby.movements.size,
     cheers: game.baby.cheers.size,
@@ -93,6 +94,12 @@ pub fn write_up(game: Game) -> Book {
     habits: game.accidents.map(accident => habit_page(game.baby, accident)),
     moves: Move.all.map(move => move_count(game.baby, move)),
   }
+}
+
+proof fn each_has_one_move(record: [Movement]) {
+  claim Move.all.sum(move => record.count(movement => movement.move == move)) == record.size
+
+  if record.size > 0 { each_has_one_move(record[..record.size - 1]) }
 }
 
 fn skill_page(game: Game, skill: Skill) -> SkillPage {

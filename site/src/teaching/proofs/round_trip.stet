@@ -12,8 +12,6 @@ proof fn record_could_be_true(game: Game) {
   } by {
     record_leads_to(game, made)
   }
-
-  record_leads_to(game, game.baby.movements.size)
 }
 
 proof fn record_leads_to(game: Game, made: Int) {
