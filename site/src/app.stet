@@ -19,7 +19,8 @@ import ./ui/welcome { Welcome }
 claim never uses Random except [baby.Baby.pick]
 claim never uses baby.Baby.pick except [play.pass_time]
 claim never uses rhythm.Beat.advance except [play.pass_time]
-claim never uses game.Game.make except [play.pass_time, diary.Diary.replay]
+claim never uses play.land except [play.pass_time]
+claim never uses game.Game.make except [play.land, diary.Diary.replay]
 
 // A swing is only dropped along with its baby, for a new one or for another tab's.
 claim never uses rhythm.Beat.at_rest except [play.start_over, play.load, play.first_beat]

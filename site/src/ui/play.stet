@@ -58,7 +58,7 @@ task wriggle {
   }
 }
 
-// This file can see the lesson, so these claims leave it no way to favor the goal.
+// This file can see the lesson, so these claims keep it from favoring the goal.
 fn pass_time(ms: F64) {
   // The dice aren't rolled again for a better answer.
   claim Baby.pick.calls.size <= 1
@@ -66,8 +66,12 @@ fn pass_time(ms: F64) {
     identical(baby, @game.baby) and @beat.swing == picked
   }
 
-  // What was picked is never dropped or swapped, and is what gets recorded.
-  claim before land(movement) { old @beat.swing == movement }
+  // What was picked is never dropped or swapped, and is recorded once, when it lands.
+  claim land.calls.size <= 1
+  claim before land(movement) {
+    old @beat.swing == movement and last Beat.advance returned some(_)
+  }
+
   claim if old @beat.swing is some(movement) {
     land(movement) called or (@beat.swing == movement and Baby.pick never called)
   }
