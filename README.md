@@ -97,27 +97,53 @@ favorite" while any of its movements has such a chance, and "since outgrown" oth
 **A cheer credits only movements made before it, and the most recent gets the most.**
 It's proved that a cheer raises no liking but those of the last four recorded movements, and that
 each one credited gets strictly less than the one after it, and becomes likelier in its pose.
-The latest always gets something, unless the charm has run out. It's also proved that moving never
-raises a liking, and that four cheers with no quiet movement among them leave no charm. That the
-page records a movement when it lands, and cheers once for each press, is only tested.
+The latest always gets something, unless the charm has run out. The likings of every other pose are
+left alone, and moving never raises a liking. The figures above for credit, charm and wear are
+proved exactly, and the strip's points are what the recorded cheers gave. On the page, it's proved
+that a press cheers once if the baby is awake and not at all otherwise, and the compiler refuses any
+other route to a cheer but replaying a saved one. That a movement lands after 0.3 seconds, that
+one tap or key makes one press, and how the strip is drawn, are only tested.
 
 **The baby chooses from its learned preferences, and never knows the goal.**
-It's proved that a newborn likes nothing more than anything else, that each move is picked by as
-many rolls of the dice as its weight, and that passing a lesson raises no liking. The compiler
-refuses any call from the baby's code to the code that knows the skills (see package.stet). That the
-page rolls the dice fairly is only tested, and only roughly.
+It's proved that a newborn likes nothing more than anything else, that a move's weight depends on
+its liking alone, and that each move is picked by as many rolls of the dice as its weight. The baby
+rolls the dice itself, once for each movement, and the compiler refuses any call from its code to
+the code that knows the skills (see package.stet). It's proved that the page, as time passes,
+doesn't roll again or drop or swap what was picked, and records just that. The compiler refuses any
+other route to the dice or the record (see app.stet). It's also proved that a movement or a cheer
+changes the baby just as it would with no lesson, and that no liking passes 1,600, so a roll can't
+overflow. The proofs trust Stet's random numbers to be fair. They don't cover which baby the page
+keeps from one event to the next, so it's only tested that loading or starting again is all that
+replaces it.
+
+**The body, the skills and the habits are as the tables above say.**
+It's proved which moves each pose allows, where each one leads, and which movements count as each
+skill and each habit. It's also proved that lessons are passed and habits are noted just when those
+rules say, given the knack and the chances. Working those out is only tested, on drawn babies:
+each knack and likeliest way against a separate model, and the chances against the rolls.
 
 **Every count in the baby book matches the recorded movements.**
 It's proved that the totals, each skill's count and first time, each habit's count and each row of
-the table equal a count of the record, that the table's rows add up to the total, and that the
-wriggle on which a skill was learned really shows that skill. Which movements count as each skill or
-habit is only tested, and so is the drawing of those figures on the page.
+the table equal a count of the record, and that the table's rows add up to the total. "Learned on"
+is there just for the lessons that were passed, and names the wriggle that passed each. The growth
+chart has one tick for each skill shown and each cheer, and no others. A habit's wriggle and picture
+are of the movement that taught it, and "still a favorite" follows the rule above. No proof covers
+drawing all that on the page, so tests read the whole book back, for drawn games and long ones.
+
+**A saved baby comes back as it was.**
+It's proved that playing back any game's diary gives that very game, with its likings, charm,
+credit, lessons and habits. A diary reads back the same from JSON, and is refused only if no baby
+could have done what it says. It's proved that the page calls its `save` after each movement and
+each cheer. What that puts in the browser's storage is only tested, as are reloading and sharing
+between tabs.
 
 **The page never calls a cheer a mistake, or late, when its latest movement was a step of the way
 that the page was showing.**
-It's proved that a step of the way that the judge is given never gets "Oops" or "A beat late", and
-is called a detour wherever it would have, and that nothing else is called one. That the page gives
-the judge the way shown just before the press is only tested, on drawn babies. So is the wording.
+It's proved that a step of the likeliest way, as that was just before the cheer, never gets "Oops"
+or "A beat late", and is called a detour wherever it would have, and that nothing else is called
+one. It's also proved that the skill or movement which a verdict names is the one that got the most,
+or was about to land or had just gone by, as it says. That the page shows that same way is only
+tested, on drawn babies and in play with movements between the cheers. So is the wording.
 
 **The Cheer button stays where your thumb is, whatever the page says.**
 On any screen from 360 by 640 upright or 667 by 375 sideways, play begins with the baby, the button
@@ -126,14 +152,14 @@ keep to the bottom right corner, where they may cover the lesson card or the str
 baby, the caption, the button, the verdict or the toolbar. This is only tested, in Chromium, on 72
 sizes of screen.
 
-The proofs are about calls that return, so they say nothing of a number that overflows.
+Apart from the baby's pick, which is proved never to panic, the proofs are about calls that return.
+Those about the page rely on Stet's model of pages, which is experimental. That a movement starts
+from the pose that the baby is in is checked as the page runs, each time that one is recorded.
 
 These are only tested too:
 
-- the knack and the likeliest chain, the rest of each verdict, and when a lesson is passed or a
-  habit is noted or outgrown;
+- the caption, the lesson card, the pace and dozing off;
 - that while the book is open, a printout holds the whole book and nothing else;
-- saving, reloading and sharing a baby between tabs;
 - that the game can be won, even after bad teaching, and that late, constant or no cheering does far
   worse. Simulated parents try that on 24 seeds, and one test plays a whole game through the page.
 
@@ -143,8 +169,9 @@ No test hears the sound, or splits a printout into sheets.
 
 | In site/src/ | What's there |
 |-|-|
-| baby/ | The body, the preferences, the cheer's credit and the record. It knows nothing of the goal |
+| baby/ | The body, the preferences, the dice, the cheer's credit and the record. It knows nothing of the goal |
 | teaching/ | Skills, habits, lessons, the coach's verdicts, the book's counts and the saved diary |
+| teaching/proofs/ | The working for the proof that a saved game comes back. None of it runs |
 | ui/ | The page's state (play.stet), its timing, its drawings and its views |
 | page_tests/ | Tests that use the page as a person would |
 
