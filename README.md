@@ -110,11 +110,10 @@ its liking alone, and that each move is picked by as many rolls of the dice as i
 rolls the dice itself, once for each movement, and the compiler refuses any call from its code to
 the code that knows the skills (see package.stet). It's proved that the page, as time passes,
 doesn't roll again or drop or swap what was picked, and records just that. The compiler refuses any
-other route to the dice or the record (see app.stet). It's also proved that a movement or a cheer
-changes the baby just as it would with no lesson, and that no liking passes 1,600, so a roll can't
-overflow. The proofs trust Stet's random numbers to be fair. They don't cover which baby the page
-keeps from one event to the next, so it's only tested that loading or starting again is all that
-replaces it.
+other route to the dice, or to the record but replaying a saved one (see app.stet). It's also proved
+that a movement or a cheer changes the baby just as it would with no lesson, and that no liking
+passes 1,600, so a roll can't overflow. The proofs trust Stet's random numbers to be fair. That the
+page keeps the same baby from one event to the next, until it loads or starts again, is only tested.
 
 **The body, the skills and the habits are as the tables above say.**
 It's proved which moves each pose allows, where each one leads, and which movements count as each

@@ -85,21 +85,14 @@ pub fn write_up(game: Game) -> Book {
   // No movement is left out of the table, or counted twice.
   claim result.moves.sum(row => row.times) == result.movements
 
-  proof each_has_one_move(record)
   Book {
     movements: game.baby.movements.size,
     cheers: game.baby.cheers.size,
     cheer_moments: game.baby.cheers.map(cheer => cheer.after),
     skills: Skill.all.map(skill => skill_page(game, skill)),
     habits: game.accidents.map(accident => habit_page(game.baby, accident)),
-    moves: Move.all.map(move => move_count(game.baby, move)),
+    moves: move_table(game.baby),
   }
-}
-
-proof fn each_has_one_move(record: [Movement]) {
-  claim Move.all.sum(move => record.count(movement => movement.move == move)) == record.size
-
-  if record.size > 0 { each_has_one_move(record[..record.size - 1]) }
 }
 
 fn skill_page(game: Game, skill: Skill) -> SkillPage {
@@ -131,6 +124,19 @@ fn habit_page(baby: Baby, accident: Accident) -> HabitPage {
     example: baby.movements[accident.at],
     is_kept: accident.habit.is_kept(baby.preferences),
   }
+}
+
+fn move_table(baby: Baby) -> List<MoveCount> {
+  claim result.sum(row => row.times) == baby.movements.size
+
+  proof each_has_one_move(baby.movements)
+  Move.all.map(move => move_count(baby, move))
+}
+
+proof fn each_has_one_move(record: [Movement]) {
+  claim Move.all.sum(move => record.count(movement => movement.move == move)) == record.size
+
+  if record.size > 0 { each_has_one_move(record[..record.size - 1]) }
 }
 
 fn move_count(baby: Baby, move: Move) -> MoveCount {
