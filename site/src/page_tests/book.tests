@@ -1,5 +1,5 @@
 // The baby book.
-import test_tabs { css, wait }
+import test_tabs { css, open_tab, wait }
 import ../app { limbs, resume, start }
 
 with test_tabs
@@ -67,6 +67,25 @@ test "a new baby replaces the old one only after a yes" {
   expect tab.is_visible("Start with a kick") and not tab.is_visible("The Book of Pip")
   tab.reload()
   expect tab.is_visible("Start with a kick") and tab.count(css("#recent li")) == 0
+}
+
+test "a yes to erasing one baby doesn't erase another, who was born in another tab meanwhile" {
+  asking = resume(afternoon, [2], name: "Ada")
+  other = open_tab("/")
+  for tab in [asking, other] {
+    tab.click("Baby book")
+    tab.click("New baby")
+  }
+
+  other.click("Start again")
+  other.type("Baby's name", "Bo")
+  other.click("Start with a kick")
+  wait(3s)
+
+  expect asking.is_visible("Ada's skills and baby book will be gone for good.")
+  asking.click("Start again")
+  other.reload()
+  expect other.is_visible("Bo's likeliest way there") and other.count(css("#recent li")) == 2
 }
 
 test "a new baby doesn't finish the old one's movement" {
