@@ -29,6 +29,10 @@ claim never uses rhythm.Beat.at_rest except [play.start_over, play.load, play.fi
 claim never uses game.Game.cheer except [play.press, diary.Diary.replay]
 claim never uses play.press except [CheerButton, press_space]
 
+// A baby is only replaced by a saved one, or after a yes.
+claim never uses play.take_up except [play.load, play.start_over]
+claim before play.start_over(_, _) { dialog.confirm returned true }
+
 // Space is the big button, wherever the focus is, unless a control keeps the key for itself.
 fn press_space(event: KeyEvent) {
   if event.key != " " { return }

@@ -88,6 +88,36 @@ test "a yes to erasing one baby doesn't erase another, who was born in another t
   expect other.is_visible("Bo's likeliest way there") and other.count(css("#recent li")) == 2
 }
 
+type Meanwhile = reload | set_pace | wake | move | cheer
+
+test "whatever another tab does meanwhile, a yes erases the baby just if it's as it was" {
+  asking = resume(afternoon, [2])
+  asking.press_in("Baby book", "enter")
+  asking.press_in("New baby", "enter")
+
+  other = open_tab("/")
+  meanwhile = each(Meanwhile.all)
+  if meanwhile is :wake | :move | :cheer { other.press("space") }
+  match meanwhile {
+    :reload => other.reload()
+    :set_pace => other.click("Wild")
+    :wake => wait(500ms)
+    :move => wait(2s)
+    :cheer => other.press("space")
+  }
+
+  asking.press_in("Start again", "enter")
+  other.reload()
+  other.press_in("Baby book", "enter")
+  left = match meanwhile {
+    :move => "14 wriggles and 1 cheer so far"
+    :cheer => "13 wriggles and 2 cheers so far"
+    else => "0 wriggles and 0 cheers so far"
+  }
+
+  expect other.texts(css("#totals")) == [left]
+}
+
 test "a new baby doesn't finish the old one's movement" {
   tab = resume("lift straighten", [])
   tab.press("space")

@@ -14,10 +14,11 @@ pub view BabyBook(on.close) {
   action start_over() {
     skip if running
 
+    (profile, game) = (play.profile, play.game)
     question = "Start again with a new baby?"
     detail = "{play.name}'s skills and baby book will be gone for good."
     if await dialog.confirm(question, detail: detail, accept: "Start again", is_destructive: true) {
-      play.start_over()
+      play.start_over(profile, game)
       await on.close()
     }
   }

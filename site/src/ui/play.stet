@@ -148,7 +148,11 @@ pub fn nap() {
 pub fn rename(typed_name: Str) { @profile.typed_name = typed_name }
 pub fn choose_skin(skin: Skin) { @profile.skin = skin }
 
-pub fn start_over() {
+// Erases the baby, who has to be just as it was when the player was asked.
+pub fn start_over(asked_about: Profile, as_it_was: Game) {
+  spec is_as_it_was = asked_about == old @profile and as_it_was == old @game
+  claim (take_up called) == is_as_it_was and (save called) == is_as_it_was
+
   @profile = Profile { skin: @profile.skin }
   take_up(Game())
   save()
