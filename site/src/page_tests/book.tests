@@ -84,6 +84,7 @@ test "a yes to erasing one baby doesn't erase another, who was born in another t
 
   expect asking.is_visible("Ada's skills and baby book will be gone for good.")
   asking.click("Start again")
+  expect asking.is_visible("Nothing was erased. The baby has changed in another tab.")
   other.reload()
   expect other.is_visible("Bo's likeliest way there") and other.count(css("#recent li")) == 2
 }

@@ -148,10 +148,14 @@ pub fn nap() {
 pub fn rename(typed_name: Str) { @profile.typed_name = typed_name }
 pub fn choose_skin(skin: Skin) { @profile.skin = skin }
 
-// Erases the baby, who has to be just as it was when the player was asked.
+// Erases the baby, unless another tab has changed it since the player was asked.
 pub fn start_over(asked_about: Profile, as_it_was: Game) {
   spec is_as_it_was = asked_about == old @profile and as_it_was == old @game
   claim (take_up called) == is_as_it_was and (save called) == is_as_it_was
+
+  if asked_about != @profile or as_it_was != @game {
+    return toasts.show("Nothing was erased. The baby has changed in another tab.", kind: :warning)
+  }
 
   @profile = Profile { skin: @profile.skin }
   take_up(Game())
