@@ -72,6 +72,14 @@ test "a save that can't be true gives a new baby" {
   expect resume(each("lift lift", "somersault"), []).is_visible("Start with a kick")
 }
 
+test "a save that can't be true is set aside, and isn't overwritten" {
+  tab = resume("lift straighten lift lift", [2], name: "Ada")
+  text = tab.stored(:local, "baby")
+  tab.click("Start with a kick")
+  wait(2s)
+  expect tab.stored(:local, "baby.unread") == text
+}
+
 test "the game goes on when nothing can be saved" {
   tab = start()
   tab.set_storage_full(true)
