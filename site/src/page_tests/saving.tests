@@ -2,6 +2,9 @@
 import random
 import test_tabs { BrowserTab, css, open_tab, wait }
 import ../app { charm, mood, points, resume, start }
+import ../baby/body { Move }
+import ../teaching/diary { diary_of }
+import ../teaching/game { played }
 
 with test_tabs
 
@@ -78,6 +81,31 @@ test "a save that can't be true is set aside, and isn't overwritten" {
   tab.click("Start with a kick")
   wait(2s)
   expect tab.stored(:local, "baby.unread") == text
+}
+
+test "any diary, damaged or not, either comes back whole or is set aside" (
+  events: List<Move?>,
+  stray_move: Move?,
+  stray_cheer: i8?,
+  at: u8,
+) {
+  set_time_limit(120s)
+  diary = diary_of(played(events))
+  var moves = copy diary.moves, cheers = copy diary.cheers
+  if stray_move is some(move) { moves.insert(Int(at) % (moves.size + 1), move) }
+  if stray_cheer is some(after) { cheers.insert(Int(at) % (cheers.size + 1), after) }
+
+  tab = resume(moves.map(move => move.name).join(" "), cheers)
+  text = tab.stored(:local, "baby")
+  tab.press_in("Wake up", "enter")
+  tab.reload()
+  tab.press_in("Baby book", "enter")
+  totals = tab.texts(css("#totals"))[0].words().list().filter_map(word => word.to_int())
+  if totals == [moves.size, cheers.size] {
+    expect tab.stored(:local, "baby.unread") is none
+  } else {
+    expect totals == [0, 0] and tab.stored(:local, "baby.unread") == text
+  }
 }
 
 test "the game goes on when nothing can be saved" {

@@ -171,7 +171,12 @@ fn load() {
   take_up(saved_game())
 }
 
-fn saved_game() -> Game { @saved.value.diary.replay() else Game() }
+fn saved_game() -> Game {
+  // Any other game would overwrite this diary at its first save.
+  claim diary_of(result) == @saved.value.diary
+
+  @saved.value.diary.replay() else Game()
+}
 
 fn take_up(other: Game) {
   @game = other
