@@ -44,6 +44,37 @@ pub proof fn diary_survives_as_text(diary: Diary) {
   claim json.try_decode<Diary>(json.encode(diary)) == diary
 }
 
+// This is far quicker than trying, since it works out no likings.
+pub fn Diary.can_be_replayed(self) -> Bool {
+  claim result == @could_be_true()
+
+  var pose = lying_flat
+  for done, move in @moves {
+    invariant pose_after(@moves[..done]) == pose
+    invariant every made in 0..=done { pose_after(@moves[..made]) is not none }
+
+    if not pose.allows(move) {
+      prove pose_after(@moves[..done + 1]) is none
+      return false
+    }
+
+    pose = Movement { from: pose, move }.to()
+  }
+
+  var made = 0
+  for done, after in @cheers {
+    invariant made == if done == 0 { 0 } else { @cheers[done - 1] }
+    invariant every i in 0..done {
+      0 <= @cheers[i] <= @moves.size and (i == 0 or @cheers[i - 1] <= @cheers[i])
+    }
+
+    if not made <= after <= @moves.size { return false }
+    made = after
+  }
+
+  true
+}
+
 // Returns none if no baby could have done what the diary says.
 pub fn Diary.replay(self) -> Game? {
   claim (result is not none) == @could_be_true()

@@ -23,8 +23,14 @@ pub type Phase = newborn | awake | napping
 data SavedBaby { profile: Profile = Profile {}, diary: Diary = Diary {}, saves: Int = 0 }
 SavedBaby is Json
 
+// The slot sets aside a save that this refuses, so a new baby doesn't overwrite it.
+fn read_saved(text: Str) -> SavedBaby? {
+  found = try json.try_decode<SavedBaby>(text)
+  if found.diary.can_be_replayed() { found } else { none }
+}
+
 // When another tab plays with the baby, this one follows along and stays out of the way.
-live saved = storage.slot("baby", SavedBaby {}, on.outside_change: load())
+live saved = storage.slot("baby", SavedBaby {}, from_text: read_saved, on.outside_change: load())
 
 pub var profile = @saved.value.profile
 pub var game = saved_game()
@@ -175,7 +181,7 @@ fn saved_game() -> Game {
   // Any other game would overwrite this diary at its first save.
   claim diary_of(result) == @saved.value.diary
 
-  @saved.value.diary.replay() else Game()
+  @saved.value.diary.replay() else panic("read_saved lets no impossible diary in")
 }
 
 fn take_up(other: Game) {
