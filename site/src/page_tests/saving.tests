@@ -22,6 +22,17 @@ test "a reload finds the same baby, napping" {
   expect tab.attribute("Wild", "aria-pressed") == "true"
 }
 
+test "a newborn keeps its name and its skin tone through a reload" {
+  tab = open_tab("/")
+  tab.type("Baby's name", "Ada")
+  tab.reload()
+  expect tab.value("Baby's name") == "Ada"
+
+  tab.click("Deep")
+  tab.reload()
+  expect tab.is_checked("Deep")
+}
+
 test "two tabs share one baby, and only one of them plays at a time" {
   first = start()
   wait(3s)
