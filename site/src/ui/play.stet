@@ -154,8 +154,15 @@ pub fn nap() {
   @verdict = none
 }
 
-pub fn rename(typed_name: Str) { @profile.typed_name = typed_name }
-pub fn choose_skin(skin: Skin) { @profile.skin = skin }
+pub fn rename(typed_name: Str) {
+  @profile.typed_name = typed_name
+  save()
+}
+
+pub fn choose_skin(skin: Skin) {
+  @profile.skin = skin
+  save()
+}
 
 // Erases the baby, unless another tab has changed it since the player was asked.
 pub fn start_over(asked_about: Profile, as_it_was: Game) {
