@@ -1,6 +1,6 @@
 // Using the page with only a keyboard, where the space bar is also the big button.
-import test_tabs { css }
-import ../app { charm, resume }
+import test_tabs { BrowserTab, css }
+import ../app { charm, resume, resume_graduate }
 
 with test_tabs
 
@@ -12,4 +12,46 @@ test "space on a notice's button dismisses it, and isn't a cheer" {
 
   tab.press_in("Dismiss", "space")
   expect charm(tab) == "7" and not tab.is_visible("New habit: The dramatic flop")
+}
+
+type Scene = newborn | new_habit | graduate
+
+fn open_on(scene: Scene) -> BrowserTab {
+  tab = match scene {
+    :newborn => resume("", [])
+    :new_habit => resume("lift flop", [])
+    :graduate => resume_graduate()
+  }
+
+  tab.focus(css("#cheer"))
+  if scene != :newborn {
+    for _ in 0..2 { tab.press("space") }
+  }
+
+  tab
+}
+
+// Controls are found by counting tab stops from the big button, so new ones are tried too.
+// Returns false if there's no button at that stop.
+fn tab_to_button(tab: BrowserTab, stop: Int) -> Bool {
+  for _ in 0..stop.abs() {
+    tab.press(if stop < 0 { "shift+tab" } else { "tab" })
+  }
+
+  tab.count(css("button:focus")) == 1
+}
+
+test "on every button, space does just what enter does" {
+  set_time_limit(120s)
+  (scene, stop) = (each(Scene.all), each(-8..=4))
+  var outcomes = List<(Text, Text?, Text?)>()
+  for key in ["space", "enter"] {
+    tab = open_on(scene)
+    if not tab_to_button(tab, stop) { return }
+    tab.press(key)
+    outcomes.push((tab.screen(), tab.stored(:local, "baby"), tab.stored(:local, "settings")))
+    tab.close()
+  }
+
+  expect outcomes[0] == outcomes[1]
 }
