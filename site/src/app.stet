@@ -80,6 +80,7 @@ view Page() {
     </div>
     if @is_book_open { <BabyBook on.close={close_book()}/> }
     <dialog.ConfirmDialog/>
-    <toasts.ToastList class.raised={not notices.all.is_empty()}/>
+    // A notice's button keeps the space bar. The list, where a click leaves the focus, doesn't.
+    <toasts.ToastList class.raised={not notices.all.is_empty()} on.keydown={if not event.target_is_self { event.stop_propagation() }}/>
   </main>
 }

@@ -14,6 +14,16 @@ test "space on a notice's button dismisses it, and isn't a cheer" {
   expect charm(tab) == "7" and not tab.is_visible("New habit: The dramatic flop")
 }
 
+test "space still cheers after one of several notices is clicked away" {
+  tab = resume("lift straighten lift bend straighten lower bend", [])
+  tab.set_reduced_motion(true)
+  for _ in 0..3 { tab.press("space") }
+
+  tab.click(css(".toast:first-child button"))
+  tab.press("space")
+  expect charm(tab) == "1" and tab.count(css(".toast")) == 2
+}
+
 type Scene = newborn | new_habit | graduate
 
 fn open_on(scene: Scene) -> BrowserTab {
