@@ -24,6 +24,16 @@ test "space still cheers after one of several notices is clicked away" {
   expect charm(tab) == "1" and tab.count(css(".toast")) == 2
 }
 
+test "space wakes a baby who was put down for a nap by the keyboard" {
+  tab = resume("lift", [])
+  tab.press("space")
+  tab.press_in("Nap", "enter")
+  expect tab.is_visible("Wake up") and tab.is_visible("Or press the space bar.")
+
+  tab.press("space")
+  expect tab.is_visible("Cheer!") and charm(tab) == "10"
+}
+
 type Scene = newborn | new_habit | graduate
 
 fn open_on(scene: Scene) -> BrowserTab {
