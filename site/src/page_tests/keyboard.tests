@@ -1,5 +1,5 @@
 // Using the page with only a keyboard, where the space bar is also the big button.
-import test_tabs { BrowserTab, css }
+import test_tabs { BrowserTab, css, open_tab }
 import ../app { charm, resume, resume_graduate }
 
 with test_tabs
@@ -74,4 +74,13 @@ test "on every button, space does just what enter does" {
   }
 
   expect outcomes[0] == outcomes[1]
+}
+
+test "the focus is never left nowhere, whether a button is pressed or another tab takes over" {
+  set_time_limit(120s)
+  (scene, stop, is_pressed) = (each(Scene.all), each(-8..=4), each(false, true))
+  tab = open_on(scene)
+  if not tab_to_button(tab, stop) { return }
+  if is_pressed { tab.press("enter") } else { open_tab("/").press("space") }
+  expect tab.count(css(":focus:not(:disabled)")) == 1
 }
