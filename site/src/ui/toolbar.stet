@@ -4,6 +4,12 @@ import ./play
 import ./rhythm { Pace }
 import ./settings
 
+// The big button is the one that ends a nap.
+fn begin_nap() {
+  play.nap()
+  Window.focus("cheer")
+}
+
 pub view Toolbar(on.open_book) {
   // Space works these buttons for someone who has tabbed to one. After a click, it's for cheering.
   <div
@@ -26,7 +32,8 @@ pub view Toolbar(on.open_book) {
     >
       <Icon name={if settings.has_sound { icons.volume_2 } else { icons.volume_x }}/>
     </button>
-    <button class="ghost" aria-label="Nap" disabled={not play.is_awake} on.click={play.nap()}>
+    // With `disabled`, this would drop the focus if it had it as the baby dozed off.
+    <button class="ghost" aria-label="Nap" aria-disabled={not play.is_awake} on.click={begin_nap()}>
       <Icon name={icons.moon}/><span class="wide-only">"Nap"</span>
     </button>
     <button class="book" aria-label="Baby book" on.click={on.open_book()}>
