@@ -59,3 +59,14 @@ test "the second lesson has its own knack, and lights up the step that the baby 
   knack = tab.texts(css("#knack"))[0].replace("%", "").to_int() else panic("a knack is a number")
   expect 10 < knack < 25
 }
+
+test "the card doesn't promise that one more kick will do, since the knack can wear off first" {
+  taught = "lift straighten flop"
+  ready = resume(taught, [2])
+  note = ready.texts(css("#knack-note"))
+  ready.close()
+
+  later = resume("{taught} lift lower lift lower lift straighten", [2])
+  expect later.texts(css(".lesson h2")) == ["Lesson 1 of 5 The kick"]
+  expect note == ["Ready! One more kick while the knack is 60% or more, and it's learned."]
+}
