@@ -1,6 +1,8 @@
 // What the page says about the lesson.
 import test_tabs { css }
-import ../app { limbs, points, resume, start }
+import ../app { limbs, points, resume, resume_game, start }
+import ../teaching/game { Game, raised_by }
+import ../teaching/knack { knack, percent }
 
 with test_tabs
 
@@ -69,4 +71,37 @@ test "the card doesn't promise that one more kick will do, since the knack can w
   later = resume("{taught} lift lower lift lower lift straighten", [2])
   expect later.texts(css(".lesson h2")) == ["Lesson 1 of 5 The kick"]
   expect note == ["Ready! One more kick while the knack is 60% or more, and it's learned."]
+}
+
+// The knack that the card says is needed, which is 0 if it sets no such condition.
+fn knack_asked_for(game: Game) -> Int {
+  tab = resume_game(game)
+  note = tab.texts(css("#knack-note"))[0]
+  tab.close()
+  (before, some(_)) = note.cut('%') else return 0
+  before.cut_last(' ').1?.to_int() else panic("a percentage is a number")
+}
+
+// The card is read again after each try at the skill, and whenever the knack crosses the mark.
+test "all through a childhood, a skill passes just when it meets the terms that the card gave" {
+  set_time_limit(120s)
+  whole = raised_by(:attentive, each(1, 4, 14)).baby
+  var game = Game(), terms = List<Int>(), was_ready: Bool? = none
+  for at, movement in whole.movements {
+    skill = game.lesson() else break
+    now = percent(knack(game.baby.preferences, skill))
+    if at > 0 and was_ready != (now >= 60) { terms.push(knack_asked_for(game)) }
+    was_ready = now >= 60
+
+    game.make(movement)
+    if skill.is_shown_by(movement) {
+      for asked_for in terms { expect (game.lesson() != skill) == (now >= asked_for) }
+      terms.clear()
+      was_ready = none
+    }
+
+    if whole.cheers.any(cheer => cheer.after == at + 1) { game.cheer() }
+  }
+
+  expect game.lesson() is none
 }
