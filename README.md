@@ -17,8 +17,8 @@ only been tried in Chromium.
 
 Press **Cheer!** or the space bar just after a movement that you'd like to see again. A gold caption
 means the lesson's skill, and a dashed one means a step toward it that isn't steady yet. The strip
-under the rug shows where each cheer's credit went. When the baby's *knack* for a skill reaches 60%,
-the next time that it does it passes the lesson.
+under the rug shows where each cheer's credit went. The baby passes a lesson by showing its skill
+while its *knack* for it is 60% or more. Likings wear off, so a knack can slip back under that.
 
 Each cheer gets a verdict. It's never "Oops" or "A beat late" if the latest movement is a step of
 the *likeliest way there*, steady or not, as that was shown just before the press. Such a step is

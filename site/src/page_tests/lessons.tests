@@ -27,7 +27,8 @@ test "the strip and the chain show what a cheer did" {
   expect tab.texts(css("#chain .chance")) == ["73%", "80%"]
   expect tab.texts(css("#chain .wobbly .name")) == ["Legs up"]
   expect tab.has_text(css("#advice"), "Step 1 is the wobbliest.")
-  expect tab.texts(css("#knack-note")) == ["Ready! One more kick and it goes in the baby book."]
+  expect tab.texts(css("#knack-note"))
+    == ["Ready! One more kick while the knack is 60% or more, and it's learned."]
 }
 
 test "the caption stars the skill and an unsteady step toward it, and nothing else" {
