@@ -46,13 +46,13 @@ pub fn resume(moves: Str, cheers: [Int], name: Str = "", has_touch: Bool = false
   tab
 }
 
-pub fn resume_game(game: Game) -> BrowserTab {
+pub fn resume_game(game: Game, name: Str = "") -> BrowserTab {
   diary = diary_of(game)
-  resume(diary.moves.map(move => move.name).join(" "), diary.cheers)
+  resume(diary.moves.map(move => move.name).join(" "), diary.cheers, name: name)
 }
 
 // Opens it on a baby who has made whichever of these moves it could. Each `none` is a cheer.
 pub fn resume_after(events: [Move?]) -> BrowserTab { resume_game(played(events)) }
 
 // Opens it on a baby who has learned all five skills.
-pub fn resume_graduate() -> BrowserTab { resume_game(raised_by(:attentive, 2)) }
+pub fn resume_graduate(name: Str = "") -> BrowserTab { resume_game(raised_by(:attentive, 2), name: name) }

@@ -1,6 +1,6 @@
 // Where things are on the screen during play, whatever the page is saying.
 import test_tabs { BoundingBox, BrowserTab, css, wait }
-import ../app { muted_tab, resume }
+import ../app { muted_tab, resume, resume_graduate }
 
 with test_tabs
 
@@ -131,4 +131,11 @@ test "play begins with everything in view, however far down the welcome card's b
   tab.click("Start with a kick")
   wait(300ms)
   expect_all_in_view(tab, screen)
+}
+
+test "a graduate with a long name still fits on a phone" {
+  set_time_limit(120s)
+  tab = resume_graduate(name: "Mohammed Hamza W")
+  tab.resize(667, 375)
+  expect not tab.overflows_horizontally(css("html, .lesson"))
 }
