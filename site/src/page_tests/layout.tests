@@ -139,3 +139,27 @@ test "a graduate with a long name still fits on a phone" {
   tab.resize(667, 375)
   expect not tab.overflows_horizontally(css("html, .lesson"))
 }
+
+test "on every screen, the widest name fits in the cards, the notices and the book" {
+  set_time_limit(300s)
+  name = "W".repeat(16)
+  tab = match each("newborn", "pupil", "graduate") {
+    "newborn" => resume("", [], name: name)
+    "pupil" => {
+      pupil = resume("lift straighten flop lift", [2, 2], name: name)
+      pupil.press("space")
+      wait(2s)
+      expect pupil.is_visible("{name} learned the kick!")
+      pupil
+    }
+    else => resume_graduate(name: name)
+  }
+
+  tab.set_reduced_motion(true)
+  tab.press_in("Baby book", "enter")
+  tab.press_in("New baby", "enter")
+  for screen in screens() {
+    tab.resize(screen.width, screen.height)
+    expect not tab.overflows_horizontally(css("html, .floor > *, dialog[open], .toast"))
+  }
+}
