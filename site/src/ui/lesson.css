@@ -5,6 +5,7 @@
   border-radius: 20px;
   background: var(--paper);
   box-shadow: var(--lift);
+  overflow-wrap: anywhere;
 }
 
 p, h2, h3, ol { margin: 0 }
@@ -18,6 +19,9 @@ h2 small {
   letter-spacing: 0.08em;
   text-transform: uppercase;
 }
+
+/* This holds the baby's name, so it may need a second line. */
+button { padding-block: 0.4rem; white-space: normal; overflow-wrap: anywhere }
 
 h2 + p { margin-top: -0.55rem }
 
