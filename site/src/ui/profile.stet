@@ -17,3 +17,5 @@ pub Profile is Json
 pub fn Profile.name(self) -> Str {
   if @typed_name.is_blank() { usual_name } else { @typed_name.trim() }
 }
+
+expect Profile { typed_name: "\u{3000}Ada\u{a0}" }.name() == "Ada"
