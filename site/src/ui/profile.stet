@@ -1,5 +1,6 @@
 // Who the baby is. None of this changes how it learns.
 import json { Json }
+import unicode
 
 pub const usual_name = "Pip"
 
@@ -15,7 +16,8 @@ pub data Profile { typed_name: Text = "", skin: Skin = :tan }
 pub Profile is Json
 
 pub fn Profile.name(self) -> Str {
-  if @typed_name.is_blank() { usual_name } else { @typed_name.trim() }
+  name = unicode.trim(@typed_name)
+  if name.is_blank() { usual_name } else { name }
 }
 
 expect Profile { typed_name: "\u{3000}Ada\u{a0}" }.name() == "Ada"
