@@ -117,6 +117,9 @@ pub fn press() {
   claim Game.cheer.calls.size == if old @phase == :awake { 1 } else { 0 }
   claim after Game.cheer returned _ { save called }
 
+  // A press never hurries a movement into the record, where it would be credited, or drops one.
+  claim Game.make never called and Baby.pick never called and Beat.at_rest never called
+
   if @is_awake { cheer() } else { wake() }
 }
 
