@@ -25,7 +25,8 @@ the *likeliest way there*, steady or not, as that was shown just before the pres
 called a detour instead. A cheer for one can still be "Too soon!", and can still teach a habit.
 
 The other controls set the pace and the sound, start a nap and open the book. None of them teaches
-anything. The baby is saved in the browser, and dozes off after 100 movements without a cheer.
+anything, and the space bar works any button that you've tabbed to. The baby is saved in the
+browser, and dozes off after 100 movements without a cheer.
 
 ## How the baby moves
 
@@ -100,9 +101,10 @@ each one credited gets strictly less than the one after it, and becomes likelier
 The latest always gets something, unless the charm has run out. The likings of every other pose are
 left alone, and moving never raises a liking. The figures above for credit, charm and wear are
 proved exactly, and the strip's points are what the recorded cheers gave. On the page, it's proved
-that a press cheers once if the baby is awake and not at all otherwise, and the compiler refuses any
-other route to a cheer but replaying a saved one. That a movement lands after 0.3 seconds, that
-one tap or key makes one press, and how the strip is drawn, are only tested.
+that a press cheers once if the baby is awake and not at all otherwise, and that it records no
+movement. The compiler refuses any other route to a cheer but replaying a saved one. That a movement
+lands after 0.3 seconds, that one tap or key makes one press, and how the strip is drawn, are only
+tested.
 
 **The baby chooses from its learned preferences, and never knows the goal.**
 It's proved that a newborn likes nothing more than anything else, that a move's weight depends on
@@ -133,8 +135,21 @@ drawing all that on the page, so tests read the whole book back, for drawn games
 It's proved that playing back any game's diary gives that very game, with its likings, charm,
 credit, lessons and habits. A diary reads back the same from JSON, and is refused only if no baby
 could have done what it says. It's proved that the page calls its `save` after each movement and
-each cheer. What that puts in the browser's storage is only tested, as are reloading and sharing
-between tabs.
+each cheer. That what it saved is the baby on the page, name and all, is only tested, after every
+event of every page test. Reloading and sharing between tabs are only tested too.
+
+A save that can't be read or played back gives a newborn, and is set aside in the browser's storage
+as "baby.unread". It's proved which diaries are refused, and setting them aside is only tested. That
+a diary which was let in does play back is checked on every load.
+
+Two tabs can still lose each other's play in two ways. If both save in the same instant, one's
+latest cheer or movement is lost. And a tab whose last save failed stops following the others, so
+waking it once there's room replaces whatever they've saved since.
+
+**A baby is erased only after a yes, and only as it was when you were asked.**
+It's proved that the page starts again only after a yes, and that it erases nothing unless the baby
+is just as the book says it was. That the book says how it was when the question opened is only
+tested.
 
 **The page never calls a cheer a mistake, or late, when its latest movement was a step of the way
 that the page was showing.**
@@ -158,6 +173,8 @@ from the pose that the baby is in is checked as the page runs, each time that on
 These are only tested too:
 
 - the caption, the lesson card, the pace and dozing off;
+- that space does what enter does on each button outside the book, and that none loses the focus;
+- that a name of 16 Ws fits in the cards, the notices and the book;
 - that while the book is open, a printout holds the whole book and nothing else;
 - that the game can be won, even after bad teaching, and that late, constant or no cheering does far
   worse. Simulated parents try that on 24 seeds, and one test plays a whole game through the page.

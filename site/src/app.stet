@@ -81,6 +81,9 @@ view Page() {
     if @is_book_open { <BabyBook on.close={close_book()}/> }
     <dialog.ConfirmDialog/>
     // A notice's button keeps the space bar. The list, where a click leaves the focus, doesn't.
-    <toasts.ToastList class.raised={not notices.all.is_empty()} on.keydown={if not event.target_is_self { event.stop_propagation() }}/>
+    <toasts.ToastList
+      class.raised={not notices.all.is_empty()}
+      on.keydown={if not event.target_is_self { event.stop_propagation() }}
+    />
   </main>
 }

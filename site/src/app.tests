@@ -55,4 +55,6 @@ pub fn resume_game(game: Game, name: Str = "") -> BrowserTab {
 pub fn resume_after(events: [Move?]) -> BrowserTab { resume_game(played(events)) }
 
 // Opens it on a baby who has learned all five skills.
-pub fn resume_graduate(name: Str = "") -> BrowserTab { resume_game(raised_by(:attentive, 2), name: name) }
+pub fn resume_graduate(name: Str = "") -> BrowserTab {
+  resume_game(raised_by(:attentive, 2), name: name)
+}

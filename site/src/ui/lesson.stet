@@ -57,7 +57,9 @@ view Knack(skill: Skill) {
     </div>
     <p id="knack-note" class="note">
       if @is_lesson and @chance >= pass_mark {
-        <strong>"Ready! One more {skill.noun} while the knack is {pass_mark}% or more, and it's learned."</strong>
+        <strong>
+          "Ready! One more {skill.noun} while the knack is {pass_mark}% or more, and it's learned."
+        </strong>
       } else {
         "The chance of a {skill.noun} within {skill.within} wriggles of lying flat."
         if @is_lesson { " Get it to {pass_mark}%." }

@@ -48,7 +48,8 @@ pub live is_awake = @phase == :awake
 pub live goal: Skill = @game.lesson() else :grab
 pub live chain = way_there(@game)
 
-// Whatever an event does to the baby, it has been saved by the time that the event is over.
+// Whatever an event does to the baby has been handed to the slot by the time that the event is
+// over.
 tested claim @saved.value.profile == @profile and @saved.value.diary == diary_of(@game)
 
 // This has a name so that app.stet can tell it from code that drops a swing.
