@@ -148,8 +148,7 @@ waking it once there's room replaces whatever they've saved since.
 
 **A baby is erased only after a yes, and only as it was when you were asked.**
 It's proved that the page starts again only after a yes, and that it erases nothing unless the baby
-is just as the book says it was. That the book says how it was when the question opened is only
-tested.
+still matches a copy of it. That the copy is taken as the question opens is only tested.
 
 **The page never calls a cheer a mistake, or late, when its latest movement was a step of the way
 that the page was showing.**
