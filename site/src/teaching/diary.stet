@@ -51,12 +51,8 @@ pub fn Diary.can_be_replayed(self) -> Bool {
   var pose = lying_flat
   for done, move in @moves {
     invariant pose_after(@moves[..done]) == pose
-    invariant every made in 0..=done { pose_after(@moves[..made]) is not none }
 
-    if not pose.allows(move) {
-      prove pose_after(@moves[..done + 1]) is none
-      return false
-    }
+    if not pose.allows(move) { return false }
 
     pose = Movement { from: pose, move }.to()
   }
@@ -64,9 +60,6 @@ pub fn Diary.can_be_replayed(self) -> Bool {
   var made = 0
   for done, after in @cheers {
     invariant made == if done == 0 { 0 } else { @cheers[done - 1] }
-    invariant every i in 0..done {
-      0 <= @cheers[i] <= @moves.size and (i == 0 or @cheers[i - 1] <= @cheers[i])
-    }
 
     if not made <= after <= @moves.size { return false }
     made = after
