@@ -32,6 +32,10 @@ pub fn Beat.advance(edit self, ms: F64) -> Movement? {
   // A swing goes on as it was until it lands, and lands once.
   claim if result is none { @swing == old @swing } else { result == old @swing and @swing is none }
 
+  // It lands as soon as 0.15 seconds have passed, and no sooner.
+  claim identical(@elapsed_ms, old @elapsed_ms + ms)
+  claim (result is not none) == (old @swing is not none and @elapsed_ms >= 150.0)
+
   @elapsed_ms += ms
   if @elapsed_ms >= swing_ms { @swing.take() } else { none }
 }
