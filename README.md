@@ -49,7 +49,9 @@ these moves, from one pose.
 
 - The baby has a liking for each movement in each of its 32 poses. A movement's chance is in
   proportion to (100 + liking)⁴.
-- A movement counts as made once it has landed, 0.3 seconds after it starts.
+- A movement counts as made once it has *landed*, on the first frame from 0.15 seconds after it
+  starts, at every pace. That's the frame in which its limbs reach their place, though they go on
+  settling. Its caption, its place in the strip, its note and any lesson that it passes come then.
 - A cheer with full charm adds 100, 70, 40 and 20 to the last four movements, latest first. The
   other movements from those poses lose half as much, down to 0, and every other pose is left alone.
   If the baby was in one pose twice, the credit stops short of the earlier visit, since two choices
@@ -102,9 +104,10 @@ The latest always gets something, unless the charm has run out. The likings of e
 left alone, and moving never raises a liking. The figures above for credit, charm and wear are
 proved exactly, and the strip's points are what the recorded cheers gave. On the page, it's proved
 that a press cheers once if the baby is awake and not at all otherwise, and that it records no
-movement. The compiler refuses any other route to a cheer but replaying a saved one. That a movement
-lands after 0.3 seconds, that one tap or key makes one press, and how the strip is drawn, are only
-tested.
+movement. The compiler refuses any other route to a cheer but replaying a saved one. It's proved that
+a movement lands as soon as its beat has been given 0.15 seconds, and no sooner. That the page gives
+it the time that really passed, that the limbs arrive on that frame with no jump, that one tap or
+key makes one press, and how the strip is drawn, are only tested.
 
 **The baby chooses from its learned preferences, and never knows the goal.**
 It's proved that a newborn likes nothing more than anything else, that a move's weight depends on

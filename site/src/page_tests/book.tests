@@ -122,7 +122,7 @@ test "whatever another tab does meanwhile, a yes erases the baby just if it's as
 test "a new baby doesn't finish the old one's movement" {
   tab = resume("lift straighten", [])
   tab.press("space")
-  wait(1350ms)
+  wait(1300ms)
   tab.click("Baby book")
   tab.click("New baby")
   tab.click("Start again")

@@ -7,8 +7,8 @@ with test_tabs
 test "a cheer credits the movement that has landed, and not the one that's on its way" {
   tab = start()
 
-  // The second movement starts at 2.4 seconds, and lands at 2.7.
-  wait(2550ms)
+  // The second movement starts at 2.4 seconds, and lands at 2.55.
+  wait(2500ms)
   tab.click("Cheer!")
   expect points(tab) == ["+100"]
   wait(500ms)
@@ -60,7 +60,7 @@ test "a cheer for a kick that hasn't landed is too soon" {
   // This baby is all but sure to kick next.
   tab = resume("lift straighten flop lift", [2, 2])
   tab.press("space")
-  wait(1350ms)
+  wait(1300ms)
   tab.press("space")
   expect tab.texts(css("#verdict")) == ["Too soon! The kick hadn't landed yet."]
 }

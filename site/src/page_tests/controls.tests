@@ -26,7 +26,7 @@ test "the baby sleeps until it's woken, and a space in its name doesn't wake it"
 
 test "a nap stops a movement halfway, and the press that ends it isn't a cheer" {
   tab = start()
-  wait(2550ms)
+  wait(2500ms)
   tab.click("Nap")
   halfway = limbs(tab)
   wait(1m)

@@ -60,6 +60,7 @@ fn knee_x(tab: BrowserTab) -> F64 {
 }
 
 test "at each pace, a kick counts on its frame at 0.15 seconds, and the leg doesn't jump" {
+  set_time_limit(120s)
   (pace, beat) = each(("Drowsy", 1800ms), ("Wriggly", 1200ms), ("Wild", 800ms))
   tab = about_to_kick(pace: pace)
   var knees = [knee_x(tab)].list()

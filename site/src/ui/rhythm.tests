@@ -3,9 +3,9 @@ import ../baby/body { all_poses, lying_flat }
 test "a movement lands once, after its swing, and is held until the beat ends" {
   lift = Movement { from: lying_flat, move: :lift }
   var beat = Beat { swing: lift, elapsed_ms: 0.0 }
-  expect beat.advance(299.0) is none
+  expect beat.advance(149.0) is none
   expect beat.advance(1.0) == lift
-  expect beat.advance(899.0) is none and not beat.is_over(:wriggly) and beat.is_over(:wild)
+  expect beat.advance(1049.0) is none and not beat.is_over(:wriggly) and beat.is_over(:wild)
   expect beat.advance(1.0) is none and beat.is_over(:wriggly)
 }
 
