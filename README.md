@@ -145,9 +145,17 @@ A save that can't be read or played back gives a newborn, and is set aside in th
 as "baby.unread". It's proved which diaries are refused, and setting them aside is only tested. That
 a diary which was let in does play back is checked on every load.
 
-Two tabs can still lose each other's play in two ways. If both save in the same instant, one's
-latest cheer or movement is lost. And a tab whose last save failed stops following the others, so
-waking it once there's room replaces whatever they've saved since.
+**A tab never overwrites play that it hasn't seen, unless two tabs save in the same instant.**
+Then one cheer or movement may be lost, with nothing said. A tab that can't save plays on, and its
+next save that fits holds all of its play. But if another tab saves first, the saved baby wins. This
+tab takes it up, not yet awake, as soon as it hears of it, or else in place of its own next save. It
+says once that its play was dropped, in a notice that stays until it's dismissed or the next cheer.
+
+It's proved that the page looks at the storage before each write, and writes just if that holds no
+readable save but the one that it last noted. The compiler refuses any other route to a write. It's
+also proved that taking up a save asks for the notice just if play was marked as unsaved. Noting the
+right save, marking that play, taking up the other baby and showing the notice are only tested: for
+each thing that saves, and against a model of two tabs whose storage fills and empties.
 
 **A baby is erased only after a yes, and only as it was when you were asked.**
 It's proved that the page starts again only after a yes, and that it erases nothing unless the baby

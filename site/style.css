@@ -31,7 +31,10 @@ html { scrollbar-gutter: stable }
    card when it's beside the nursery, and below the verdict when it isn't. */
 .toasts, #notices { width: var(--card-width); font-size: 0.9rem; line-height: 1.25 }
 .toasts { --toasts-inset: auto 0.5rem 0.5rem auto }
-.toast { padding-block: 0.3rem }
+.toast { padding-block: 0.3rem; overflow-wrap: anywhere }
+
+/* A notice with an OK button is a long one, and would be too tall beside an F8 hint and an × too. */
+.toast kbd, .toast button ~ button { display: none }
 
 /* This is Stet's own notice, which says when the baby can't be saved. The toasts go above it. */
 #notices { inset: auto 0.5rem 0.5rem auto; margin: 0 }

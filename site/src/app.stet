@@ -9,6 +9,7 @@ import ./ui/cheer_button { CharmMeter, CheerButton }
 import ./ui/lesson { Lesson }
 import ./ui/play
 import ./ui/rhythm
+import ./ui/settings
 import ./ui/stage { Stage }
 import ./ui/strip { Strip }
 import ./ui/toolbar { Toolbar }
@@ -32,6 +33,10 @@ claim never uses play.press except [CheerButton, press_space]
 // A baby is only replaced by a saved one, or after a yes.
 claim never uses play.take_up except [play.load, play.start_over]
 claim before play.start_over(_, _) { dialog.confirm returned true }
+
+// The baby is only written by `save`, which first looks for a save that this tab hasn't seen.
+claim never uses play.write except [play.save]
+claim never uses Storage.set except [play.write, settings.choose_pace, settings.toggle_sound]
 
 // Space is the big button, wherever the focus is, unless a control keeps the key for itself.
 fn press_space(event: KeyEvent) {

@@ -201,7 +201,7 @@ test "however storage fills and empties, saved play is never lost, and other pla
     expect times_told(tab) == 0 and times_told(other) == if is_dropping { 1 } else { 0 }
     if is_dropping {
       drops += 1
-      other.press_in(css(".toast[data-kind=warning] button:last-child"), "enter")
+      press(other, "OK")
     }
 
     if is_full {

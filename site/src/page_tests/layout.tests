@@ -92,6 +92,7 @@ fn expect_a_steady_page(tab: BrowserTab, presses: Int) {
     if has_notices {
       for box in tab.bounding_boxes(css(notices)) { expect screen.holds(box) }
       expect are_apart(tab, notices, ".stage, #cheer, #verdict, .toolbar button")
+      expect not tab.overflows_horizontally(css(notices))
     }
   }
 }
@@ -120,6 +121,26 @@ test "on every screen, there's room for as many notices as can show at once" {
   expect tab.count(css(".toast")) == 3
   expect tab.has_text(css("body"), "couldn't be saved") == is_storage_full
   if is_storage_full { expect are_apart(tab, ".toast", "#notices") }
+}
+
+test "on every screen, there's room to say that play was dropped, until a cheer needs that room" {
+  set_time_limit(600s)
+  tab = resume("lift straighten flop lift", [2, 2], name: "W".repeat(16), has_touch: true)
+  other_save = tab.stored(:local, "baby")?.replace(`"diary"`, `"saves":1,"diary"`)
+  tab.set_storage_full(true)
+  tab.press("space")
+  tab.store(:local, "baby", other_save)
+
+  // Passing a lesson is the only way to get another notice without a cheer.
+  tab.press("space")
+  wait(2s)
+  tab.press_in("Nap", "enter")
+  expect_a_steady_page(tab, 0)
+  expect tab.has_text(css(".toast"), "learned the kick!")
+  expect tab.has_text(css(".toast"), "was dropped") and tab.has_text(css("#notices"), "be saved")
+
+  tab.press("space")
+  expect not tab.has_text(css("body"), "was dropped")
 }
 
 test "play begins with everything in view, however far down the welcome card's button was" {

@@ -18,6 +18,7 @@ pub view BabyBook(on.close) {
     question = "Start again with a new baby?"
     detail = "{play.name}'s skills and baby book will be gone for good."
     if await dialog.confirm(question, detail: detail, accept: "Start again", is_destructive: true) {
+      play.catch_up()
       play.start_over(profile, game)
       await on.close()
     }

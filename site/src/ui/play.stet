@@ -17,6 +17,8 @@ import ./sound
 // what it has learned.
 const movements_before_dozing = 100
 
+const save_key = "baby"
+
 pub type Phase = newborn | awake | napping
 
 // `saves` makes every save a change, so other tabs hear even one that only wakes the baby.
@@ -30,9 +32,22 @@ fn read_saved(text: Str) -> SavedBaby? {
 }
 
 // When another tab plays with the baby, this one follows along and stays out of the way.
-live saved = storage.slot("baby", SavedBaby {}, from_text: read_saved, on.outside_change: load())
+live saved = storage.slot(save_key, SavedBaby {}, from_text: read_saved, on.outside_change: follow())
 
-pub var profile = @saved.value.profile
+// A slot whose save has failed stops following, and keeps its own value. This carries on for it.
+live other_tabs = storage.watch(save_key, on.outside_change: catch_up())
+
+// What this tab last read, or last handed to the slot.
+var latest = @saved.value
+
+// What storage held when this tab last read it or managed to save. Any other save is another tab's.
+var seen_text = Storage.get(:local, save_key)
+
+var has_unsaved_play = false
+var must_give_way = false
+var has_dropped_play = false
+
+pub var profile = @latest.profile
 pub var game = saved_game()
 pub var phase = resting_phase(@game)
 pub var beat = first_beat()
@@ -49,8 +64,8 @@ pub live goal: Skill = @game.lesson() else :grab
 pub live chain = way_there(@game)
 
 // Whatever an event does to the baby has been handed to the slot by the time that the event is
-// over.
-tested claim @saved.value.profile == @profile and @saved.value.diary == diary_of(@game)
+// over, or has given way to another tab's save.
+tested claim is_on_the_page(@latest)
 
 // This has a name so that app.stet can tell it from code that drops a swing.
 fn first_beat() -> Beat { Beat.at_rest() }
@@ -126,6 +141,9 @@ pub fn press() {
 
 fn cheer() {
   @unattended_movements = 0
+
+  // The player is back, and this cheer's notices may need the room.
+  @has_dropped_play = false
   known_habits = @game.accidents.size
   (heard, judged) = cheer_and_judge(edit @game, @beat.swing)
   for accident in @game.accidents[known_habits..] {
@@ -182,20 +200,83 @@ pub fn start_over(asked_about: Profile, as_it_was: Game) {
   save()
 }
 
-fn save() {
-  @saved.set(SavedBaby { profile: @profile, diary: diary_of(@game), saves: @saved.value.saves + 1 })
+fn is_on_the_page(baby: SavedBaby) -> Bool {
+  baby.profile == @profile and baby.diary == diary_of(@game)
 }
 
-fn load() {
-  @profile = @saved.value.profile
+fn save() {
+  // It writes whenever no other tab has saved unseen, and only then.
+  claim before write() { last unseen_save returned none }
+  claim after unseen_save returned none { write called }
+
+  if unseen_save() is none { return write() }
+
+  // The other tab's baby wins. It's taken up once this event has finished with ours.
+  if not is_on_the_page(@latest) { @has_unsaved_play = true }
+  @must_give_way = true
+}
+
+task give_way {
+  run while @must_give_way
+
+  catch_up()
+  @must_give_way = false
+}
+
+fn write() {
+  @saved.set(SavedBaby { profile: @profile, diary: diary_of(@game), saves: @latest.saves + 1 })
+  @latest = @saved.value
+  @has_unsaved_play = @saved.has_failed
+  if not @saved.has_failed { @seen_text = Storage.get(:local, save_key) }
+}
+
+// What another tab has saved since this one last read or saved, if it has.
+fn unseen_save() -> SavedBaby? {
+  claim Storage.get.calls.size == 1
+  claim every Storage.get(area, key) returned stored {
+    area == :local and key == save_key and match stored {
+      some(text) if text != @seen_text => result == read_saved(text)
+      else => result is none
+    }
+  }
+
+  text = try Storage.get(:local, save_key)
+  if text == @seen_text { none } else { read_saved(text) }
+}
+
+fn follow() { load(@saved.value) }
+
+// A frozen tab may have missed a save, so this looks at the storage itself.
+pub fn catch_up() {
+  if unseen_save() is some(found) { load(found) }
+}
+
+fn load(found: SavedBaby) {
+  // Play is never dropped without a word, and nothing is said if there was none to drop.
+  claim @has_dropped_play == (old @has_dropped_play or old @has_unsaved_play)
+
+  @latest = found
+  @seen_text = Storage.get(:local, save_key)
+  @profile = found.profile
   take_up(saved_game())
+  if @has_unsaved_play { @has_dropped_play = true }
+  @has_unsaved_play = false
+}
+
+// The player is likely to be in the other tab, so this waits for them.
+task tell_of_dropped_play {
+  run while @has_dropped_play
+
+  words = "{@name} carried on in another tab, so the play that couldn't be saved here was dropped."
+  _ = await toasts.show_with_button(words, "OK", kind: :warning, duration: 0s)
+  @has_dropped_play = false
 }
 
 fn saved_game() -> Game {
   // Any other game would overwrite this diary at its first save.
-  claim diary_of(result) == @saved.value.diary
+  claim diary_of(result) == @latest.diary
 
-  @saved.value.diary.replay() else panic("read_saved lets no impossible diary in")
+  @latest.diary.replay() else panic("read_saved lets no impossible diary in")
 }
 
 fn take_up(other: Game) {
