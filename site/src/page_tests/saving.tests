@@ -94,7 +94,7 @@ test "a save that can't be true is set aside, and isn't overwritten" {
   expect tab.stored(:local, "baby.unread") == text
 }
 
-test "any diary, damaged or not, either comes back whole or is set aside" (
+test "any diary, damaged or not, either comes back whole, or is set aside with a word" (
   events: List<Move?>,
   stray_move: Move?,
   stray_cheer: i8?,
@@ -108,14 +108,15 @@ test "any diary, damaged or not, either comes back whole or is set aside" (
 
   tab = resume(moves.map(move => move.name).join(" "), cheers)
   text = tab.stored(:local, "baby")
+  was_told = tab.has_text(css("main"), "Your saved baby couldn't be read")
   tab.press_in("Wake up", "enter")
   tab.reload()
   tab.press_in("Baby book", "enter")
   totals = tab.texts(css("#totals"))[0].words().list().filter_map(word => word.to_int())
   if totals == [moves.size, cheers.size] {
-    expect tab.stored(:local, "baby.unread") is none
+    expect tab.stored(:local, "baby.unread") is none and not was_told
   } else {
-    expect totals == [0, 0] and tab.stored(:local, "baby.unread") == text
+    expect totals == [0, 0] and tab.stored(:local, "baby.unread") == text and was_told
   }
 }
 

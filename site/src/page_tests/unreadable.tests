@@ -1,5 +1,5 @@
 // What the page says about a save that it can't read.
-import test_tabs { BrowserTab, css, wait }
+import test_tabs { BrowserTab, css, open_tab, wait }
 import ../app { muted_tab, resume }
 
 with test_tabs
@@ -44,4 +44,39 @@ test "a first visit, a good save and a new baby say nothing of an unreadable one
   for button in ["Baby book", "New baby", "Start again"] { saved.press_in(button, "enter") }
 
   expect saved.is_visible("Start with a kick") and not saved.is_visible(words)
+}
+
+type Step = rename | choose_skin | fill_storage | start | new_baby | play_elsewhere
+
+test "whatever comes next, the words stay just until some tab plays or this one starts again" {
+  set_time_limit(300s)
+  tab = open_on(cut_off)
+  var is_owed = true, is_full = false
+  for step in [each(Step.all), each(Step.all), Step.new_baby] {
+    is_newborn = tab.is_visible("Start with a kick")
+    match step {
+      :rename => if is_newborn { tab.type("Baby's name", "Bo") }
+      :choose_skin => if is_newborn { tab.press_in("Deep", "space") }
+      :fill_storage => {
+        is_full = true
+        tab.set_storage_full(true)
+      }
+      :start => tab.press_in(css("#cheer"), "enter")
+      :new_baby => for button in ["Baby book", "New baby", "Start again"] {
+        tab.press_in(button, "enter")
+      }
+      :play_elsewhere => {
+        other = open_tab("/")
+        other.press("space")
+        wait(2s)
+        other.close()
+      }
+    }
+
+    if step is :start | :new_baby or (step == :play_elsewhere and not is_full) { is_owed = false }
+    expect tab.is_visible(words) == is_owed
+
+    // What the words promise is true, even if there's no room to set the save aside.
+    expect ["baby", "baby.unread"].any(key => tab.stored(:local, key) == cut_off)
+  }
 }
