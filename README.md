@@ -142,8 +142,10 @@ each cheer. That what it saved is the baby on the page, name and all, is only te
 event of every page test. Reloading and sharing between tabs are only tested too.
 
 A save that can't be read or played back gives a newborn, and is set aside in the browser's storage
-as "baby.unread". It's proved which diaries are refused, and setting them aside is only tested. That
-a diary which was let in does play back is checked on every load.
+as "baby.unread" at the next save that fits. The welcome card says so until play starts, or until
+"New baby". Naming the newborn is a save, so a reload after that finds a good one and says nothing.
+It's proved which diaries are refused. Setting them aside and saying so are only tested. That a
+diary which was let in does play back is checked on every load.
 
 **A tab never overwrites play that it hasn't seen, unless two tabs save in the same instant.**
 Then one cheer or movement may be lost, with nothing said. A tab that can't save plays on, and its

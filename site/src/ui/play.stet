@@ -52,6 +52,9 @@ pub var game = saved_game()
 pub var phase = resting_phase(@game)
 pub var beat = first_beat()
 
+// This lasts until play starts, whereas the slot forgets as soon as the newborn is given a name.
+pub var was_save_unreadable = @saved.is_unreadable
+
 // The latest cheer, for as long as it hangs in the air.
 pub var echo: Cheer? = none
 pub var verdict: Verdict? = none
@@ -166,6 +169,7 @@ action ring_out(heard: Cheer) {
 
 pub fn wake() {
   @phase = :awake
+  @was_save_unreadable = false
   @unattended_movements = 0
   save()
   Window.focus("cheer")
@@ -196,6 +200,7 @@ pub fn start_over(asked_about: Profile, as_it_was: Game) {
   }
 
   @profile = Profile { skin: @profile.skin }
+  @was_save_unreadable = false
   take_up(Game())
   save()
 }
@@ -259,6 +264,7 @@ fn load(found: SavedBaby) {
   @seen_text = Storage.get(:local, save_key)
   @profile = found.profile
   take_up(saved_game())
+  if @phase != :newborn { @was_save_unreadable = false }
   if @has_unsaved_play { @has_dropped_play = true }
   @has_unsaved_play = false
 }

@@ -13,6 +13,8 @@ ul { display: grid; gap: 0.5rem; padding-left: 1.1rem }
 li::marker { color: var(--coral) }
 button { justify-self: stretch; height: 2.9rem; font-size: 1.05rem }
 
+.unreadable { padding: 0.6rem 0.9rem; border-radius: var(--radius); background: var(--gold) }
+
 .skins { display: flex; gap: 0.7rem }
 
 .skins input {

@@ -10,6 +10,12 @@ fn begin() {
 
 pub view Welcome() {
   <form class="welcome" on.submit={begin()} on.keydown={event.stop_propagation()}>
+    if play.was_save_unreadable {
+      <p class="unreadable" role="alert">
+        "Your saved baby couldn't be read, so this is a new one. "
+        "The old save is still kept in this browser."
+      </p>
+    }
     <h2>"This baby has no idea that it has feet."</h2>
     <p>
       "It wriggles at random. All you can do is cheer, and that's enough to teach it a toe grab."
