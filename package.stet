@@ -8,4 +8,7 @@ limits site
   only site/src/teaching/, site/src/ui/, site/src/app may use site/src/teaching/
   only site/src/ui/, site/src/app may use site/src/ui/
 
+  // Nothing else can make a sound, and so get around the switch.
+  only site/src/ui/sound may use Media
+
 ui site/

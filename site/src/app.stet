@@ -10,10 +10,13 @@ import ./ui/lesson { Lesson }
 import ./ui/play
 import ./ui/rhythm
 import ./ui/settings
+import ./ui/sound { Speaker, WebAudio }
 import ./ui/stage { Stage }
 import ./ui/strip { Strip }
 import ./ui/toolbar { Toolbar }
 import ./ui/welcome { Welcome }
+
+with Speaker = WebAudio {}
 
 // The page can't steer the baby. These leave just one route from the dice to the record, and the
 // claims in ui/play.stet say what happens along it.
@@ -37,6 +40,9 @@ claim before play.start_over(_, _) { dialog.confirm returned true }
 // The baby is only written by `save`, which first looks for a save that this tab hasn't seen.
 claim never uses play.write except [play.save]
 claim never uses Storage.set except [play.write, settings.choose_pace, settings.toggle_sound]
+
+// Every sound is a note, which is where the sound is turned off.
+claim never uses Speaker.play except [sound.note]
 
 // Space is the big button, wherever the focus is, unless a control keeps the key for itself.
 fn press_space(event: KeyEvent) {

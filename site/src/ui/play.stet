@@ -32,7 +32,8 @@ fn read_saved(text: Str) -> SavedBaby? {
 }
 
 // When another tab plays with the baby, this one follows along and stays out of the way.
-live saved = storage.slot(save_key, SavedBaby {}, from_text: read_saved, on.outside_change: follow())
+live saved =
+  storage.slot(save_key, SavedBaby {}, from_text: read_saved, on.outside_change: follow())
 
 // A slot whose save has failed stops following, and keeps its own value. This carries on for it.
 live other_tabs = storage.watch(save_key, on.outside_change: catch_up())

@@ -29,18 +29,34 @@ pub fn fanfare() {
 }
 
 fn note(semitones: Int, loudness: F64, delay: F64 = 0.0) {
+  // Each note is played if the sound is on, and never if it's off.
+  claim Speaker.play.calls.size == if old settings.has_sound { 1 } else { 0 }
+
   if not settings.has_sound { return }
   if @audio is none and window.supports("AudioContext") { @audio = AudioContext() }
-  context = @audio else return
-  start = context.current_time + delay
-  tone =
-    OscillatorNode(context, frequency: 261.63 * 2.0.pow(F64(semitones) / 12.0), type: :triangle)
-  volume = GainNode(context, gain: 0.0)
-  volume.gain.set_value_at_time(0.0, start)
-  volume.gain.linear_ramp_to_value_at_time(loudness, start + 0.01)
-  volume.gain.exponential_ramp_to_value_at_time(0.001, start + 0.4)
-  tone.connect(volume)
-  volume.connect(context.destination)
-  tone.start(start)
-  tone.stop(start + 0.4)
+  Speaker.play(semitones, loudness, delay)
+}
+
+// This is a port so that tests can listen.
+pub port Speaker {
+  play(semitones: Int, loudness: F64, delay: F64)
+}
+
+pub data WebAudio {}
+
+pub WebAudio is Speaker {
+  fn play(self, semitones: Int, loudness: F64, delay: F64) {
+    context = sound.audio else return
+    start = context.current_time + delay
+    tone =
+      OscillatorNode(context, frequency: 261.63 * 2.0.pow(F64(semitones) / 12.0), type: :triangle)
+    volume = GainNode(context, gain: 0.0)
+    volume.gain.set_value_at_time(0.0, start)
+    volume.gain.linear_ramp_to_value_at_time(loudness, start + 0.01)
+    volume.gain.exponential_ramp_to_value_at_time(0.001, start + 0.4)
+    tone.connect(volume)
+    volume.connect(context.destination)
+    tone.start(start)
+    tone.stop(start + 0.4)
+  }
 }

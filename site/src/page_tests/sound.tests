@@ -1,0 +1,37 @@
+// What can be heard, and when.
+import test_tabs { BrowserTab, css, open_tab, wait }
+import ../ui/sound { Speaker }
+
+type Listener { notes: Int = 0 }
+
+Listener is Speaker {
+  fn play(edit self, _semitones: Int, _loudness: F64, _delay: F64) { @notes += 1 }
+}
+
+with test_tabs, Speaker = Listener {}
+
+// The first movement starts at 1.2 seconds, and this stops just after it has landed.
+fn play_one_note() -> BrowserTab {
+  tab = open_tab("/")
+  tab.set_frame_rate(20)
+  tab.click("Start with a kick")
+  wait(1250ms)
+  expect Speaker.notes == 0
+  wait(200ms)
+  expect Speaker.notes == 1
+  tab
+}
+
+test "turning the sound off during play stops the notes, and turning it on brings them back" {
+  set_time_limit(120s)
+  tab = play_one_note()
+  tab.click("Sound")
+  wait(6s)
+  tab.press("space")
+  expect tab.count(css("#recent li")) == 6 and tab.count(css("#recent .cheered")) == 1
+  expect Speaker.notes == 1
+
+  tab.click("Sound")
+  wait(1200ms)
+  expect Speaker.notes == 2
+}
