@@ -2,10 +2,13 @@
 import test_tabs { BrowserTab, css, open_tab, wait }
 import ../ui/sound { Speaker }
 
-type Listener { notes: Int = 0 }
+// As in a browser, the notes that are played while it's suspended wait to be heard.
+type Listener { notes: Int = 0, waiting: Int = 0, is_running: Bool = true }
 
 Listener is Speaker {
-  fn play(edit self, _semitones: Int, _loudness: F64, _delay: F64) { @notes += 1 }
+  fn play(edit self, _semitones: Int, _loudness: F64, _delay: F64) {
+    if @is_running { @notes += 1 } else { @waiting += 1 }
+  }
 }
 
 with test_tabs, Speaker = Listener {}
@@ -34,4 +37,16 @@ test "turning the sound off during play stops the notes, and turning it on bring
   tab.click("Sound")
   wait(1200ms)
   expect Speaker.notes == 2
+}
+
+test "a cheer brings back sound that the browser has suspended" {
+  set_time_limit(120s)
+  tab = play_one_note()
+  Speaker.is_running = false
+  tab.click("Cheer!")
+  expect Speaker.is_running
+
+  heard = Speaker.notes
+  wait(1200ms)
+  expect Speaker.notes == heard + 1
 }
