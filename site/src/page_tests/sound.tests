@@ -1,5 +1,5 @@
 // What can be heard, and when.
-import test_tabs { BrowserTab, css, open_tab, wait }
+import test_tabs { BrowserTab, css, open_blank_tab, wait }
 import ../ui/sound { Speaker }
 
 // As in a browser, the notes that are played while it's suspended wait to be heard.
@@ -15,7 +15,9 @@ with test_tabs, Speaker = Listener {}
 
 // The first movement starts at 1.2 seconds, and this stops just after it has landed.
 fn play_one_note() -> BrowserTab {
-  tab = open_tab("/")
+  tab = open_blank_tab()
+  tab.add_touch_screen()
+  tab.visit("/")
   tab.set_frame_rate(20)
   tab.click("Start with a kick")
   wait(1250ms)
@@ -49,4 +51,27 @@ test "a cheer brings back sound that the browser has suspended" {
   heard = Speaker.notes
   wait(1200ms)
   expect Speaker.notes == heard + 1
+}
+
+type Press = mouse | finger | space | enter
+
+test "every press of the big button brings the sound back if it's on, without the missed notes" {
+  set_time_limit(120s)
+  (press, is_napping, has_sound) = (each(Press.all), each(false, true), each(true, false))
+  tab = play_one_note()
+  Speaker.is_running = false
+  wait(3600ms)
+  if is_napping { tab.click("Nap") }
+  if not has_sound { tab.click("Sound") }
+
+  match press {
+    :mouse => tab.click(css("#cheer"))
+    :finger => tab.tap(css("#cheer"))
+    :space => tab.press("space")
+    :enter => tab.press_in(css("#cheer"), "enter")
+  }
+
+  // A cheer with full charm is four notes.
+  expect Speaker.is_running == has_sound
+  expect Speaker.notes == if has_sound and not is_napping { 5 } else { 1 }
 }
