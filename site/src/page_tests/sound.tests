@@ -3,11 +3,24 @@ import test_tabs { BrowserTab, css, open_blank_tab, wait }
 import ../ui/sound { Speaker }
 
 // As in a browser, the notes that are played while it's suspended wait to be heard.
-type Listener { notes: Int = 0, waiting: Int = 0, is_running: Bool = true }
+type Listener { notes: Int = 0, waiting: Int = 0, is_running: Bool = true, refusals: Int = 0 }
 
 Listener is Speaker {
   fn play(edit self, _semitones: Int, _loudness: F64, _delay: F64) {
     if @is_running { @notes += 1 } else { @waiting += 1 }
+  }
+
+  fn hush(edit self) { @waiting = 0 }
+  fn is_suspended(edit self) -> Bool { not @is_running }
+
+  fn resume(edit self) {
+    if @refusals > 0 {
+      @refusals -= 1
+      return
+    }
+
+    @is_running = true
+    @notes += replace(edit @waiting, 0)
   }
 }
 
@@ -74,4 +87,13 @@ test "every press of the big button brings the sound back if it's on, without th
   // A cheer with full charm is four notes.
   expect Speaker.is_running == has_sound
   expect Speaker.notes == if has_sound and not is_napping { 5 } else { 1 }
+}
+
+test "a tap brings the sound back on a phone that refuses until the finger lifts" {
+  set_time_limit(120s)
+  tab = play_one_note()
+  Speaker.is_running = false
+  Speaker.refusals = 1
+  tab.tap("Cheer!")
+  expect Speaker.is_running
 }

@@ -1,16 +1,18 @@
 // The one button that the baby notices, and the charm that it has left.
 import ../baby/credit { full_charm }
 import ./play
+import ./sound
 
 pub view CheerButton() {
   // A click only comes when the press ends, which can be a whole movement too late. So a pointer
-  // cheers as it goes down, and a click counts only if no pointer made it.
+  // cheers as it goes down, and a click counts only if no pointer made it. But a phone may not let
+  // the sound start again until the finger lifts.
   <button
     id="cheer"
     class="cheer"
     aria-keyshortcuts="Space"
     on.pointerdown={if event.button == 0 { play.press() }}
-    on.click={if event.click_count == 0 { play.press() }}
+    on.click={if event.click_count == 0 { play.press() } else { sound.bring_back() }}
     on.keyup.space.prevent={}
   >
     if play.is_awake { "Cheer!" } else { "Wake up" }

@@ -140,7 +140,9 @@ pub fn press() {
   // A press never hurries a movement into the record, where it would be credited, or drops one.
   claim Game.make never called and Baby.pick never called and Beat.at_rest never called
 
-  if @is_awake { cheer() } else { wake() }
+  is_a_cheer = @is_awake
+  sound.bring_back()
+  if is_a_cheer { cheer() } else { wake() }
 }
 
 fn cheer() {

@@ -7,6 +7,9 @@ import ./settings
 // A browser allows sound only after a click or a key press, so this is made for the first note.
 var audio: AudioContext? = none
 
+// Notes play through this, so unplugging it silences those that are ringing or still to come.
+var output: GainNode? = none
+
 // The notes of a pentatonic scale, in semitones above middle C.
 const scale = [0, 2, 4, 7, 9, 12, 14, 16]
 
@@ -37,9 +40,21 @@ fn note(semitones: Int, loudness: F64, delay: F64 = 0.0) {
   Speaker.play(semitones, loudness, delay)
 }
 
+// A browser may suspend the sound at any time, and only lets it start again at a press. The notes
+// that have piled up meanwhile would all play at once.
+pub fn bring_back() {
+  if settings.has_sound and Speaker.is_suspended() {
+    Speaker.hush()
+    Speaker.resume()
+  }
+}
+
 // This is a port so that tests can listen.
 pub port Speaker {
   play(semitones: Int, loudness: F64, delay: F64)
+  hush()
+  is_suspended() -> Bool
+  resume()
 }
 
 pub data WebAudio {}
@@ -55,8 +70,32 @@ pub WebAudio is Speaker {
     volume.gain.linear_ramp_to_value_at_time(loudness, start + 0.01)
     volume.gain.exponential_ramp_to_value_at_time(0.001, start + 0.4)
     tone.connect(volume)
-    volume.connect(context.destination)
+    volume.connect(output_of(context))
     tone.start(start)
     tone.stop(start + 0.4)
   }
+
+  fn hush(self) { unplug() }
+  fn is_suspended(self) -> Bool { sound.audio is some(context) and context.state != :running }
+  fn resume(self) { resume_audio() }
+}
+
+fn output_of(context: AudioContext) -> GainNode {
+  if @output is some(output) { return output }
+  fresh = GainNode(context)
+  fresh.connect(context.destination)
+  @output = fresh
+  fresh
+}
+
+fn unplug() {
+  if @output.take() is some(output) { output.disconnect() }
+}
+
+// A browser that refuses may never answer. Either way, the next press asks again.
+action resume_audio() {
+  restart if running
+
+  context = @audio else return
+  await context.resume() catch _ {}
 }
