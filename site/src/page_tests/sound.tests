@@ -3,14 +3,25 @@ import test_tabs { BrowserTab, css, open_blank_tab, wait }
 import ../ui/sound { Speaker }
 
 // As in a browser, the notes that are played while it's suspended wait to be heard.
-type Listener { notes: Int = 0, waiting: Int = 0, is_running: Bool = true, refusals: Int = 0 }
+type Listener {
+  notes: Int = 0,
+  is_hushed: Bool = true,
+  waiting: Int = 0,
+  is_running: Bool = true,
+  refusals: Int = 0,
+}
 
 Listener is Speaker {
   fn play(edit self, _semitones: Int, _loudness: F64, _delay: F64) {
+    @is_hushed = false
     if @is_running { @notes += 1 } else { @waiting += 1 }
   }
 
-  fn hush(edit self) { @waiting = 0 }
+  fn hush(edit self) {
+    @is_hushed = true
+    @waiting = 0
+  }
+
   fn is_suspended(edit self) -> Bool { not @is_running }
 
   fn resume(edit self) {
@@ -52,6 +63,20 @@ test "turning the sound off during play stops the notes, and turning it on bring
   tab.click("Sound")
   wait(1200ms)
   expect Speaker.notes == 2
+}
+
+test "turning the sound off, in any tab, cuts short the notes that have begun or are lined up" {
+  set_time_limit(120s)
+  tab = play_one_note()
+  tab.press("space")
+  expect not Speaker.is_hushed
+  if each(true, false) {
+    tab.click("Sound")
+  } else {
+    tab.store(:local, "settings", `{"has_sound":false}`)
+  }
+
+  expect Speaker.is_hushed
 }
 
 test "a cheer brings back sound that the browser has suspended" {
