@@ -40,6 +40,12 @@ fn note(semitones: Int, loudness: F64, delay: F64 = 0.0) {
   Speaker.play(semitones, loudness, delay)
 }
 
+task fall_silent {
+  run while not settings.has_sound
+
+  Speaker.hush()
+}
+
 // A browser may suspend the sound at any time, and only lets it start again at a press. The notes
 // that have piled up meanwhile would all play at once.
 pub fn bring_back() {
