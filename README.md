@@ -19,6 +19,7 @@ Press **Cheer!** or the space bar just after a movement that you'd like to see a
 means the lesson's skill, and a dashed one means a step toward it that isn't steady yet. The strip
 under the rug shows where each cheer's credit went. The baby passes a lesson by showing its skill
 while its *knack* for it is 60% or more. Likings wear off, so a knack can slip back under that.
+"Ready" doesn't stick: a lesson needs the knack at the moment that its skill is shown.
 
 Each cheer gets a verdict. It's never "Oops" or "A beat late" if the latest movement is a step of
 the *likeliest way there*, steady or not, as that was shown just before the press. Such a step is
@@ -54,8 +55,8 @@ these moves, from one pose.
   settling. Its caption, its place in the strip, its note and any lesson that it passes come then.
 - A cheer with full charm adds 100, 70, 40 and 20 to the last four movements, latest first. The
   other movements from those poses lose half as much, down to 0, and every other pose is left alone.
-  If the baby was in one pose twice, the credit stops short of the earlier visit, since two choices
-  in one pose can't both get likelier.
+  Credit stops at a repeated pose. If the baby was in one pose twice, the earlier visit and all
+  before it get nothing, since two choices in one pose can't both get likelier.
 - Charm runs from 0 to 10, and scales the credit. A cheer costs 3, and a movement that goes by
   without one brings back 2.
 - Each time a liking is used, it loses 2% or a third of whatever is over 300, whichever is more. If
@@ -64,6 +65,8 @@ these moves, from one pose.
   other than the one by which it left. Every loss is rounded down.
 
 ## Skills and habits
+
+These tables, and that of the moves, are the game's rules.
 
 | Skill | The movements that show it | Within |
 |-|-|-|
@@ -93,7 +96,9 @@ the knack is at least 60%, and a movement passes one lesson at most.
 
 These are just the movements that get no closer to the toes. A habit goes in the book, once, when a
 cheer credits one of its movements and leaves that with a chance of at least 60%. It's "still a
-favorite" while any of its movements has such a chance, and "since outgrown" otherwise.
+favorite" while any of its movements has such a chance, and "since outgrown" otherwise. A habit is a
+habit even if the page invited the cheer, so a starred kick can be the can-can, and a detour can
+teach one.
 
 ## The rules, and how they're checked
 
@@ -171,12 +176,19 @@ one. It's also proved that the skill or movement which a verdict names is the on
 or was about to land or had just gone by, as it says. That the page shows that same way is only
 tested, on drawn babies and in play with movements between the cheers. So is the wording.
 
+**With the sound off, nothing sounds. With it on, the big button brings it back.**
+It's proved that a note is sent to the speaker just when the sound is on, and the compiler refuses
+any other route to one. The rest is only tested, with a fake speaker: that turning the sound off
+cuts short the notes already begun, and that if the browser has suspended it, the next press of the
+big button resumes it, without the notes that were missed. No test hears the real speaker.
+
 **The Cheer button stays where your thumb is, whatever the page says.**
 On any screen from 360 by 640 upright or 667 by 375 sideways, play begins with the baby, the button
 and the whole verdict in view together, and a verdict about Pip takes three lines at most. Notices
 keep to the bottom right corner, where they may cover the lesson card or the strip, but not the
 baby, the caption, the button, the verdict or the toolbar. This is only tested, in Chromium, on 72
-sizes of screen.
+sizes of screen. A warning about another tab can need more room than that, for the few seconds that
+it shares the corner with the notices of several new habits.
 
 Apart from the baby's pick, which is proved never to panic, the proofs are about calls that return.
 Those about the page rely on Stet's model of pages, which is experimental. That a movement starts
@@ -191,7 +203,7 @@ These are only tested too:
 - that the game can be won, even after bad teaching, and that late, constant or no cheering does far
   worse. Simulated parents try that on 24 seeds, and one test plays a whole game through the page.
 
-No test hears the sound, or splits a printout into sheets.
+No test splits a printout into sheets.
 
 ## The code
 
