@@ -109,9 +109,9 @@ The latest always gets something, unless the charm has run out. The likings of e
 left alone, and moving never raises a liking. The figures above for credit, charm and wear are
 proved exactly, and the strip's points are what the recorded cheers gave. On the page, it's proved
 that a press cheers once if the baby is awake and not at all otherwise, and that it records no
-movement. The compiler refuses any other route to a cheer but replaying a saved one. It's proved that
-a movement lands as soon as its beat has been given 0.15 seconds, and no sooner. That the page gives
-it the time that really passed, that the limbs arrive on that frame with no jump, that one tap or
+movement. The compiler refuses any other route to a cheer but replaying a saved one. It's proved
+that a movement lands as soon as its beat has been given 0.15 seconds, and no sooner. That the page
+gives it the time that has passed, that the limbs arrive on that frame with no jump, that one tap or
 key makes one press, and how the strip is drawn, are only tested.
 
 **The baby chooses from its learned preferences, and never knows the goal.**

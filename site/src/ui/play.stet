@@ -44,9 +44,12 @@ var latest = @saved.value
 // What storage held when this tab last read it or managed to save. Any other save is another tab's.
 var seen_text = Storage.get(:local, save_key)
 
+// Unsaved play is dropped if another tab saves, and stays marked as that until the player is back.
 var has_unsaved_play = false
-var must_give_way = false
 var has_dropped_play = false
+
+// This is set when a save finds that another tab has got there first.
+var must_give_way = false
 
 pub var profile = @latest.profile
 pub var game = saved_game()
