@@ -3,7 +3,7 @@
 A baby lies on a rug, trying small arm, hip and knee movements at random. All you can do is cheer.
 Cheer at the right instants, and you'll build a kick into a flagpole, a tuck, a reach and at last a
 toe grab, usually in five to ten minutes. The baby book keeps the skills, along with the habits that
-you taught by accident.
+you taught by accident. After the toes, there are five party tricks to teach.
 
 It's a web page of HTML and SVG, written in Stet. Stet's pages are experimental, and this one has
 only been tried in Chromium.
@@ -95,10 +95,40 @@ the knack is at least 60%, and a movement passes one lesson at most.
 | The dramatic flop | Flop |
 
 These are just the movements that get no closer to the toes. A habit goes in the book, once, when a
-cheer credits one of its movements and leaves that with a chance of at least 60%. It's "still a
-favorite" while any of its movements has such a chance, and "since outgrown" otherwise. A habit is a
-habit even if the page invited the cheer, so a starred kick can be the can-can, and a detour can
-teach one.
+cheer credits one of its movements and leaves that with a chance of at least 60%, unless the
+movement is closer to the trick that's chosen (below). It's "still a favorite" while any of its
+movements has such a chance, and "since outgrown" otherwise. A habit is a habit even if the page
+invited the cheer, so a starred kick can be the can-can, and a detour can teach one.
+
+## Party tricks
+
+A trick is a pose, and any movement that ends in that pose shows it.
+
+| Trick | Arm | Legs | Knees |
+|-|-|-|-|
+| Sleepwalker | out | flat | straight |
+| Water-skier | out | low | straight |
+| Goalpost | up | high | straight |
+| Thinker | at the mouth | high | bent |
+| Pretzel | at the mouth | tucked | straight |
+
+- Once the toe grab is learned, the lesson card offers these, and "Just the toes", which is chosen
+  at first. Choosing clears the verdict. It isn't a cheer, doesn't wake the baby, start a nap or put
+  off dozing, and leaves a movement under way alone.
+- The chosen trick takes the lesson's place, and a movement that shows it goes by its name. Its
+  knack is the chance of showing it within 20 movements of lying flat.
+- A trick is learned, once, by the first movement that shows it and lands while it's chosen and its
+  knack is at least 60%. It stays chosen, and lessons stay passed.
+- A movement is *closer* if the fewest moves needed to reach the trick's pose goes down, where a
+  flop is one move. A verdict calls that a step toward the trick, and a cheer notes no habit for it.
+  Habits that are already in the book stay, and their counts include every movement.
+- A movement that passed a lesson or learned a trick is right on time for that even after a switch,
+  and its caption stays gold and keeps that name.
+- The book counts each trick over the whole record, whatever was chosen. A trick that hasn't been
+  shown yet has a faded picture of its pose.
+- A choice is saved at once, as play is. So another tab takes it up, and naps if it was playing.
+  Older saves open with "Just the toes". The page can't make a choice before the toe grab is
+  learned, and one that an edited save puts there counts for nothing.
 
 ## The rules, and how they're checked
 
