@@ -90,7 +90,7 @@ test "all through a childhood, a skill passes just when it meets the terms that 
   var game = Game(), terms = List<Int>(), was_ready: Bool? = none
   for at, movement in whole.movements {
     skill = game.lesson() else break
-    now = percent(knack(game.baby.preferences, skill))
+    now = percent(knack(game.baby.preferences, :skill(skill)))
     if at > 0 and was_ready != (now >= 60) { terms.push(knack_asked_for(game)) }
     was_ready = now >= 60
 

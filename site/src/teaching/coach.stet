@@ -2,24 +2,22 @@
 import ../baby/baby { Cheer }
 import ../baby/body { Movement }
 import ./game { Game }
-import ./habits { habit_of }
+import ./goals { Goal }
 import ./knack { Link, likeliest_chain }
-import ./skills { Skill, name_of }
+import ./skills { name_of }
 
 pub type Verdict =
   | nothing_yet
   | worn_out
-  | on_time(Skill)
-  | early(Skill)
-  | late(Skill, Movement)
-  | helpful(Movement)
+  | on_time(Goal)
+  | early(Goal)
+  | late(Goal, Movement)
+  | helpful(Goal, Movement)
   | detour(Movement)
-  | unhelpful(Movement)
+  | unhelpful(Goal, Movement)
 
-// The likeliest way to the lesson's skill, which the page shows.
-pub fn way_there(game: Game) -> List<Link> {
-  likeliest_chain(game.baby.preferences, game.lesson() else :grab)
-}
+// The likeliest way to the goal, which the page shows.
+pub fn way_there(game: Game) -> List<Link> { likeliest_chain(game.baby.preferences, game.goal()) }
 
 // `swing` is a movement that hasn't landed yet.
 pub fn cheer_and_judge(edit game: Game, swing: Movement?) -> (Cheer, Verdict) {
@@ -27,7 +25,7 @@ pub fn cheer_and_judge(edit game: Game, swing: Movement?) -> (Cheer, Verdict) {
   spec was_on_the_way = any link in way_there(old game) { link.movement == latest }
 
   // The verdict goes by the way as it was before the cheer could change it.
-  claim if was_on_the_way { result.1 is not :unhelpful(_) | :late(_, _) }
+  claim if was_on_the_way { result.1 is not :unhelpful(_, _) | :late(_, _) }
   claim if result.1 is :detour(_) { was_on_the_way }
 
   // What a verdict says about the cheer is true.
@@ -37,18 +35,21 @@ pub fn cheer_and_judge(edit game: Game, swing: Movement?) -> (Cheer, Verdict) {
   claim match result.1 {
     :worn_out => got_the_most is none
     :nothing_yet => latest is none
-    :on_time(skill) => got_the_most is some(movement) and skill.is_shown_by(movement)
-    :early(skill) => swing is some(coming) and skill.is_shown_by(coming)
-    :late(skill, movement) => got_the_most == movement
+    :on_time(goal) => got_the_most is some(movement) and goal.is_shown_by(movement)
+    :early(goal) => swing is some(coming) and goal == game.goal() and goal.is_shown_by(coming)
+    :late(goal, movement) => got_the_most == movement
+      and not game.goal().is_closer_after(movement)
       and game.baby.movements.get(result.0.after - 2) is some(before)
-      and skill.is_shown_by(before)
-    :helpful(movement) => got_the_most == movement and habit_of(movement) is none
-    :detour(movement) | :unhelpful(movement) =>
-      got_the_most == movement and habit_of(movement) is not none
+      and goal.is_shown_by(before)
+    :helpful(goal, movement) =>
+      got_the_most == movement and goal == game.goal() and goal.is_closer_after(movement)
+    :detour(movement) => got_the_most == movement and not game.goal().is_closer_after(movement)
+    :unhelpful(goal, movement) =>
+      got_the_most == movement and goal == game.goal() and not goal.is_closer_after(movement)
   }
 
-  // A cheer straight after the lesson's skill is always right on time, if there's charm left.
-  claim if got_the_most is some(movement) and (game.lesson() else :grab).is_shown_by(movement) {
+  // A cheer straight after the goal is always right on time, if there's charm left.
+  claim if got_the_most is some(movement) and game.goal().is_shown_by(movement) {
     result.1 is :on_time(_)
   }
 
@@ -62,56 +63,63 @@ fn judge(game: Game, cheer: Cheer, swing: Movement?, shown: [Link]) -> Verdict {
   spec is_on_the_way = any link in shown { link.movement == game.baby.movements.last() }
 
   // A player who follows the page's advice is never told that it was a mistake, or late.
-  claim if is_on_the_way { result is not :unhelpful(_) | :late(_, _) }
+  claim if is_on_the_way { result is not :unhelpful(_, _) | :late(_, _) }
 
-  // A step that leads away from the toes is called a detour, and nothing else is. Only a lack of
-  // charm comes before that, or a skill that has landed or is about to.
-  spec is_about_a_skill = wanted_skill(game, cheer.after - 1) is not none
-    or (swing is some(next) and (game.lesson() else :grab).is_shown_by(next))
+  // A step that gets no closer to the goal is called a detour, and nothing else is. Only a lack of
+  // charm comes before that, or a goal that has landed or is about to.
+  spec is_about_a_goal = wanted_goal(game, cheer.after - 1) is not none
+    or (swing is some(next) and game.goal().is_shown_by(next))
   claim every movement: Movement {
     (result == :detour(movement))
       == (is_on_the_way
         and movement == game.baby.movements.last()
-        and habit_of(movement) is not none
+        and not game.goal().is_closer_after(movement)
         and cheer.charm > 0
-        and not is_about_a_skill)
+        and not is_about_a_goal)
   }
 
   if cheer.charm == 0 { return :worn_out }
   latest = game.baby.movements.last() else return :nothing_yet
-  if wanted_skill(game, cheer.after - 1) is some(skill) { return :on_time(skill) }
+  if wanted_goal(game, cheer.after - 1) is some(wanted) { return :on_time(wanted) }
 
-  lesson = game.lesson() else :grab
-  if swing is some(coming) and lesson.is_shown_by(coming) { return :early(lesson) }
-  if habit_of(latest) is none { return :helpful(latest) }
+  goal = game.goal()
+  if swing is some(coming) and goal.is_shown_by(coming) { return :early(goal) }
+  if goal.is_closer_after(latest) { return :helpful(goal, latest) }
   if shown.any(link => link.movement == latest) { return :detour(latest) }
-  if wanted_skill(game, cheer.after - 2) is some(skill) {
-    :late(skill, latest)
+  if wanted_goal(game, cheer.after - 2) is some(wanted) {
+    :late(wanted, latest)
   } else {
-    :unhelpful(latest)
+    :unhelpful(goal, latest)
   }
 }
 
-// The skill shown at this position in the record, if it's the lesson's or it passed a lesson.
-pub fn wanted_skill(game: Game, at: Int) -> Skill? {
+// What was shown at this position in the record, if it's the goal or it passed a lesson.
+pub fn wanted_goal(game: Game, at: Int) -> Goal? {
   movement = try game.baby.movements.get(at)
-  if game.milestones.first_where(it => it.at == at) is some(milestone) { return milestone.skill }
-  lesson = game.lesson() else :grab
-  if lesson.is_shown_by(movement) { lesson } else { none }
+  if game.milestones.first_where(it => it.at == at) is some(milestone) {
+    return :skill(milestone.skill)
+  }
+
+  if game.goal().is_shown_by(movement) { game.goal() } else { none }
 }
 
 pub fn Verdict.words(self, name: Str) -> Text {
   match self {
     :nothing_yet => "Lovely, but {name} hasn't done anything yet."
     :worn_out => "{name} has heard it all before. Stay quiet for a bit."
-    :on_time(skill) => "Right on time! That {skill.noun} got the most."
-    :early(skill) => "Too soon! The {skill.noun} hadn't landed yet."
-    :late(skill, movement) => "A beat late. “{name_of(movement)}” got more than the {skill.noun}."
-    :helpful(movement) => "“{name_of(movement)}” got the most. It's a step toward the toes."
+    :on_time(goal) => "Right on time! That {goal.noun()} got the most."
+    :early(goal) => "Too soon! The {goal.noun()} hadn't landed yet."
+    :late(goal, movement) => "A beat late. “{name_of(movement)}” got more than the {goal.noun()}."
+    :helpful(:skill(_), movement) =>
+      "“{name_of(movement)}” got the most. It's a step toward the toes."
+    :helpful(:trick(trick), movement) =>
+      "“{name_of(movement)}” got the most. It's a step toward the {trick.noun}."
     :detour(movement) =>
       "“{name_of(movement)}” got the most. It's a detour, but it's on {name}'s way there."
-    :unhelpful(movement) =>
+    :unhelpful(:skill(_), movement) =>
       "Oops. “{name_of(movement)}” got the most, and it leads away from the toes."
+    :unhelpful(:trick(trick), movement) =>
+      "Oops. “{name_of(movement)}” got the most, and it gets no closer to the {trick.noun}."
   }
 }
 

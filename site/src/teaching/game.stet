@@ -1,6 +1,7 @@
 // One baby's schooling. The game watches the baby and takes notes, but never steers it.
 import ../baby/baby { Baby, Cheer }
 import ../baby/body { Move, Movement }
+import ./goals { Goal }
 import ./habits { Habit, habit_chance, habit_of }
 import ./knack { knack, percent }
 import ./skills { Skill }
@@ -64,6 +65,8 @@ spec fn after_a_cheer(baby: Baby) -> Baby {
 // The skill that's being taught, or none once they're all learned.
 pub fn Game.lesson(self) -> Skill? { Skill.all.get(@milestones.size) }
 
+pub fn Game.goal(self) -> Goal { :skill(@lesson() else :grab) }
+
 pub fn Game.make(edit self, movement: Movement) {
   require movement.from == @baby.pose()
   claim @baby.movements == old @baby.movements + [movement] and @baby.cheers == old @baby.cheers
@@ -79,7 +82,7 @@ pub fn Game.make(edit self, movement: Movement) {
   // A lesson is passed by the first movement that shows its skill once the knack is 60%.
   claim if Skill.all.get(old @milestones.size) is some(skill)
       and skill.is_shown_by(movement)
-      and percent(knack(old @baby.preferences, skill)) >= 60 {
+      and percent(knack(old @baby.preferences, :skill(skill))) >= 60 {
     @milestones == old @milestones + [Milestone { skill, at: old @baby.movements.size }]
   } else {
     @milestones == old @milestones
@@ -101,7 +104,7 @@ fn watch_movement(edit baby: Baby, edit milestones: List<Milestone>, movement: M
 fn lesson_passed_by(movement: Movement, baby: Baby, lesson: Skill?) -> Skill? {
   skill = try lesson
   if not skill.is_shown_by(movement) { return none }
-  if percent(knack(baby.preferences, skill)) >= pass_mark { skill } else { none }
+  if percent(knack(baby.preferences, :skill(skill))) >= pass_mark { skill } else { none }
 }
 
 pub fn Game.cheer(edit self) -> ignorable Cheer {

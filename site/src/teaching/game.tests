@@ -36,11 +36,11 @@ test "a little stray credit isn't a habit" {
 
 pub type Parent = attentive | late | constant | silent
 
-// Whether the latest movement is the lesson's skill, or a weak link on the way to it.
-fn deserves_cheer(game: Game, skill: Skill) -> Bool {
+// Whether the latest movement is the goal, or a weak link on the way to it.
+fn deserves_cheer(game: Game, goal: Goal) -> Bool {
   latest = game.baby.movements.last() else return false
-  if skill.is_shown_by(latest) { return game.baby.charm >= 4 }
-  game.baby.charm >= 7 and likeliest_chain(game.baby.preferences, skill)
+  if goal.is_shown_by(latest) { return game.baby.charm >= 4 }
+  game.baby.charm >= 7 and likeliest_chain(game.baby.preferences, goal)
     .any(link => { link.movement == latest and link.chance < 0.8 })
 }
 
@@ -51,10 +51,11 @@ pub fn raised_by(parent: Parent, seed: Int) -> Game { carry_on(Game(), parent, s
 fn carry_on(take game: Game, parent: Parent, seed: Int, movements: Int) -> Game {
   var dice = random.new(seed), was_deserved = false
   for _ in 0..movements {
-    skill = game.lesson() else break
+    if game.lesson() is none { break }
+    goal = game.goal()
     (pose, preferences) = (game.baby.pose(), game.baby.preferences)
     game.make(preferences.choose(pose, dice.below(preferences.total_weight(pose))))
-    is_deserved = parent is :attentive | :late and deserves_cheer(game, skill)
+    is_deserved = parent is :attentive | :late and deserves_cheer(game, goal)
     cheers = match parent {
       :attentive => is_deserved
       :late => was_deserved

@@ -1,7 +1,7 @@
-// What the baby's preferences add up to: its chance of a skill, and its likeliest way there.
+// What the baby's preferences add up to: its chance of a goal, and its likeliest way there.
 import ../baby/body { Movement, all_poses, lying_flat }
 import ../baby/preferences { Preferences }
-import ./skills { Skill }
+import ./goals { Goal }
 
 // One movement, and the chance that the baby picks it when it's in that pose.
 pub data Link { movement: Movement, chance: F64 }
@@ -16,17 +16,17 @@ fn links_by_pose(preferences: Preferences) -> List<List<Link>> {
   })
 }
 
-// The chance that the baby, starting from lying flat, shows the skill within the movements that the
-// skill allows, if its preferences stay as they are.
-pub fn knack(preferences: Preferences, skill: Skill) -> F64 {
+// The chance that the baby, starting from lying flat, shows the goal within the movements that the
+// goal allows, if its preferences stay as they are.
+pub fn knack(preferences: Preferences, goal: Goal) -> F64 {
   choices = links_by_pose(preferences)
 
   // Each round allows one more movement, from every pose.
   var odds = List.filled(choices.size, 0.0)
-  for _ in 0..skill.within {
+  for _ in 0..goal.within() {
     odds = choices.map(links => links.sum(link => {
       link.chance
-        * if skill.is_shown_by(link.movement) { 1.0 } else { odds[link.movement.to().index()] }
+        * if goal.is_shown_by(link.movement) { 1.0 } else { odds[link.movement.to().index()] }
     }))
   }
 
@@ -35,22 +35,22 @@ pub fn knack(preferences: Preferences, skill: Skill) -> F64 {
 
 type Route { links: List<Link> = [], chance: F64 = 0.0 }
 
-// The likeliest run of movements that starts from lying flat and ends by showing the skill.
-pub fn likeliest_chain(preferences: Preferences, skill: Skill) -> List<Link> {
+// The likeliest run of movements that starts from lying flat and ends by showing the goal.
+pub fn likeliest_chain(preferences: Preferences, goal: Goal) -> List<Link> {
   choices = links_by_pose(preferences)
   var routes = List.filled(choices.size, Route {})
-  for _ in 0..skill.within {
-    routes = choices.map(links => best_route(links, routes, skill))
+  for _ in 0..goal.within() {
+    routes = choices.map(links => best_route(links, routes, goal))
   }
 
   routes[lying_flat.index()].links
 }
 
 // The best way to begin with one of these links, given the best route onward from each pose.
-fn best_route(links: [Link], onward: [Route], skill: Skill) -> Route {
+fn best_route(links: [Link], onward: [Route], goal: Goal) -> Route {
   var best = Route {}
   for link in links {
-    rest = if skill.is_shown_by(link.movement) {
+    rest = if goal.is_shown_by(link.movement) {
       Route { chance: 1.0 }
     } else {
       onward[link.movement.to().index()]

@@ -1,8 +1,9 @@
 // The card that says what to cheer for, and how close the baby is to having it.
 import ../teaching/coach { wobbliest }
 import ../teaching/game { pass_mark }
+import ../teaching/goals { Goal }
 import ../teaching/knack { knack, percent }
-import ../teaching/skills { Skill, name_of }
+import ../teaching/skills { Skill }
 import ./play
 import ./snapshot { Snapshot }
 
@@ -27,7 +28,7 @@ pub view Lesson(on.open_book) {
         "Read the Book of {play.name}"
       </button>
     }
-    <Knack skill={play.goal}/>
+    <Knack goal={play.goal}/>
     <Chain/>
   </section>
 }
@@ -45,9 +46,9 @@ view Ladder() {
   </ol>
 }
 
-view Knack(skill: Skill) {
-  live chance = percent(knack(play.game.baby.preferences, skill))
-  live is_lesson = play.game.lesson() == skill
+view Knack(goal: Goal) {
+  live chance = percent(knack(play.game.baby.preferences, goal))
+  live is_lesson = play.game.lesson() is not none
 
   <div class="knack">
     <h3>"Knack" <b id="knack">"{@chance}%"</b></h3>
@@ -58,10 +59,10 @@ view Knack(skill: Skill) {
     <p id="knack-note" class="note">
       if @is_lesson and @chance >= pass_mark {
         <strong>
-          "Ready! One more {skill.noun} while the knack is {pass_mark}% or more, and it's learned."
+          "Ready! One more {goal.noun()} while the knack is {pass_mark}% or more, and it's learned."
         </strong>
       } else {
-        "The chance of a {skill.noun} within {skill.within} wriggles of lying flat."
+        "The chance of a {goal.noun()} within {goal.within()} wriggles of lying flat."
         if @is_lesson { " Get it to {pass_mark}%." }
       }
     </p>
@@ -80,7 +81,7 @@ view Chain() {
           class.now={play.game.baby.movements.last() == link.movement}
         >
           <Snapshot movement={link.movement}/>
-          <span class="name">{name_of(link.movement)}</span>
+          <span class="name">{play.goal.name_of(link.movement)}</span>
           <b class="chance" class.unsteady={not link.is_steady()}>"{percent(link.chance)}%"</b>
         </li>
       }

@@ -7,7 +7,7 @@ import ../baby/body { Movement }
 import ../teaching/coach { Verdict, cheer_and_judge, way_there }
 import ../teaching/diary { Diary, diary_of }
 import ../teaching/game { Game }
-import ../teaching/skills { Skill }
+import ../teaching/goals { Goal }
 import ./profile { Profile, Skin }
 import ./rhythm { Beat }
 import ./settings
@@ -67,7 +67,7 @@ var unattended_movements = 0
 
 pub live name: Text = @profile.name()
 pub live is_awake = @phase == :awake
-pub live goal: Skill = @game.lesson() else :grab
+pub live goal = @game.goal()
 pub live chain = way_there(@game)
 
 // Whatever an event does to the baby has been handed to the slot by the time that the event is
@@ -120,18 +120,18 @@ fn land(movement: Movement) {
   @game.make(movement)
   save()
   sound.land(movement)
-  if lesson is some(skill) and @game.lesson() != skill { celebrate(skill) }
+  if lesson is some(skill) and @game.lesson() != skill { celebrate(:skill(skill)) }
   @unattended_movements += 1
   if @unattended_movements >= movements_before_dozing { nap() }
 }
 
 // The baby holds the pose, which gives the player time to read the next lesson.
-pub action celebrate(skill: Skill) {
+pub action celebrate(learned: Goal) {
   restart if running
 
   @beat.linger(2000.0)
   sound.fanfare()
-  toasts.show("{@name} learned the {skill.noun}!", kind: :success)
+  toasts.show("{@name} learned the {learned.noun()}!", kind: :success)
   await sleep(2500ms)
 }
 

@@ -1,7 +1,7 @@
 // The nursery, with the baby wriggling on the rug.
 import ../baby/baby { Cheer }
-import ../teaching/coach { unsteady_step, wanted_skill }
-import ../teaching/skills { holding_toes, name_of }
+import ../teaching/coach { unsteady_step, wanted_goal }
+import ../teaching/skills { holding_toes }
 import ./confetti { Confetti }
 import ./figure { Figure, Ghost, Mood }
 import ./play
@@ -54,12 +54,12 @@ view Caption() {
 
   movement = play.game.baby.movements.last() else return
 
-  if wanted_skill(play.game, @at) is not none {
-    <p id="latest" class="wanted" key={@at}>"★ {name_of(movement)}! ★"</p>
+  if wanted_goal(play.game, @at) is some(wanted) {
+    <p id="latest" class="wanted" key={@at}>"★ {wanted.name_of(movement)}! ★"</p>
   } else if unsteady_step(play.chain, movement) is some(step) {
-    <p id="latest" class="step" key={@at}>"☆ Step {step + 1}: {name_of(movement)}"</p>
+    <p id="latest" class="step" key={@at}>"☆ Step {step + 1}: {play.goal.name_of(movement)}"</p>
   } else {
-    <p id="latest" key={@at}>{name_of(movement)}</p>
+    <p id="latest" key={@at}>{play.goal.name_of(movement)}</p>
   }
 }
 

@@ -1,6 +1,5 @@
 // The row of recent movements, which shows where each cheer's credit went.
 import ../teaching/recent { recent }
-import ../teaching/skills { name_of }
 import ./play
 import ./snapshot { Snapshot }
 
@@ -15,7 +14,7 @@ pub view Strip() {
       for glimpse in @glimpses {
         <li class.credited={glimpse.points > 0} class.cheered={glimpse.is_cheered}>
           <Snapshot movement={glimpse.movement}/>
-          <span class="name">{name_of(glimpse.movement)}</span>
+          <span class="name">{play.goal.name_of(glimpse.movement)}</span>
           if glimpse.points > 0 { <b class="points">"+{glimpse.points}"</b> }
         </li>
       }
