@@ -1,5 +1,5 @@
 import random
-import ../baby/body { Move }
+import ../baby/body { Move, to_the_toes }
 import ./knack { likeliest_chain }
 
 // A game in which the baby has made these moves. Each `none` is a cheer.
@@ -34,6 +34,92 @@ test "a little stray credit isn't a habit" {
   expect played([:arm_in, :lift, :straighten, :lift, none]).accidents == []
 }
 
+pub type Event = move(Move) | cheer | choose(Trick?)
+
+pub fn moving(moves: [Move]) -> List<Event> { moves.map(move => Event.move(move)) }
+
+// Leaves out any move that the body doesn't allow.
+pub fn continued(take game: Game, events: [Event]) -> Game {
+  for event in events {
+    pose = game.baby.pose()
+    match event {
+      :move(move) => if pose.allows(move) { game.make(Movement { from: pose, move }) }
+      :cheer => game.cheer()
+      :choose(trick) => game.choose(trick)
+    }
+  }
+
+  game
+}
+
+// Ada goes to the toes and flops, three times over, and learns the toe grab on wriggle 26.
+pub fn ada(wriggles: Int = 27) -> Game {
+  var game = Game()
+  for at in 0..wriggles {
+    game.make(Movement { from: game.baby.pose(), move: to_the_toes.get(at % 9) else :flop })
+    if at % 9 is 2 | 5 | 7 { game.cheer() }
+  }
+
+  game
+}
+
+pub fn ada_with(trick: Trick?, events: [Event] = []) -> Game {
+  continued(continued(ada(), [:choose(trick)]), events)
+}
+
+pub fn sleepwalk() -> List<Event> { moving([:arm_out, :arm_out, :straighten]) }
+
+pub fn rounds(count: Int) -> List<Event> {
+  var events = List<Event>()
+  for _ in 0..count {
+    events += sleepwalk() + [Event.cheer] + moving([:bend, :lift, :flop])
+  }
+
+  events
+}
+
+fn knack_now(game: Game) -> Int { percent(knack(game.baby.preferences, game.goal())) }
+
+test "each trick has its own knack, and none can be chosen before the toe grab" {
+  expect ada().milestones.last() == Milestone { skill: :grab, at: 25 }
+  expect Trick.all.map(trick => knack_now(ada_with(trick))) == [7, 9, 18, 3, 1]
+  expect knack_now(ada_with(none)) == 94
+  expect continued(ada(wriggles: 25), [:choose(:thinker), :move(:straighten)]).goal()
+    == :skill(:grab)
+}
+
+test "a trick is learned once, by the first movement that shows it with the knack" {
+  expect [0, 1, 2].map(count => knack_now(ada_with(:sleepwalker, events: rounds(count))))
+    == [7, 35, 75]
+  expect ada_with(:sleepwalker, events: rounds(2)).feats == []
+
+  game = ada_with(:sleepwalker, events: rounds(each(3, 5)))
+  expect game.feats == [Feat { trick: :sleepwalker, at: 41 }] and game.trick == :sleepwalker
+}
+
+test "a trick is learned only if it's chosen as the movement lands" {
+  (toes, trick) = ([Event.choose(none)], [Event.choose(:sleepwalker)])
+  ready = ada_with(none, events: rounds(3) + moving([:arm_out, :arm_out]))
+  expect continued(ready, moving([:straighten]) + trick).feats == []
+  expect continued(ready, trick[..] + toes + moving([:straighten])).feats == []
+  expect continued(ready, trick + moving([:straighten]) + toes).feats
+    == [Feat { trick: :sleepwalker, at: 47 }]
+}
+
+test "a cheer notes no habit for a movement that's closer to the trick chosen at that cheer" {
+  (flop, plank) = (Accident { habit: :flop, at: 26 }, Accident { habit: :plank, at: 29 })
+  game = ada_with(:sleepwalker, events: sleepwalk() + [Event.cheer])
+  expect game.accidents == [flop]
+  expect continued(game, [:choose(none)]).accidents == [flop]
+  expect continued(game, [:choose(none), :cheer, :choose(:sleepwalker)]).accidents == [flop, plank]
+  expect continued(game, [:choose(:thinker), :cheer]).accidents == [flop, plank]
+}
+
+test "the baby is the same whatever is chosen, and whenever" (events: List<Event>) {
+  unchosen = events.filter(event => event is not :choose(_))
+  expect continued(ada(), events).baby == continued(ada(), unchosen).baby
+}
+
 pub type Parent = attentive | late | constant | silent
 
 // Whether the latest movement is the goal, or a weak link on the way to it.
@@ -47,12 +133,12 @@ fn deserves_cheer(game: Game, goal: Goal) -> Bool {
 // A game of ten minutes at most.
 pub fn raised_by(parent: Parent, seed: Int) -> Game { carry_on(Game(), parent, seed, 500) }
 
-// Plays until the toe grab is learned, or the movements run out.
+// Plays until the toe grab is learned, or the trick if one is chosen, or the movements run out.
 fn carry_on(take game: Game, parent: Parent, seed: Int, movements: Int) -> Game {
   var dice = random.new(seed), was_deserved = false
   for _ in 0..movements {
-    if game.lesson() is none { break }
     goal = game.goal()
+    if game.has_learned(goal) { break }
     (pose, preferences) = (game.baby.pose(), game.baby.preferences)
     game.make(preferences.choose(pose, dice.below(preferences.total_weight(pose))))
     is_deserved = parent is :attentive | :late and deserves_cheer(game, goal)
@@ -99,6 +185,22 @@ test "a baby who has been badly taught can still learn everything" {
   set_time_limit(120s)
   for seed, game in class_of(each(Parent.late, :constant)) {
     expect carry_on(game, :attentive, seed, 2000).lesson() is none
+  }
+}
+
+test "the same cheering goes on to teach each trick" {
+  set_time_limit(300s)
+  pupils = class_of(:attentive)
+  for trick in Trick.all {
+    var learned = 0
+    for seed, game in pupils {
+      if carry_on(continued(game, [:choose(trick)]), :attentive, seed, 600)
+          .has_learned(:trick(trick)) {
+        learned += 1
+      }
+    }
+
+    expect learned >= 20
   }
 }
 
