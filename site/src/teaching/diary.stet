@@ -1,19 +1,20 @@
-// What's saved of a game: just the moves, and when each cheer came. Everything else is worked out
-// again by playing them back, so a saved book can't disagree with its record.
+// What's saved of a game: just the moves, and when each cheer and each choice came. Everything else
+// is worked out again by playing them back, so a saved book can't disagree with its record.
 import json { Json }
 import ../baby/body { Move, Movement, Pose, lying_flat }
-import ./game { Game }
+import ./game { Choice, Game }
 
 part proofs/round_trip
 
 // Each cheer is the number of movements that had been made before it.
-pub data Diary { moves: List<Move> = [], cheers: List<Int> = [] }
+pub data Diary { moves: List<Move> = [], cheers: List<Int> = [], choices: List<Choice> = [] }
 pub Diary is Json
 
 pub fn diary_of(game: Game) -> Diary {
   Diary {
     moves: game.baby.movements.map(movement => movement.move),
     cheers: game.baby.cheers.map(cheer => cheer.after),
+    choices: game.choices,
   }
 }
 
@@ -30,7 +31,19 @@ spec fn pose_after(moves: [Move]) -> Pose? {
 spec fn Diary.could_be_true(self) -> Bool {
   (every made in 0..=@moves.size { pose_after(@moves[..made]) is not none })
     and (every after in @cheers { 0 <= after <= @moves.size })
-    and every i in 1..@cheers.size { @cheers[i - 1] <= @cheers[i] }
+    and (every i in 1..@cheers.size { @cheers[i - 1] <= @cheers[i] })
+    and (every choice in @choices { @has_a_moment_for(choice) })
+    and every i in 1..@choices.size {
+      @choices[i - 1].moves <= @choices[i].moves and @choices[i - 1].cheers <= @choices[i].cheers
+    }
+}
+
+// Whether there was a time when just that many moves and cheers had gone by.
+fn Diary.has_a_moment_for(self, choice: Choice) -> Bool {
+  choice.cheers <= @cheers.size
+    and (@cheers.get(choice.cheers - 1) else 0)
+      <= choice.moves
+      <= (@cheers.get(choice.cheers) else @moves.size)
 }
 
 // Saving any game and playing it back gives that very game: its likings, charm, credit and notes.
@@ -65,51 +78,45 @@ pub fn Diary.can_be_replayed(self) -> Bool {
     made = after
   }
 
+  for done, choice in @choices {
+    if not @has_a_moment_for(choice) { return false }
+    if @choices.get(done - 1) is some(previous)
+        and (previous.moves > choice.moves or previous.cheers > choice.cheers) {
+      return false
+    }
+  }
+
   true
 }
 
 // Returns none if no baby could have done what the diary says.
 pub fn Diary.replay(self) -> Game? {
   claim (result is not none) == @could_be_true()
-  claim if result is some(game) { moves_of(game) == @moves and cheers_of(game) == @cheers }
+  claim if result is some(game) {
+    moves_of(game) == @moves and cheers_of(game) == @cheers and game.choices == @choices
+  }
 
   var game = Game()
-  for done, after in @cheers {
-    invariant game.baby.movements.size == if done == 0 { 0 } else { @cheers[done - 1] }
-    invariant game.baby.movements.size <= @moves.size
+  loop {
     invariant moves_of(game) == @moves[..game.baby.movements.size]
-      and cheers_of(game) == @cheers[..done]
-    invariant every i in 0..done {
-      0 <= @cheers[i] <= @moves.size and (i == 0 or @cheers[i - 1] <= @cheers[i])
+      and cheers_of(game) == @cheers[..game.baby.cheers.size]
+      and game.choices == @choices[..game.choices.size]
+
+    (made, heard, pose) = (game.baby.movements.size, game.baby.cheers.size, game.baby.pose())
+    if @choices.get(game.choices.size) is some(choice)
+        and choice.moves == made
+        and choice.cheers == heard {
+      game.choose(choice.trick)
+    } else if @cheers.get(heard) == made {
+      game.cheer()
+    } else if @moves.get(made) is some(move) and pose.allows(move) {
+      game.make(Movement { from: pose, move })
+    } else {
+      break
     }
-
-    if not game.baby.movements.size <= after <= @moves.size { return none }
-    if not make_all(edit game, @moves[game.baby.movements.size..after]) { return none }
-    game.cheer()
   }
 
-  if not make_all(edit game, @moves[game.baby.movements.size..]) { return none }
+  // Whatever is left over was impossible, or out of order.
   proof record_could_be_true(game)
-  game
-}
-
-fn make_all(edit game: Game, moves: [Move]) -> Bool {
-  spec before = moves_of(old game)
-  claim game.baby.cheers == old game.baby.cheers
-  claim if result {
-    moves_of(game) == before + moves
-  } else {
-    any made in 0..=moves.size { pose_after(before + moves[..made]) is none }
-  }
-
-  for done, move in moves {
-    invariant moves_of(game) == before + moves[..done] and game.baby.cheers == old game.baby.cheers
-
-    proof record_could_be_true(game)
-    pose = game.baby.pose()
-    if not pose.allows(move) { return false }
-    game.make(Movement { from: pose, move })
-  }
-
-  true
+  if diary_of(game) == self { game } else { none }
 }

@@ -1,4 +1,4 @@
-import ./game { played, raised_by }
+import ./game { Event, ada, ada_with, played, raised_by, rounds }
 
 test "any game comes back from its diary as it was" (events: List<Move?>) {
   game = played(events)
@@ -8,6 +8,38 @@ test "any game comes back from its diary as it was" (events: List<Move?>) {
 test "so does a whole childhood" {
   game = raised_by(:attentive, 1)
   expect json.try_decode<Diary>(json.encode(diary_of(game)))?.replay() == game
+}
+
+test "so does a game with tricks, whenever they were chosen" (events: List<Event>, at: u8) {
+  teaching = rounds(4)
+  cut = Int(at) % teaching.size
+  game = ada_with(:sleepwalker, events: teaching[..cut] + events + teaching[cut..])
+  expect json.try_decode<Diary>(json.encode(diary_of(game)))?.replay() == game
+}
+
+test "a diary from before there were tricks has none chosen" {
+  expect json.try_decode<Diary>(`{"moves":["lift"],"cheers":[1]}`)?.replay()
+    == played([:lift, none])
+}
+
+test "a choice that's edited in before the toe grab counts for nothing" {
+  choices: List<Choice> = [Choice { moves: 25, cheers: 8, trick: :thinker }]
+  expect Diary { ..diary_of(ada()), choices }.replay()?.goal() == :skill(:grab)
+}
+
+test "a diary is refused just if its choices can't have come at those moments" {
+  // These are the numbers of moves and cheers as they went by.
+  moments: List<(Size, Size)> = [(0, 0), (1, 0), (1, 1), (1, 2), (2, 2)]
+  first = (each(0..4), each(0..4))
+  second = (each(0..4), each(0..4))
+  diary = Diary {
+    moves: [:lift, :flop],
+    cheers: [1, 1],
+    choices: [first, second].map(((moves, cheers)) => Choice { moves, cheers, trick: none }),
+  }
+
+  is_possible = moments.has(first) and moments.has(second) and first <= second
+  expect diary.can_be_replayed() == is_possible and (diary.replay() is not none) == is_possible
 }
 
 test "a diary that can't be true is refused" {

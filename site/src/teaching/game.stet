@@ -1,4 +1,5 @@
 // One baby's schooling. The game watches the baby and takes notes, but never steers it.
+import json { Json }
 import ../baby/baby { Baby, Cheer }
 import ../baby/body { Move, Movement }
 import ./goals { Goal }
@@ -20,6 +21,7 @@ pub data Accident { habit: Habit, at: Size }
 // A choice of trick, or of none for just the toes. It came after this many moves and cheers, since
 // both what's learned and what's noted depend on which came first.
 pub data Choice { moves: Size, cheers: Size, trick: Trick? }
+pub Choice is Json
 
 // `trick` is the one that's chosen, and `feats` are those that have been learned.
 pub type Game {
@@ -65,7 +67,14 @@ pub type Game {
 
   // The choices are recorded in the order that they came.
   claim every choice in @choices {
-    choice.moves <= @baby.movements.size and choice.cheers <= @baby.cheers.size
+    choice.moves <= @baby.movements.size
+      and choice.cheers <= @baby.cheers.size
+      and every i, cheer in @baby.cheers {
+        if i < choice.cheers { cheer.after <= choice.moves } else { choice.moves <= cheer.after }
+      }
+  }
+  claim every i in 1..@choices.size {
+    @choices[i - 1].moves <= @choices[i].moves and @choices[i - 1].cheers <= @choices[i].cheers
   }
 
   // All of it follows from the moves, the times of the cheers and the choices, which is all that's
