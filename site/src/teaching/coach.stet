@@ -53,6 +53,13 @@ pub fn cheer_and_judge(edit game: Game, swing: Movement?) -> (Cheer, Verdict) {
     result.1 is :on_time(_)
   }
 
+  // So is one for a movement that passed a lesson or learned a trick, whatever is chosen now.
+  claim if got_the_most is not none {
+    (every it in game.milestones {
+      it.at + 1 != result.0.after or result.1 == :on_time(:skill(it.skill))
+    }) and every it in game.feats { it.at + 1 != result.0.after or result.1 is :on_time(_) }
+  }
+
   shown = way_there(game)
   cheer = game.cheer()
   (cheer, judge(game, cheer, swing, shown))
@@ -93,13 +100,15 @@ fn judge(game: Game, cheer: Cheer, swing: Movement?, shown: [Link]) -> Verdict {
   }
 }
 
-// What was shown at this position in the record, if it's the goal or it passed a lesson.
+// What was shown at this position in the record, if it's the goal, passed a lesson or learned a
+// trick.
 pub fn wanted_goal(game: Game, at: Int) -> Goal? {
   movement = try game.baby.movements.get(at)
   if game.milestones.first_where(it => it.at == at) is some(milestone) {
     return :skill(milestone.skill)
   }
 
+  if game.feats.first_where(it => it.at == at) is some(feat) { return :trick(feat.trick) }
   if game.goal().is_shown_by(movement) { game.goal() } else { none }
 }
 

@@ -1,5 +1,5 @@
 import ../baby/body { Move, from_flat }
-import ./game { played }
+import ./game { Event, ada, ada_with, continued, moving, played, rounds, sleepwalk }
 
 fn verdict_after(events: [Move?], coming: Move? = none) -> Text {
   var game = played(events)
@@ -39,6 +39,53 @@ test "a perfect cheer with no charm isn't praised" {
 test "the kick that passes its lesson is still worth cheering" {
   events: List<Move?> = [:lift, :straighten, none, :flop, :lift, :straighten]
   expect verdict_after(events) == "Right on time! That kick got the most."
+}
+
+fn verdict_on(take game: Game, coming: Move? = none) -> Text {
+  swing = coming.map(move => Movement { from: game.baby.pose(), move })
+  cheer_and_judge(edit game, swing).1.words("Ada")
+}
+
+test "verdicts go by the chosen trick" {
+  expect verdict_on(ada_with(:thinker, events: moving([:arm_in])))
+    == "“Arm in” got the most. It's a step toward the thinker."
+  expect verdict_on(ada_with(:thinker, events: moving([:arm_out])))
+    == "Oops. “Arm out” got the most, and it gets no closer to the thinker."
+  expect verdict_on(ada_with(:sleepwalker, events: moving([:lift])))
+    == "“Legs up” got the most. It's a detour, but it's on Ada's way there."
+  expect verdict_on(ada_with(:sleepwalker, events: sleepwalk() + moving([:bend])))
+    == "A beat late. “Bend” got more than the sleepwalker."
+  expect verdict_on(
+    ada_with(:sleepwalker, events: moving([:arm_out, :arm_out])),
+    coming: :straighten,
+  ) == "Too soon! The sleepwalker hadn't landed yet."
+  expect verdict_on(ada_with(:water_skier, events: moving([
+    :arm_out, :arm_out, :lift, :straighten,
+  ]))) == "Right on time! That water-skier got the most."
+}
+
+test "a movement that learned a trick is still right on time for that after a switch" {
+  switch = [Event.choose(each(none, some(:thinker)))]
+  learned = ada_with(:sleepwalker, events: rounds(2) + sleepwalk() + switch)
+  expect verdict_on(learned) == "Right on time! That sleepwalker got the most."
+  expect verdict_on(continued(learned, moving([:arm_in]))).starts_with(
+    if learned.trick is none {
+      "A beat late. “Arm in” got more than the sleepwalker."
+    } else {
+      "“Arm in” got the most. It's a step"
+    }
+  )
+
+  // One that only showed it isn't.
+  expect verdict_on(ada_with(:sleepwalker, events: sleepwalk() + switch))
+    .starts_with("Oops. “Stretch”")
+}
+
+test "so is the toe grab that passed its lesson, but not a later one" {
+  expect verdict_on(continued(ada(wriggles: 26), [:choose(:pretzel)]))
+    == "Right on time! That toe grab got the most."
+  expect verdict_on(continued(ada(wriggles: 35), [:choose(:sleepwalker)]))
+    == "“Toe grab” got the most. It's a step toward the sleepwalker."
 }
 
 fn chain_of(chances: [F64]) -> List<Link> {
