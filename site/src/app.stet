@@ -33,6 +33,9 @@ claim never uses rhythm.Beat.at_rest except [play.start_over, play.load, play.fi
 claim never uses game.Game.cheer except [play.press, diary.Diary.replay]
 claim never uses play.press except [CheerButton, press_space]
 
+// Only the player chooses a trick, on the lesson card.
+claim never uses game.Game.choose except [play.choose, diary.Diary.replay]
+
 // A baby is only replaced by a saved one, or after a yes.
 claim never uses play.take_up except [play.load, play.start_over]
 claim before play.start_over(_, _) { dialog.confirm returned true }

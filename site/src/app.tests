@@ -1,4 +1,5 @@
 // Ways to open the page and to read what it shows, for the tests in page_tests/.
+import json
 import test_tabs { BrowserTab, css, open_blank_tab }
 import ./baby/body { Move }
 import ./teaching/diary { diary_of }
@@ -33,11 +34,18 @@ pub fn charm(tab: BrowserTab) -> Text? { tab.attribute(css(".charm"), "aria-valu
 
 pub fn mood(tab: BrowserTab) -> Text? { tab.attribute(css("#baby .head"), "data-mood") }
 
+pub fn choose(tab: BrowserTab, trick: Str) { tab.press_in(css("#choices button", text: trick), "enter") }
+
+pub fn chosen(tab: BrowserTab) -> List<Text> { tab.texts(css("#choices [aria-pressed=true] .name")) }
+
 // Opens the page on a baby who has made these moves, and was cheered after those numbers of them.
 pub fn resume(moves: Str, cheers: [Int], name: Str = "", has_touch: Bool = false) -> BrowserTab {
   names = moves.words().list().map(move => "\"{move}\"").join(",")
   times = cheers.map(after => "{after}").join(",")
-  diary = `{"moves":[` + names + `],"cheers":[` + times + "]}"
+  open_diary(`{"moves":[` + names + `],"cheers":[` + times + "]}", name, has_touch)
+}
+
+fn open_diary(diary: Str, name: Str, has_touch: Bool) -> BrowserTab {
   tab = muted_tab()
   if has_touch { tab.add_touch_screen() }
   tab.store(:local, "baby", `{"profile":{"typed_name":"` + name + `"},"diary":` + diary + "}")
@@ -46,9 +54,8 @@ pub fn resume(moves: Str, cheers: [Int], name: Str = "", has_touch: Bool = false
   tab
 }
 
-pub fn resume_game(game: Game, name: Str = "") -> BrowserTab {
-  diary = diary_of(game)
-  resume(diary.moves.map(move => move.name).join(" "), diary.cheers, name: name)
+pub fn resume_game(game: Game, name: Str = "", has_touch: Bool = false) -> BrowserTab {
+  open_diary(json.encode(diary_of(game)), name, has_touch)
 }
 
 // Opens it on a baby who has made whichever of these moves it could. Each `none` is a cheer.

@@ -63,7 +63,7 @@ fn tab_to_button(tab: BrowserTab, stop: Int) -> Bool {
 
 test "on every button, space does just what enter does" {
   set_time_limit(120s)
-  (scene, stop) = (each(Scene.all), each(-8..=4))
+  (scene, stop) = (each(Scene.all), each(-8..=10))
   var outcomes = List<(Text, Text?, Text?)>()
   for key in ["space", "enter"] {
     tab = open_on(scene)
@@ -78,7 +78,7 @@ test "on every button, space does just what enter does" {
 
 test "the focus is never left nowhere, whether a button is pressed or another tab takes over" {
   set_time_limit(120s)
-  (scene, stop, is_pressed) = (each(Scene.all), each(-8..=4), each(false, true))
+  (scene, stop, is_pressed) = (each(Scene.all), each(-8..=10), each(false, true))
   tab = open_on(scene)
   if not tab_to_button(tab, stop) { return }
   if is_pressed { tab.press("enter") } else { open_tab("/").press("space") }

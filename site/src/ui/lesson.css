@@ -98,6 +98,10 @@ h3 {
   color: var(--soft-ink);
 }
 
+/* A trick's name can be too long for a quarter of a narrow card. */
+#chain.for-a-trick { grid-template-columns: repeat(auto-fill, minmax(4.8rem, 1fr)) }
+#chain.for-a-trick .name { display: block; margin-inline: -0.2rem }
+
 #chain .chance { display: block; color: var(--teal); font-size: 0.95rem }
 #chain .wobbly { border: 2px dashed var(--coral) }
 #chain .unsteady { color: var(--coral) }

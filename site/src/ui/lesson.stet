@@ -4,6 +4,8 @@ import ../teaching/game { pass_mark }
 import ../teaching/goals { Goal }
 import ../teaching/knack { knack, percent }
 import ../teaching/skills { Skill }
+import ../teaching/tricks { Trick }
+import ./choices { Choices }
 import ./play
 import ./snapshot { Snapshot }
 
@@ -15,10 +17,27 @@ table instruction(skill: Skill) -> Str {
   :grab     => "One stretch to go. Cheer when the toes arrive in the hand."
 }
 
+table patter(trick: Trick) -> Str {
+  :sleepwalker => "Off to raid the fridge. Cheer for an arm held out and legs flat as a board."
+  :water_skier => "Hold on to that rope! Cheer for an arm held out and straight legs, just off the rug."
+  :goalpost    => "It's good! Cheer when an arm and both straight legs point at the ceiling."
+  :thinker     => "What are feet, really? Cheer for a hand at the mouth, with the legs high and bent."
+  :pretzel     => "Just add salt. Cheer for a hand at the mouth, with the legs tucked and straight."
+}
+
 pub view Lesson(on.open_book) {
   <section class="lesson" aria-label="Lesson">
     <Ladder/>
-    if play.game.lesson() is some(skill) {
+    if play.game.lesson() is none { <Choices/> }
+    if play.game.trick is some(trick) {
+      <h2>
+        <small>
+          if play.game.has_learned(play.goal) { "Party trick, learned " } else { "Party trick " }
+        </small>
+        "The {trick.noun}"
+      </h2>
+      <p>"{patter(trick)} Cheer the dashed steps too."</p>
+    } else if play.game.lesson() is some(skill) {
       <h2><small>"Lesson {Int(skill) + 1} of {Skill.all.size} "</small> "The {skill.noun}"</h2>
       <p>{instruction(skill)}</p>
     } else {
@@ -48,7 +67,7 @@ view Ladder() {
 
 view Knack(goal: Goal) {
   live chance = percent(knack(play.game.baby.preferences, goal))
-  live is_lesson = play.game.lesson() is not none
+  live is_lesson = not play.game.has_learned(goal)
 
   <div class="knack">
     <h3>"Knack" <b id="knack">"{@chance}%"</b></h3>
@@ -74,7 +93,7 @@ view Chain() {
 
   <div>
     <h3>"{play.name}'s likeliest way there"</h3>
-    <ol id="chain">
+    <ol id="chain" class.for-a-trick={play.game.trick is not none}>
       for i, link in play.chain key i {
         <li
           class.wobbly={@weakest == i}

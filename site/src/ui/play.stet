@@ -8,6 +8,7 @@ import ../teaching/coach { Verdict, cheer_and_judge, way_there }
 import ../teaching/diary { Diary, diary_of }
 import ../teaching/game { Game }
 import ../teaching/goals { Goal }
+import ../teaching/tricks { Trick }
 import ./profile { Profile, Skin }
 import ./rhythm { Beat }
 import ./settings
@@ -116,11 +117,12 @@ fn land(movement: Movement) {
   claim Game.make.calls.size == 1 and Game.make(_, movement) called
   claim after Game.make returned _ { save called }
 
-  lesson = @game.lesson()
+  aim = @game.goal()
+  was_learned = @game.has_learned(aim)
   @game.make(movement)
   save()
   sound.land(movement)
-  if lesson is some(skill) and @game.lesson() != skill { celebrate(:skill(skill)) }
+  if @game.has_learned(aim) and not was_learned { celebrate(aim) }
   @unattended_movements += 1
   if @unattended_movements >= movements_before_dozing { nap() }
 }
@@ -184,6 +186,20 @@ pub fn wake() {
 pub fn nap() {
   if @is_awake { @phase = :napping }
   @verdict = none
+}
+
+pub fn choose(trick: Trick?) {
+  claim Game.choose(_, trick) called
+  claim after Game.choose returned _ { save called }
+
+  // A choice is nothing to the baby, awake or asleep, or to a movement that's under way.
+  claim identical(@game.baby, old @game.baby) and identical(@beat, old @beat)
+  claim @phase == old @phase and @unattended_movements == old @unattended_movements
+  claim @verdict is none
+
+  @game.choose(trick)
+  @verdict = none
+  save()
 }
 
 pub fn rename(typed_name: Str) {

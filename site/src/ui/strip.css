@@ -21,6 +21,10 @@ li:last-child { border-color: var(--ink); font-weight: 700 }
 .credited { background: #fff6d9 }
 li.cheered { border-color: var(--coral) }
 
+/* A trick's name can be too long for a narrow slot. */
+.for-a-trick li { container-type: inline-size }
+.for-a-trick .name { display: block; margin-inline: -0.3rem; font-size: min(1em, 19cqi) }
+
 .points {
   position: absolute;
   top: -0.6rem;

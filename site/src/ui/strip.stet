@@ -10,7 +10,7 @@ pub view Strip() {
     if @glimpses.is_empty() {
       <p>"Each wriggle will show up here, with the credit that your cheers give it."</p>
     }
-    <ol id="recent">
+    <ol id="recent" class.for-a-trick={play.game.trick is not none}>
       for glimpse in @glimpses {
         <li class.credited={glimpse.points > 0} class.cheered={glimpse.is_cheered}>
           <Snapshot movement={glimpse.movement}/>

@@ -1,0 +1,40 @@
+// The party tricks that a graduate can be taught, and the way back to just the toes.
+import browser
+import icons { Icon }
+import ../baby/body { Pose }
+import ../teaching/skills { holding_toes }
+import ../teaching/tricks { Trick }
+import ./play
+import ./snapshot { Portrait }
+
+// Window.focus would scroll a phone up to the button, and away from what the card now says.
+fn focus_the_big_button() {
+  if document.get_element_by_id("cheer") is some(button) { button.focus(prevent_scroll: true) }
+}
+
+pub view Choices() {
+  // Space works these buttons for someone who has tabbed to one. After a click, it's for cheering.
+  <div
+    role="presentation"
+    on.keydown={event.stop_propagation()}
+    on.click={if event.click_count > 0 { focus_the_big_button() }}
+  >
+    <h3>"Pick a party trick"</h3>
+    <div id="choices" role="group" aria-label="Party tricks">
+      <Option trick={none} label="Just the toes" pose={holding_toes}/>
+      for trick in Trick.all { <Option trick={trick} label={trick.label} pose={trick.pose()}/> }
+    </div>
+  </div>
+}
+
+view Option(trick: Trick?, label: Str, pose: Pose) {
+  <button class="plain" aria-pressed={play.game.trick == trick} on.click={play.choose(trick)}>
+    <Portrait pose={pose}/>
+    <span class="name">{label}</span>
+    if trick is some(it) and play.game.has_learned(:trick(it)) {
+      <span class="learned">
+        <Icon name={icons.check}/><span class="sr-only">" (learned)"</span>
+      </span>
+    }
+  </button>
+}
