@@ -34,7 +34,7 @@ pub fn charm(tab: BrowserTab) -> Text? { tab.attribute(css(".charm"), "aria-valu
 
 pub fn mood(tab: BrowserTab) -> Text? { tab.attribute(css("#baby .head"), "data-mood") }
 
-pub fn choose(tab: BrowserTab, trick: Str) { tab.press_in(css("#choices button", text: trick), "enter") }
+pub fn choose(tab: BrowserTab, trick: Str) { tab.press_in(css("#choices button", showing: trick), "enter") }
 
 pub fn chosen(tab: BrowserTab) -> List<Text> { tab.texts(css("#choices [aria-pressed=true] .name")) }
 

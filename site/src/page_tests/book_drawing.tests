@@ -3,7 +3,8 @@ import test_tabs { BrowserTab, css }
 import ../app { resume_game }
 import ../baby/body { Move, Movement }
 import ../teaching/book { Book, write_up }
-import ../teaching/game { Game, Parent, played, raised_by }
+import ../teaching/game { Game, Parent, ada, played, raised_by, taught }
+import ../teaching/tricks { Trick }
 import ../ui/rig { stance_of, through }
 
 with test_tabs
@@ -25,19 +26,36 @@ fn expect_picture(tab: BrowserTab, inside: Str, movement: Movement) {
   }
 }
 
+fn expect_photo(
+  tab: BrowserTab,
+  photo: Str,
+  record: [Movement],
+  count: Int,
+  first: Int?,
+  learned: Int?,
+) {
+  shown = first else {
+    expect tab.texts(css("{photo} p")) == ["Not yet"]
+    return
+  }
+
+  last_line = learned.map(at => "Learned on wriggle {at + 1}") else "Not learned yet"
+  expect tab.texts(css("{photo} p")) == [times(count), "First on wriggle {shown + 1}", last_line]
+  expect_picture(tab, photo, record[learned else shown])
+}
+
 fn expect_skills(tab: BrowserTab, book: Book, record: [Movement]) {
   expect tab.texts(css("#skills h4")) == ["Kick", "Flagpole", "Tuck", "Reach", "Toe grab"]
   for i, page in book.skills {
-    photo = "#skills li:nth-child({i + 1})"
-    first = page.first else {
-      expect tab.texts(css("{photo} p")) == ["Not yet"]
-      continue
-    }
+    expect_photo(tab, "#skills li:nth-child({i + 1})", record, page.times, page.first, page.learned)
+  }
+}
 
-    learned = page.learned.map(at => "Learned on wriggle {at + 1}") else "Not learned yet"
-    expect tab.texts(css("{photo} p"))
-      == [times(page.times), "First on wriggle {first + 1}", learned]
-    expect_picture(tab, photo, record[page.learned else first])
+fn expect_tricks(tab: BrowserTab, book: Book, record: [Movement]) {
+  expect tab.texts(css("#tricks h4")) == book.tricks.map(page => "{page.trick.label}")
+  expect tab.count(css("#tricks .figure")) == book.tricks.size
+  for i, page in book.tricks {
+    expect_photo(tab, "#tricks li:nth-child({i + 1})", record, page.times, page.first, page.learned)
   }
 }
 
@@ -77,6 +95,7 @@ fn expect_whole_book(game: Game) {
   expect tab.texts(css("#totals"))[0].words().list().filter_map(word => word.to_int())
     == [book.movements, book.cheers]
   expect_skills(tab, book, game.baby.movements)
+  expect_tricks(tab, book, game.baby.movements)
   expect_habits(tab, book)
   if book.movements > 0 { expect_chart(tab, book) }
   expect tab.texts(css("tbody td"))
@@ -91,4 +110,12 @@ test "the page draws any short game's book as it was written up" (events: List<M
 test "and a whole childhood's, with skills learned and habits outgrown" {
   set_time_limit(120s)
   expect_whole_book(raised_by(each(Parent.all), each(1, 2)))
+}
+
+test "and a graduate's, as it's taught one trick after another" {
+  set_time_limit(120s)
+  var game = ada()
+  for trick in Trick.all[..each(0..=5)] { game = taught(game, trick, 1) }
+
+  expect_whole_book(game)
 }

@@ -15,6 +15,8 @@ test "a graduate's printed book has no game under it, and the game comes back as
   tab.click("Baby book")
   tab.set_printing(true)
   expect tab.count(css("#skills .learned")) == 5
+  expect tab.texts(css("#tricks h4"))
+    == ["Sleepwalker", "Water-skier", "Goalpost", "Thinker", "Pretzel"]
   expect tab.is_visible("The Book of Pip") and tab.is_visible(last_line)
   expect not tab.is_visible(game)
 

@@ -1,12 +1,14 @@
 // The baby book. It keeps no totals of its own, and is counted afresh from the record.
 import ../baby/baby { Baby, Cheer }
 import ../baby/body { Move, Movement }
-import ./game { Accident, Game, Milestone }
+import ./game { Accident, Feat, Game, Milestone }
 import ./habits { Habit, habit_of }
 import ./skills { Skill }
+import ./tricks { Trick }
 
 // `moments`, `first` and `learned` are positions in the record.
 pub data SkillPage { key skill: Skill, times: Int, moments: List<Int>, first: Int?, learned: Int? }
+pub data TrickPage { key trick: Trick, times: Int, first: Int?, learned: Int? }
 
 pub data HabitPage { key habit: Habit, times: Int, taught: Int, example: Movement, is_kept: Bool }
 
@@ -18,6 +20,7 @@ pub data Book {
   cheers: Int,
   cheer_moments: List<Int>,
   skills: List<SkillPage>,
+  tricks: List<TrickPage>,
   habits: List<HabitPage>,
   moves: List<MoveCount>,
 }
@@ -57,6 +60,14 @@ pub fn write_up(game: Game) -> Book {
 
   claim result.cheer_moments == game.baby.cheers.map(cheer => cheer.after)
 
+  // Once the toe grab is learned, every trick has a page, which counts the whole record.
+  claim if game.milestones.size == 5 { result.tricks.map(page => page.trick) == Trick.all } else { result.tricks.is_empty() }
+  claim every page in result.tricks {
+    page.times == record.count(movement => page.trick.is_shown_by(movement))
+      and page.first == record.find_where(movement => page.trick.is_shown_by(movement))
+      and every at: Size { (page.learned == at) == game.feats.has(Feat { trick: page.trick, at }) }
+  }
+
   // Every habit that was taught has a page too, with a picture of the movement that taught it.
   claim result.habits.size == game.accidents.size
   claim every i, page in result.habits {
@@ -90,6 +101,7 @@ pub fn write_up(game: Game) -> Book {
     cheers: game.baby.cheers.size,
     cheer_moments: game.baby.cheers.map(cheer => cheer.after),
     skills: Skill.all.map(skill => skill_page(game, skill)),
+    tricks: if game.lesson() is none { Trick.all.map(trick => trick_page(game, trick)) } else { [] },
     habits: game.accidents.map(accident => habit_page(game.baby, accident)),
     moves: move_table(game.baby),
   }
@@ -114,6 +126,15 @@ fn moments_of(skill: Skill, movements: [Movement]) -> List<Int> {
   }
 
   moments
+}
+
+fn trick_page(game: Game, trick: Trick) -> TrickPage {
+  TrickPage {
+    trick,
+    times: game.baby.movements.count(movement => trick.is_shown_by(movement)),
+    first: game.baby.movements.find_where(movement => trick.is_shown_by(movement)),
+    learned: game.feats.first_where(feat => feat.trick == trick)?.at,
+  }
 }
 
 fn habit_page(baby: Baby, accident: Accident) -> HabitPage {

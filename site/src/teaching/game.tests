@@ -133,6 +133,10 @@ fn deserves_cheer(game: Game, goal: Goal) -> Bool {
 // A game of ten minutes at most.
 pub fn raised_by(parent: Parent, seed: Int) -> Game { carry_on(Game(), parent, seed, 500) }
 
+pub fn taught(game: Game, trick: Trick, seed: Int) -> Game {
+  carry_on(continued(game, [:choose(trick)]), :attentive, seed, 600)
+}
+
 // Plays until the toe grab is learned, or the trick if one is chosen, or the movements run out.
 fn carry_on(take game: Game, parent: Parent, seed: Int, movements: Int) -> Game {
   var dice = random.new(seed), was_deserved = false
@@ -194,10 +198,7 @@ test "the same cheering goes on to teach each trick" {
   for trick in Trick.all {
     var learned = 0
     for seed, game in pupils {
-      if carry_on(continued(game, [:choose(trick)]), :attentive, seed, 600)
-          .has_learned(:trick(trick)) {
-        learned += 1
-      }
+      if taught(game, trick, seed).has_learned(:trick(trick)) { learned += 1 }
     }
 
     expect learned >= 20

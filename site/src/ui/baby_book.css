@@ -31,7 +31,7 @@ li { break-inside: avoid }
 #totals, .blank, .facts, .photo p { color: var(--soft-ink) }
 .blank { margin-top: 0.5rem; font-size: 0.9rem }
 
-#skills {
+#skills, #tricks {
   grid-template-columns: repeat(auto-fit, minmax(7.75rem, 1fr));
   gap: 1.4rem 0.9rem;
   padding-top: 0.5rem;
@@ -57,6 +57,7 @@ li { break-inside: avoid }
 }
 
 .print span { color: #c9b39b; font: italic 700 2.5rem var(--font-heading) }
+#tricks .print span { width: 100%; opacity: 0.35; filter: grayscale(1) }
 
 .learned {
   border-color: transparent;

@@ -1,12 +1,12 @@
-// The baby book: skills, accidental habits, and a count of everything.
+// The baby book: skills, party tricks, accidental habits, and a count of everything.
 import fields
 import icons { Icon }
 import extra/data_table
 import widgets/dialog
-import ../teaching/book { HabitPage, MoveCount, SkillPage, write_up }
+import ../teaching/book { HabitPage, MoveCount, write_up }
 import ./growth_chart { GrowthChart }
 import ./play
-import ./snapshot { Snapshot }
+import ./snapshot { Portrait, Snapshot }
 
 pub view BabyBook(on.close) {
   live book = write_up(play.game)
@@ -38,8 +38,21 @@ pub view BabyBook(on.close) {
 
     <h3>"Things I can do"</h3>
     <ul id="skills">
-      for page in @book.skills { <SkillPhoto page={page}/> }
+      for page in @book.skills {
+        <Photo label={page.skill.label} count={page.times} first={page.first} learned={page.learned}>"?"</Photo>
+      }
     </ul>
+
+    if not @book.tricks.is_empty() {
+      <h3>"Party tricks"</h3>
+      <ul id="tricks">
+        for page in @book.tricks {
+          <Photo label={page.trick.label} count={page.times} first={page.first} learned={page.learned}>
+            <Portrait pose={page.trick.pose()}/>
+          </Photo>
+        }
+      </ul>
+    }
 
     <h3>"Things you taught me by accident"</h3>
     if @book.habits.is_empty() { <p class="blank">"Nothing yet. There's still time."</p> }
@@ -62,24 +75,25 @@ pub view BabyBook(on.close) {
   </dialog.Dialog>
 }
 
-view SkillPhoto(page: SkillPage) {
-  <li class="photo" class.learned={page.learned is not none}>
+// `children` stands in for the picture until there's a movement to show.
+view Photo(label: Str, count: Int, first: Int?, learned: Int?, children: view()) {
+  <li class="photo" class.learned={learned is not none}>
     <div class="print">
-      if (page.learned else page.first) is some(at) {
+      if (learned else first) is some(at) {
         <Snapshot
           movement={play.game.baby.movements[at]}
-          mood={if page.learned is none { :curious } else { :delighted }}
+          mood={if learned is none { :curious } else { :delighted }}
         />
       } else {
-        <span aria-hidden="true">"?"</span>
+        <span aria-hidden="true">children()</span>
       }
     </div>
-    <h4>{page.skill.label}</h4>
-    if page.first is some(first) {
-      <p><b>{times(page.times)}</b></p>
-      <p>"First on {wriggle(first)}"</p>
+    <h4>{label}</h4>
+    if first is some(shown) {
+      <p><b>{times(count)}</b></p>
+      <p>"First on {wriggle(shown)}"</p>
       <p>
-        if page.learned is some(at) { "Learned on {wriggle(at)}" } else { "Not learned yet" }
+        if learned is some(at) { "Learned on {wriggle(at)}" } else { "Not learned yet" }
       </p>
     } else {
       <p>"Not yet"</p>
