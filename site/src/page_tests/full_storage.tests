@@ -2,8 +2,9 @@
 import json { Json }
 import random
 import test_tabs { BrowserTab, css, open_tab, wait }
-import ../app { mood, resume }
+import ../app { choose, mood, resume, resume_game }
 import ../teaching/diary { Diary }
+import ../teaching/game { ada }
 
 with test_tabs
 
@@ -86,12 +87,18 @@ test "with no other tab, the next save that fits holds all the play that couldn'
   expect totals(tab) == "4 wriggles and 2 cheers so far" and times_told(tab) == 0
 }
 
-// These are all the things that make a tab save. Only a newborn can be named, or given a skin tone.
-type Deed = start | rename | choose_skin | wake | move | cheer | new_baby
+// These are all the things that make a tab save. Only a newborn can be named, or given a skin tone,
+// and only a graduate can be given a trick.
+type Deed = start | rename | choose_skin | wake | move | cheer | choose_trick | new_baby
 
 fn ready_for(deed: Deed, is_storage_full: Bool) -> BrowserTab {
   is_newborn = deed is :start | :rename | :choose_skin
-  tab = resume(if is_newborn { "" } else { "lift" }, [])
+  tab = if deed == :choose_trick {
+    resume_game(ada())
+  } else {
+    resume(if is_newborn { "" } else { "lift" }, [])
+  }
+
   tab.set_storage_full(is_storage_full)
   if is_newborn {
     tab.type("Baby's name", "A")
@@ -116,6 +123,7 @@ fn carry_out(tab: BrowserTab, deed: Deed) {
     :wake => press(tab, "Wake up")
     :move => wait(2s)
     :cheer => press(tab, "Cheer!")
+    :choose_trick => choose(tab, "Pretzel")
     :new_baby => press(tab, "Start again")
   }
 }
@@ -132,7 +140,7 @@ test "whatever a tab does, it takes up a save that it missed, and says so if tha
 
   expect tab.stored(:local, "baby") == longer_childhood and mood(tab) == "asleep"
   expect totals(tab) == "3 wriggles and 2 cheers so far"
-  has_lost_something = has_failed or deed is :rename | :choose_skin | :move | :cheer
+  has_lost_something = has_failed or deed is :rename | :choose_skin | :move | :cheer | :choose_trick
   expect times_told(tab) == if has_lost_something { 1 } else { 0 }
   expect tab.is_visible(dropped) == has_lost_something
   expect tab.is_visible("Nothing was erased. The baby has changed in another tab.")
