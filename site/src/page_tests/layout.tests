@@ -1,6 +1,7 @@
 // Where things are on the screen during play, whatever the page is saying.
 import test_tabs { BoundingBox, BrowserTab, css, wait }
-import ../app { muted_tab, resume, resume_graduate }
+import ../app { charm, chosen, muted_tab, resume, resume_game, resume_graduate }
+import ../teaching/game { ada, ada_with, moving, rounds, sleepwalk }
 
 with test_tabs
 
@@ -110,6 +111,70 @@ test "on every screen, the baby, the button and the verdict stay in view and in 
   tab = resume(moves, [], name: name, has_touch: true)
   expect_a_steady_page(tab, presses)
   expect tab.has_text(css("#verdict"), words)
+}
+
+test "and they do for the longest verdict about a trick" {
+  set_time_limit(600s)
+  events = moving([:arm_out, :arm_out, :lift, :straighten, :lift, :bend, :lift])
+  tab = resume_game(ada_with(:sleepwalker, events: events), has_touch: true)
+  expect_a_steady_page(tab, 1)
+  expect tab.texts(css("#verdict"))
+    == ["Oops. “Tuck, reach” got the most, and it gets no closer to the sleepwalker."]
+}
+
+type Hand = touch | mouse | keyboard
+
+test "every trick can be read and chosen by any hand, and none moves the button" {
+  set_time_limit(300s)
+  screen = each(phones[0], phones[3], Screen { width: 1280, height: 800 })
+  hand = each(Hand.all)
+  tab = resume_game(ada(), has_touch: hand == :touch)
+  tab.resize(screen.width, screen.height)
+  tab.focus(css("#cheer"))
+
+  // A phone has to scroll to reach the card, so this is measured from the top of the page.
+  var places = List<(F64, F64)>()
+  for name in tab.texts(css("#choices .name")) {
+    match hand {
+      :touch => tab.tap(name)
+      :mouse => tab.click(name)
+      :keyboard => for key in ["tab", "space"] { tab.press(key) }
+    }
+
+    expect chosen(tab) == [name]
+    expect screen.holds(tab.bounding_box(css("#choices .name", text: name)))
+    expect not tab.overflows_horizontally(css("html, #choices button, #choices .name"))
+    button = tab.bounding_box("Wake up")
+    places.push((button.x, button.y - tab.bounding_box(css("main")).y))
+    if screen.width == 1280 {
+      for box in tab.bounding_boxes(css(".stage, #choices button, .knack")) {
+        expect screen.holds(box)
+      }
+    }
+  }
+
+  expect places.size == 6 and places.all(place => place == places[0])
+}
+
+test "after a click on a trick, the space bar cheers" {
+  set_time_limit(120s)
+  tab = resume_game(ada())
+  tab.press("space")
+  tab.click("Thinker")
+  tab.press("space")
+  expect charm(tab) == "3" and chosen(tab) == ["Thinker"] and tab.is_focused("Cheer!")
+}
+
+test "on every screen, the longest trick's name fits on one line of the strip and the way" {
+  set_time_limit(300s)
+  tab = resume_game(ada_with(:sleepwalker, events: rounds(2) + sleepwalk()))
+  names = css("#recent li:last-child .name, #chain li:last-child .name")
+  expect tab.texts(names) == ["Sleepwalker", "Sleepwalker"]
+  for screen in screens() {
+    tab.resize(screen.width, screen.height)
+    expect not tab.overflows_horizontally(names)
+    for box in tab.bounding_boxes(names) { expect box.height < 24.0 }
+  }
 }
 
 test "on every screen, there's room for as many notices as can show at once" {

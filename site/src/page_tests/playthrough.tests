@@ -1,6 +1,7 @@
 // A player who sees only the page, and plays for real.
 import test_tabs { BrowserTab, css, wait }
-import ../app { start }
+import ../app { choose, resume_game, start }
+import ../teaching/game { ada }
 
 with test_tabs
 
@@ -12,12 +13,13 @@ fn cheer_if_deserved(tab: BrowserTab) {
   if (is_starred and hearts >= 4) or (is_weak_step and hearts >= 7) { tab.press("space") }
 }
 
-// Plays until this many skills are learned, and returns the name of every movement that it saw.
+// Plays until this many skills and tricks are learned, and returns the name of every movement that
+// it saw.
 fn teach(tab: BrowserTab, skills: Int) -> List<Text> {
   tab.set_frame_rate(10)
   tab.click("Wild")
-  var seen = List<Text>(), strip = List<Text>()
-  while tab.count(css(".ladder .learned")) < skills {
+  var seen = List<Text>(), strip = tab.texts(css("#recent .name"))
+  while tab.count(css(".lesson .learned")) < skills {
     if tab.is_visible("Wake up") { tab.press("space") }
     wait(400ms)
 
@@ -58,4 +60,20 @@ test "a player who follows the page's advice teaches the toe grab, and the book 
   expect tab.texts(css("#skills li:nth-child(2) b")) == [flagpoles.with_noun("time", "times")]
   expect tab.texts(css("#skills li:nth-child(5) b")) == [grabs.with_noun("time", "times")]
   expect tab.count(css("#skills .learned")) == 5
+}
+
+test "the same advice teaches a graduate a party trick" {
+  set_time_limit(300s)
+  tab = resume_game(ada(), name: "Ada")
+  choose(tab, "Goalpost")
+  seen = teach(tab, 6)
+  expect tab.is_visible("Ada learned the goalpost!") and seen.last() == "Goalpost"
+
+  tab.click("Baby book")
+  first = seen.find("Goalpost") else panic("it was seen")
+  expect tab.texts(css("#tricks .learned p")) == [
+    seen.count(name => name == "Goalpost").with_noun("time", "times"),
+    "First on wriggle {28 + first}",
+    "Learned on wriggle {27 + seen.size}",
+  ]
 }
