@@ -6,6 +6,7 @@ import ./teaching/diary
 import ./teaching/game
 import ./ui/baby_book { BabyBook }
 import ./ui/cheer_button { CharmMeter, CheerButton }
+import ./ui/choices
 import ./ui/lesson { Lesson }
 import ./ui/play
 import ./ui/rhythm
@@ -35,6 +36,7 @@ claim never uses play.press except [CheerButton, press_space]
 
 // Only the player chooses a trick, on the lesson card.
 claim never uses game.Game.choose except [play.choose, diary.Diary.replay]
+claim never uses play.choose except [choices.Choices]
 
 // A baby is only replaced by a saved one, or after a yes.
 claim never uses play.take_up except [play.load, play.start_over]

@@ -34,9 +34,13 @@ pub fn charm(tab: BrowserTab) -> Text? { tab.attribute(css(".charm"), "aria-valu
 
 pub fn mood(tab: BrowserTab) -> Text? { tab.attribute(css("#baby .head"), "data-mood") }
 
-pub fn choose(tab: BrowserTab, trick: Str) { tab.press_in(css("#choices button", showing: trick), "enter") }
+pub fn choose(tab: BrowserTab, trick: Str) {
+  tab.press_in(css("#choices button", showing: trick), "enter")
+}
 
-pub fn chosen(tab: BrowserTab) -> List<Text> { tab.texts(css("#choices [aria-pressed=true] .name")) }
+pub fn chosen(tab: BrowserTab) -> List<Text> {
+  tab.texts(css("#choices [aria-pressed=true] .name"))
+}
 
 // Opens the page on a baby who has made these moves, and was cheered after those numbers of them.
 pub fn resume(moves: Str, cheers: [Int], name: Str = "", has_touch: Bool = false) -> BrowserTab {

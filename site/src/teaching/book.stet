@@ -61,11 +61,18 @@ pub fn write_up(game: Game) -> Book {
   claim result.cheer_moments == game.baby.cheers.map(cheer => cheer.after)
 
   // Once the toe grab is learned, every trick has a page, which counts the whole record.
-  claim if game.milestones.size == 5 { result.tricks.map(page => page.trick) == Trick.all } else { result.tricks.is_empty() }
+  claim if game.milestones.size == 5 {
+    result.tricks.map(page => page.trick) == Trick.all
+  } else {
+    result.tricks.is_empty()
+  }
+
   claim every page in result.tricks {
     page.times == record.count(movement => page.trick.is_shown_by(movement))
       and page.first == record.find_where(movement => page.trick.is_shown_by(movement))
-      and every at: Size { (page.learned == at) == game.feats.has(Feat { trick: page.trick, at }) }
+      and every at: Size {
+        (page.learned == at) == game.feats.has(Feat { trick: page.trick, at })
+      }
   }
 
   // Every habit that was taught has a page too, with a picture of the movement that taught it.
@@ -101,7 +108,11 @@ pub fn write_up(game: Game) -> Book {
     cheers: game.baby.cheers.size,
     cheer_moments: game.baby.cheers.map(cheer => cheer.after),
     skills: Skill.all.map(skill => skill_page(game, skill)),
-    tricks: if game.lesson() is none { Trick.all.map(trick => trick_page(game, trick)) } else { [] },
+    tricks: if game.lesson() is none {
+      Trick.all.map(trick => trick_page(game, trick))
+    } else {
+      []
+    },
     habits: game.accidents.map(accident => habit_page(game.baby, accident)),
     moves: move_table(game.baby),
   }

@@ -102,6 +102,16 @@ pub fn Diary.replay(self) -> Game? {
       and cheers_of(game) == @cheers[..game.baby.cheers.size]
       and game.choices == @choices[..game.choices.size]
 
+    // In a diary that could be true, no cheer or choice is ever passed by.
+    invariant if @could_be_true() and @cheers.get(game.baby.cheers.size) is some(after) {
+      game.baby.movements.size <= after
+    }
+
+    invariant if @could_be_true() and @choices.get(game.choices.size) is some(next) {
+      game.baby.movements.size <= next.moves and game.baby.cheers.size <= next.cheers
+    }
+
+    proof record_could_be_true(game)
     (made, heard, pose) = (game.baby.movements.size, game.baby.cheers.size, game.baby.pose())
     if @choices.get(game.choices.size) is some(choice)
         and choice.moves == made

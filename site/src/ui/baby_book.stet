@@ -39,7 +39,14 @@ pub view BabyBook(on.close) {
     <h3>"Things I can do"</h3>
     <ul id="skills">
       for page in @book.skills {
-        <Photo label={page.skill.label} count={page.times} first={page.first} learned={page.learned}>"?"</Photo>
+        <Photo
+          label={page.skill.label}
+          count={page.times}
+          first={page.first}
+          learned={page.learned}
+        >
+          "?"
+        </Photo>
       }
     </ul>
 
@@ -47,7 +54,12 @@ pub view BabyBook(on.close) {
       <h3>"Party tricks"</h3>
       <ul id="tricks">
         for page in @book.tricks {
-          <Photo label={page.trick.label} count={page.times} first={page.first} learned={page.learned}>
+          <Photo
+            label={page.trick.label}
+            count={page.times}
+            first={page.first}
+            learned={page.learned}
+          >
             <Portrait pose={page.trick.pose()}/>
           </Photo>
         }

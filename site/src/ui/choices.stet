@@ -22,7 +22,9 @@ pub view Choices() {
     <h3>"Pick a party trick"</h3>
     <div id="choices" role="group" aria-label="Party tricks">
       <Option trick={none} label="Just the toes" pose={holding_toes}/>
-      for trick in Trick.all { <Option trick={trick} label={trick.label} pose={trick.pose()}/> }
+      for trick in Trick.all {
+        <Option trick={trick} label={trick.label} pose={trick.pose()}/>
+      }
     </div>
   </div>
 }

@@ -189,13 +189,19 @@ pub fn nap() {
 }
 
 pub fn choose(trick: Trick?) {
-  claim Game.choose(_, trick) called
+  claim Game.choose.calls.size == 1 and Game.choose(_, trick) called
   claim after Game.choose returned _ { save called }
 
   // A choice is nothing to the baby, awake or asleep, or to a movement that's under way.
-  claim identical(@game.baby, old @game.baby) and identical(@beat, old @beat)
-  claim @phase == old @phase and @unattended_movements == old @unattended_movements
-  claim @verdict is none
+  claim Game.cheer never called and Game.make never called and Baby.pick never called
+  claim Beat.advance never called and Beat.at_rest never called
+  claim wake never called and nap never called
+  claim before save() {
+    @phase == old @phase
+      and @unattended_movements == old @unattended_movements
+      and identical(@beat, old @beat)
+      and @verdict is none
+  }
 
   @game.choose(trick)
   @verdict = none
