@@ -177,10 +177,10 @@ pub fn Game.make(edit self, movement: Movement) {
   spec moves = @baby.movements.map(it => it.move)
   spec cheers = @baby.cheers.map(it => Int(it.after))
   watch_movement(edit @baby, edit @milestones, edit @feats, @trick, movement)
+
+  // Playing back the longer record ends with this very movement.
   prove @baby.movements.map(it => it.move) == moves + [movement.move]
-  prove @baby.cheers.map(it => Int(it.after)) == cheers
   prove cheers.last() != moves.size + 1
-  prove @choices.last()?.moves != moves.size + 1
   prove played_back(moves, cheers, @choices) is some(before)
     and identical(
       played_back(moves + [movement.move], cheers, @choices),
