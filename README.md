@@ -151,30 +151,41 @@ rolls the dice itself, once for each movement, and the compiler refuses any call
 the code that knows the skills (see package.stet). It's proved that the page, as time passes,
 doesn't roll again or drop or swap what was picked, and records just that. The compiler refuses any
 other route to the dice, or to the record but replaying a saved one (see app.stet). It's also proved
-that a movement or a cheer changes the baby just as it would with no lesson, and that no liking
-passes 1,600, so a roll can't overflow. The proofs trust Stet's random numbers to be fair. That the
-page keeps the same baby from one event to the next, until it loads or starts again, is only tested.
+that a movement or a cheer changes the baby just as it would with no lesson or trick, and that no
+liking passes 1,600, so a roll can't overflow. The proofs trust Stet's random numbers to be fair.
+That the page keeps the same baby from one event to the next, until it loads or starts again, is
+only tested.
 
-**The body, the skills and the habits are as the tables above say.**
-It's proved which moves each pose allows, where each one leads, and which movements count as each
-skill and each habit. It's also proved that lessons are passed and habits are noted just when those
-rules say, given the knack and the chances. Working those out is only tested, on drawn babies:
-each knack and likeliest way against a separate model, and the chances against the rolls.
+**Choosing a trick never changes the baby, or what has already been learned or noted.**
+It's proved that a choice changes nothing in the game but the choice, that no trick is chosen or
+learned before the toe grab, and that no later movement, cheer or choice changes a lesson, a trick
+or a habit that's in the book, or its wriggle. On the page, it's proved that choosing clears the
+verdict and saves, and that up to that save it leaves the nap, the dozing and a movement under way
+alone. That the same luck then gives the same movements on the page is only tested.
+
+**The body, the skills, the tricks and the habits are as the tables above say.**
+It's proved which moves each pose allows, where each one leads, which movements count as each skill,
+trick and habit, and that "closer" goes by the fewest moves. It's also proved that lessons are
+passed, tricks are learned and habits are noted just when those rules say, given the knack and the
+chances. Working those out is only tested, on drawn babies: each knack and likeliest way against a
+separate model, and the chances against the rolls.
 
 **Every count in the baby book matches the recorded movements.**
-It's proved that the totals, each skill's count and first time, each habit's count and each row of
-the table equal a count of the record, and that the table's rows add up to the total. "Learned on"
-is there just for the lessons that were passed, and names the wriggle that passed each. The growth
-chart has one tick for each skill shown and each cheer, and no others. A habit's wriggle and picture
-are of the movement that taught it, and "still a favorite" follows the rule above. No proof covers
-drawing all that on the page, so tests read the whole book back, for drawn games and long ones.
+It's proved that the totals, each skill's and each trick's count and first time, each habit's count
+and each row of the table equal a count of the record, and that the table's rows add up to the
+total. The tricks have pages just when the toe grab is learned. "Learned on" is there just for the
+lessons and tricks that were learned, and names the wriggle that did it. The growth chart has one
+tick for each skill shown and each cheer, and no others. A habit's wriggle and picture are of the
+movement that taught it, and "still a favorite" follows the rule above. No proof covers drawing all
+that on the page, so tests read the whole book back, for drawn games and long ones.
 
 **A saved baby comes back as it was.**
 It's proved that playing back any game's diary gives that very game, with its likings, charm,
-credit, lessons and habits. A diary reads back the same from JSON, and is refused only if no baby
-could have done what it says. It's proved that the page calls its `save` after each movement and
-each cheer. That what it saved is the baby on the page, name and all, is only tested, after every
-event of every page test. Reloading and sharing between tabs are only tested too.
+credit, lessons, choices, tricks and habits. A diary reads back the same from JSON, and is refused
+only if no baby could have done what it says. It's proved that the page calls its `save` after each
+movement, cheer and choice. That what it saved is the baby on the page, name and all, is only
+tested, after every event of every page test. Reloading, opening an older save and sharing between
+tabs are only tested too.
 
 A save that can't be read or played back gives a newborn, and is set aside in the browser's storage
 as "baby.unread" at the next save that fits. The welcome card says so until play starts, or until
@@ -183,10 +194,11 @@ It's proved which diaries are refused. Setting them aside and saying so are only
 diary which was let in does play back is checked on every load.
 
 **A tab never overwrites play that it hasn't seen, unless two tabs save in the same instant.**
-Then one cheer or movement may be lost, with nothing said. A tab that can't save plays on, and its
-next save that fits holds all of its play. But if another tab saves first, the saved baby wins. This
-tab takes it up, not yet awake, as soon as it hears of it, or else in place of its own next save. It
-says once that its play was dropped, in a notice that stays until it's dismissed or the next cheer.
+Then one cheer, movement or choice may be lost, with nothing said. A tab that can't save plays on,
+and its next save that fits holds all of its play. But if another tab saves first, the saved baby
+wins. This tab takes it up, not yet awake, as soon as it hears of it, or else in place of its own
+next save. It says once that its play was dropped, in a notice that stays until it's dismissed or
+the next cheer.
 
 It's proved that the page looks at the storage before each write, and writes just if that holds no
 readable save but the one that it last noted. The compiler refuses any other route to a write. It's
@@ -202,9 +214,10 @@ still matches a copy of it. That the copy is taken as the question opens is only
 that the page was showing.**
 It's proved that a step of the likeliest way, as that was just before the cheer, never gets "Oops"
 or "A beat late", and is called a detour wherever it would have, and that nothing else is called
-one. It's also proved that the skill or movement which a verdict names is the one that got the most,
-or was about to land or had just gone by, as it says. That the page shows that same way is only
-tested, on drawn babies and in play with movements between the cheers. So is the wording.
+one. It's also proved that the skill, trick or movement which a verdict names is the one that got
+the most, or was about to land or had just gone by, as it says, and that a movement which passed a
+lesson or learned a trick is right on time whatever is chosen. That the page shows that same way is
+only tested, on drawn babies and in play with movements between the cheers. So is the wording.
 
 **With the sound off, nothing sounds. With it on, the big button brings it back.**
 It's proved that a note is sent to the speaker just when the sound is on, and the compiler refuses
@@ -228,10 +241,13 @@ These are only tested too:
 
 - the caption, the lesson card, the pace and dozing off;
 - that space does what enter does on each button outside the book, and that none loses the focus;
+- that each trick can be chosen by touch, mouse and keyboard on three sizes of screen, without
+  moving the Cheer button, and that space cheers after a click on one;
 - that a name of 16 Ws fits in the cards, the notices and the book;
 - that while the book is open, a printout holds the whole book and nothing else;
 - that the game can be won, even after bad teaching, and that late, constant or no cheering does far
-  worse. Simulated parents try that on 24 seeds, and one test plays a whole game through the page.
+  worse. Simulated parents try that on 24 seeds, and one test plays a whole game through the page;
+- that the same parent goes on to teach each trick within 600 movements, on at least 20 of 24 seeds.
 
 No test splits a printout into sheets.
 
@@ -240,11 +256,12 @@ No test splits a printout into sheets.
 | In site/src/ | What's there |
 |-|-|
 | baby/ | The body, the preferences, the dice, the cheer's credit and the record. It knows nothing of the goal |
-| teaching/ | Skills, habits, lessons, the coach's verdicts, the book's counts and the saved diary |
+| teaching/ | Skills, tricks, habits, lessons, the coach's verdicts, the book's counts and the saved diary |
 | teaching/proofs/ | The working for the proof that a saved game comes back. None of it runs |
 | ui/ | The page's state (play.stet), its timing, its drawings and its views |
 | page_tests/ | Tests that use the page as a person would |
 
 The page uses Stet's look, icons, dialogs, toasts and data table. It leaves out widgets/shortcuts,
 since its one key needs no palette or help sheet, and has to ignore repeats. It leaves out
-widgets/tabs, since the book is one page that can be printed.
+widgets/tabs, since the book is one page that can be printed. The tricks are plain buttons, like the
+pace's, since a choice is a saved move in the game and not a panel to look at.
