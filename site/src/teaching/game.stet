@@ -114,6 +114,10 @@ spec fn after_a_cheer(baby: Baby) -> Baby {
 pub fn Game.lesson(self) -> Skill? { Skill.all.get(@milestones.size) }
 
 pub fn Game.goal(self) -> Goal {
+  // The chosen trick takes the lesson's place. With none, a graduate goes on with the toe grab.
+  claim every trick: Trick { (result == :trick(trick)) == (@trick == trick) }
+  claim if result is :skill(skill) { Int(skill) == min(@milestones.size, 4) }
+
   if @trick is some(trick) { :trick(trick) } else { :skill(@lesson() else :grab) }
 }
 

@@ -22,6 +22,9 @@ pub fn Goal.within(self) -> Int {
 }
 
 pub fn Goal.is_shown_by(self, movement: Movement) -> Bool {
+  claim if self is :skill(skill) { result == skill.is_shown_by(movement) }
+  claim if self is :trick(trick) { result == (movement.to() == trick.pose()) }
+
   match self {
     :skill(skill) => skill.is_shown_by(movement)
     :trick(trick) => trick.is_shown_by(movement)
@@ -30,6 +33,9 @@ pub fn Goal.is_shown_by(self, movement: Movement) -> Bool {
 
 // Every skill is on the way to the toes, so a lesson goes by those.
 pub fn Goal.is_closer_after(self, movement: Movement) -> Bool {
+  claim if self is :skill(_) { result == (habit_of(movement) is none) }
+  claim if self is :trick(trick) { result == trick.is_closer_after(movement) }
+
   match self {
     :skill(_) => habit_of(movement) is none
     :trick(trick) => trick.is_closer_after(movement)
