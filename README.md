@@ -128,7 +128,26 @@ A trick is a pose, and any movement that ends in that pose shows it.
   shown yet has a faded picture of its pose.
 - A choice is saved at once, as play is. So another tab takes it up, and naps if it was playing.
   Older saves open with "Just the toes". The page can't make a choice before the toe grab is
-  learned, and one that an edited save puts there counts for nothing.
+  learned, and one that an edited save or link puts there counts for nothing.
+- For the thinker and the pretzel, the yellow shadow's arm is drawn in front of the baby, with its
+  hand at the mouth.
+
+## Sending a baby in a link
+
+- Once the baby has made a wriggle, the book has "Copy link". If the browser won't copy, the book
+  shows the link instead. The link holds the name, the skin and every wriggle, cheer and choice, all
+  after the "#". It holds neither the pace nor the sound.
+- Opening a link, or pasting it into a tab that's showing the page, brings a copy of that baby,
+  napping, and saves it. The book closes if it was open.
+- **A browser keeps one baby, so a link asks before it replaces another.** The ticket has a link go
+  straight to its baby, but a baby is erased only after a yes (below). The one that's here naps while
+  you're asked, and a no leaves it as it was. Nothing is asked if it's just the same as the link's,
+  or if it's a newborn with no name, wriggle or cheer. A skin alone doesn't count, since "New baby"
+  keeps that too. A save that can't be read is set aside as usual.
+- A link that's cut short or damaged, has no wriggle, or tells of what no baby could have done
+  brings nobody. A notice says so for ten seconds, or until the next link, and play goes on.
+- Whatever comes of a link, the address goes back to the plain one at once, so neither a reload nor
+  Back opens it again.
 
 ## The rules, and how they're checked
 
