@@ -145,7 +145,7 @@ A trick is a pose, and any movement that ends in that pose shows it.
   or if it's a newborn with no name, wriggle or cheer. A skin alone doesn't count, since "New baby"
   keeps that too. A save that can't be read is set aside as usual.
 - A link that's cut short or damaged, has no wriggle, or tells of what no baby could have done
-  brings nobody. A notice says so for ten seconds, or until the next link, and play goes on.
+  brings nobody. A notice says so for ten seconds, or until the next link or cheer, and play goes on.
 - Whatever comes of a link, the address goes back to the plain one at once, so neither a reload nor
   Back opens it again.
 

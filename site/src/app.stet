@@ -5,6 +5,7 @@ import ./baby/baby
 import ./teaching/diary
 import ./teaching/game
 import ./ui/baby_book { BabyBook }
+import ./ui/arrival { Arrival }
 import ./ui/cheer_button { CharmMeter, CheerButton }
 import ./ui/choices
 import ./ui/lesson { Lesson }
@@ -27,8 +28,8 @@ claim never uses rhythm.Beat.advance except [play.pass_time]
 claim never uses play.land except [play.pass_time]
 claim never uses game.Game.make except [play.land, diary.Diary.replay]
 
-// A swing is only dropped along with its baby, for a new one or for another tab's.
-claim never uses rhythm.Beat.at_rest except [play.start_over, play.load, play.first_beat]
+// A swing is only dropped along with its baby, for a new one, another tab's or a link's.
+claim never uses rhythm.Beat.at_rest except [play.take_up, play.first_beat]
 
 // Nor can the page teach the baby. Only the big button and the space bar cheer it.
 claim never uses game.Game.cheer except [play.press, diary.Diary.replay]
@@ -38,9 +39,11 @@ claim never uses play.press except [CheerButton, press_space]
 claim never uses game.Game.choose except [play.choose, diary.Diary.replay]
 claim never uses play.choose except [choices.Choices]
 
-// A baby is only replaced by a saved one, or after a yes.
-claim never uses play.take_up except [play.load, play.start_over]
+// A baby is only replaced by a saved one, after a yes, or by a link's when that erases nobody.
+claim never uses play.take_up except [play.load, play.start_over, play.settle_in]
+claim never uses play.settle_in except [play.take_in, play.replace_with]
 claim before play.start_over(_, _) { dialog.confirm returned true }
+claim before play.replace_with(_, _, _) { dialog.confirm returned true }
 
 // The baby is only written by `save`, which first looks for a save that this tab hasn't seen.
 claim never uses play.write except [play.save]
@@ -69,6 +72,11 @@ view Page() {
     Window.focus("cheer")
   }
 
+  fn show_the_baby() {
+    close_book()
+    Window.scroll("html", 0, 0)
+  }
+
   <main
     class="light"
     class.reading={@is_book_open}
@@ -95,6 +103,7 @@ view Page() {
       if play.phase == :newborn { <Welcome/> } else { <Lesson on.open_book={open_book()}/> }
     </div>
     if @is_book_open { <BabyBook on.close={close_book()}/> }
+    <Arrival on.arrive={show_the_baby()}/>
     <dialog.ConfirmDialog/>
     // A notice's button keeps the space bar. The list, where a click leaves the focus, doesn't.
     <toasts.ToastList

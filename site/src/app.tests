@@ -4,6 +4,7 @@ import test_tabs { BrowserTab, css, open_blank_tab }
 import ./baby/body { Move }
 import ./teaching/diary { diary_of }
 import ./teaching/game { Game, played, raised_by }
+import ./ui/link { Guest, fragment_for }
 
 // Only Chromium has sound, so tests that aren't about it run much faster with it off.
 pub fn muted_tab() -> BrowserTab {
@@ -69,3 +70,5 @@ pub fn resume_after(events: [Move?]) -> BrowserTab { resume_game(played(events))
 pub fn resume_graduate(name: Str = "") -> BrowserTab {
   resume_game(raised_by(:attentive, 2), name: name)
 }
+
+pub fn address_of(guest: Guest) -> Text { "/#{fragment_for(guest)}" }

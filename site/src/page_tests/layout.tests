@@ -208,6 +208,16 @@ test "on every screen, there's room to say that play was dropped, until a cheer 
   expect not tab.has_text(css("body"), "was dropped")
 }
 
+test "on every screen, there's room to say that a link is bad, until a cheer needs that room" {
+  set_time_limit(600s)
+  tab = resume("lift straighten lift bend straighten lower bend", [], has_touch: true)
+  tab.set_storage_full(true)
+  tab.visit("/#hello")
+  presses = each(0, 2)
+  expect_a_steady_page(tab, presses)
+  expect tab.is_visible("That link doesn't hold a whole baby.") == (presses == 0)
+}
+
 test "play begins with everything in view, however far down the welcome card's button was" {
   set_time_limit(120s)
   screen = each(phones)

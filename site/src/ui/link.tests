@@ -1,5 +1,4 @@
 import random
-import ../baby/body { Movement }
 import ../teaching/game { Event, ada, ada_with, continued, played, rounds, sleepwalk }
 import ../teaching/tricks { Trick }
 

@@ -9,6 +9,7 @@ import ../teaching/diary { Diary, diary_of }
 import ../teaching/game { Game }
 import ../teaching/goals { Goal }
 import ../teaching/tricks { Trick }
+import ./link { Guest }
 import ./profile { Profile, Skin }
 import ./rhythm { Beat }
 import ./settings
@@ -223,14 +224,39 @@ pub fn start_over(asked_about: Profile, as_it_was: Game) {
   spec is_as_it_was = asked_about == old @profile and as_it_was == old @game
   claim (take_up called) == is_as_it_was and (save called) == is_as_it_was
 
-  if asked_about != @profile or as_it_was != @game {
-    return toasts.show("Nothing was erased. The baby has changed in another tab.", kind: :warning)
-  }
+  if asked_about != @profile or as_it_was != @game { return refuse_to_erase() }
 
   @profile = Profile { skin: @profile.skin }
   @was_save_unreadable = false
   take_up(Game())
   save()
+}
+
+// Takes in a link's baby if that erases nobody, and returns false otherwise.
+pub fn take_in(guest: Guest) -> Bool {
+  is_blank = @profile.typed_name.is_blank() and diary_of(@game) == Diary {}
+  has_room = is_blank or (guest.profile == @profile and guest.game == @game)
+  if has_room { settle_in(guest) }
+  has_room
+}
+
+// Erases the baby for a link's, unless another tab has changed it since the player was asked.
+pub fn replace_with(guest: Guest, asked_about: Profile, as_it_was: Game) {
+  if asked_about != @profile or as_it_was != @game { return refuse_to_erase() }
+
+  settle_in(guest)
+}
+
+fn refuse_to_erase() {
+  toasts.show("Nothing was erased. The baby has changed in another tab.", kind: :warning)
+}
+
+fn settle_in(guest: Guest) {
+  @profile = guest.profile
+  @was_save_unreadable = false
+  take_up(guest.game)
+  save()
+  toasts.show("{@name} has come to play.")
 }
 
 fn is_on_the_page(baby: SavedBaby) -> Bool {

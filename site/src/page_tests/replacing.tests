@@ -1,0 +1,125 @@
+// Opening a link in a browser that already has a baby.
+import test_tabs { BrowserTab, css, open_tab, wait }
+import ../app { address_of, mood, resume }
+import ../teaching/game { ada }
+import ../ui/link { as_ada, sleepwalking_ada }
+
+with test_tabs
+
+const question = "Replace Bo with Ada from the link?"
+const greeting = "Ada has come to play."
+
+fn asking_about_bo() -> BrowserTab {
+  tab = resume("lift straighten", [2], name: "Bo")
+  tab.visit(address_of(sleepwalking_ada()))
+  expect tab.is_visible(question)
+  tab
+}
+
+type Answer = yes | no | escape | reload
+
+test "a link replaces a baby only after a yes, whether it's pasted in or opened in a new tab" {
+  (answer, is_pasted) = (each(Answer.all), each(true, false))
+  first = resume("lift straighten", [2], name: "Bo")
+  save = first.stored(:local, "baby")
+  address = address_of(sleepwalking_ada())
+  if is_pasted { first.visit(address) }
+  tab = if is_pasted { first } else { open_tab(address) }
+  expect tab.is_visible(question) and tab.stored(:local, "baby") == save and tab.address() == "/"
+
+  match answer {
+    :yes => tab.press_in("Replace", "space")
+    :no => tab.press_in("Cancel", "space")
+    :escape => tab.press("escape")
+    :reload => tab.reload()
+  }
+
+  is_replaced = answer == :yes
+  expect tab.is_visible(greeting) == is_replaced and not tab.is_visible(question)
+  expect (tab.stored(:local, "baby") == save) == not is_replaced and mood(tab) == "asleep"
+  tab.reload()
+  expect tab.is_visible("{if is_replaced { "Ada" } else { "Bo" }}'s likeliest way there")
+}
+
+test "a name, a wriggle or a cheer is each enough to be asked about" {
+  tab = match each("name", "wriggle", "cheer") {
+    "name" => resume("", [], name: "Pip")
+    "wriggle" => resume("lift", [])
+    else => resume("", [0])
+  }
+
+  tab.visit(address_of(sleepwalking_ada()))
+  expect tab.is_visible("Replace Pip with Ada from the link?")
+}
+
+test "the same link twice asks nothing, but it does once she has played on" {
+  address = address_of(sleepwalking_ada())
+  open_tab(address).close()
+  tab = open_tab(address)
+  expect tab.is_visible(greeting) and tab.count(css("dialog[open]")) == 0
+
+  for _ in 0..2 { tab.press("space") }
+
+  tab.visit(address)
+  expect tab.is_visible("Replace Ada with Ada from the link?")
+}
+
+test "a baby who was playing naps while you think, so a yes still counts" {
+  tab = resume("lift straighten", [2], name: "Bo")
+  tab.press("space")
+  wait(1300ms)
+  tab.visit(address_of(sleepwalking_ada()))
+  wait(10s)
+  tab.click("Replace")
+  expect tab.is_visible(greeting)
+
+  // She doesn't finish the movement that Bo had begun.
+  tab.press("space")
+  wait(1s)
+  tab.press_in("Baby book", "enter")
+  expect tab.texts(css("#totals")) == ["45 wriggles and 12 cheers so far"]
+}
+
+const older_bo = `{"profile":{"typed_name":"Bo"},"diary":{"moves":["lift","straighten","flop"]}}`
+
+test "a yes doesn't erase what another tab has played meanwhile, heard or not" {
+  tab = asking_about_bo()
+  tab.store(:local, "baby", older_bo, is_heard: each(true, false))
+  tab.click("Replace")
+  expect tab.is_visible("Nothing was erased. The baby has changed in another tab.")
+  expect tab.stored(:local, "baby") == older_bo and not tab.is_visible(greeting)
+}
+
+test "a tab that missed another's save asks about that baby" {
+  tab = resume("", [])
+  tab.store(:local, "baby", older_bo, is_heard: false)
+  tab.visit(address_of(sleepwalking_ada()))
+  expect tab.is_visible(question) and tab.stored(:local, "baby") == older_bo
+}
+
+test "of two tabs that both ask, only the first yes erases anything" {
+  first = asking_about_bo()
+  second = open_tab(address_of(as_ada(ada())))
+  for tab in [second, first] { tab.click("Replace") }
+
+  expect second.is_visible(greeting) and not first.is_visible(greeting)
+  first.press_in("Baby book", "enter")
+  expect first.texts(css("#totals")) == ["27 wriggles and 9 cheers so far"]
+}
+
+test "a link takes the place of any question that's open" {
+  tab = if each(true, false) {
+    asking_about_bo()
+  } else {
+    erasing = resume("lift straighten", [2], name: "Bo")
+    for button in ["Baby book", "New baby"] { erasing.click(button) }
+
+    erasing
+  }
+
+  tab.visit(address_of(as_ada(ada())))
+  tab.click("Replace")
+  expect tab.is_visible(greeting) and tab.count(css("dialog[open]")) == 0
+  tab.press_in("Baby book", "enter")
+  expect tab.texts(css("#totals")) == ["27 wriggles and 9 cheers so far"]
+}
