@@ -8,6 +8,7 @@ import ./ui/baby_book { BabyBook }
 import ./ui/arrival { Arrival }
 import ./ui/cheer_button { CharmMeter, CheerButton }
 import ./ui/choices
+import ./ui/copy_link { BrowserCopier, Copier }
 import ./ui/lesson { Lesson }
 import ./ui/play
 import ./ui/rhythm
@@ -18,7 +19,7 @@ import ./ui/strip { Strip }
 import ./ui/toolbar { Toolbar }
 import ./ui/welcome { Welcome }
 
-with Speaker = WebAudio {}
+with Speaker = WebAudio {}, Copier = BrowserCopier {}
 
 // The page can't steer the baby. These leave just one route from the dice to the record, and the
 // claims in ui/play.stet say what happens along it.

@@ -51,9 +51,13 @@ pub fn resume(moves: Str, cheers: [Int], name: Str = "", has_touch: Bool = false
 }
 
 fn open_diary(diary: Str, name: Str, has_touch: Bool) -> BrowserTab {
+  open_save(`{"typed_name":"` + name + `"}`, diary, has_touch)
+}
+
+fn open_save(profile: Str, diary: Str, has_touch: Bool) -> BrowserTab {
   tab = muted_tab()
   if has_touch { tab.add_touch_screen() }
-  tab.store(:local, "baby", `{"profile":{"typed_name":"` + name + `"},"diary":` + diary + "}")
+  tab.store(:local, "baby", `{"profile":` + profile + `,"diary":` + diary + "}")
   tab.visit("/")
   tab.set_frame_rate(20)
   tab
@@ -69,6 +73,10 @@ pub fn resume_after(events: [Move?]) -> BrowserTab { resume_game(played(events))
 // Opens it on a baby who has learned all five skills.
 pub fn resume_graduate(name: Str = "") -> BrowserTab {
   resume_game(raised_by(:attentive, 2), name: name)
+}
+
+pub fn resume_guest(guest: Guest, has_touch: Bool = false) -> BrowserTab {
+  open_save(json.encode(guest.profile), json.encode(diary_of(guest.game)), has_touch)
 }
 
 pub fn address_of(guest: Guest) -> Text { "/#{fragment_for(guest)}" }

@@ -4,6 +4,7 @@ import icons { Icon }
 import extra/data_table
 import widgets/dialog
 import ../teaching/book { HabitPage, MoveCount, write_up }
+import ./copy_link { CopyLink }
 import ./growth_chart { GrowthChart }
 import ./play
 import ./snapshot { Portrait, Snapshot }
@@ -82,6 +83,7 @@ pub view BabyBook(on.close) {
 
     <footer>
       <button class="ghost" on.click={start_over()}>"New baby"</button>
+      if @book.movements > 0 { <CopyLink/> }
       <button on.click={Window.print()}><Icon name={icons.printer}/>"Print"</button>
     </footer>
   </dialog.Dialog>

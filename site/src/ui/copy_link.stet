@@ -1,0 +1,54 @@
+// The book's button that copies a link to the baby, and what came of that.
+import browser
+import icons { Icon }
+import ./arrival { plain_address }
+import ./link { Guest, fragment_for }
+import ./play
+
+// A test's browser never refuses to copy, so a test puts a provider that does in this one's place.
+pub port Copier {
+  write(text: Str) within 1m -> copied | refused
+}
+
+pub data BrowserCopier {}
+
+pub BrowserCopier is Copier {
+  fn write(self, text: Str) -> Copier.write {
+    if await Clipboard.write(text) { :copied } else { :refused }
+  }
+}
+
+type Outcome = untried | copied | refused(link: Text)
+
+// Has the whole link in view and selected, ready to be copied.
+fn offer(field: HTMLTextAreaElement) {
+  field.scroll_into_view(block: :center)
+  field.select()
+  field.on_focus(_ => field.select())
+}
+
+pub view CopyLink() {
+  var outcome = Outcome.untried
+
+  action copy_link() {
+    skip if running
+
+    @outcome = :untried
+    guest = Guest { profile: play.profile, game: play.game }
+    link = "{window.origin}{plain_address()}#{fragment_for(guest)}"
+    @outcome = if await Copier.write(link) is :copied { :copied } else { :refused(link) }
+  }
+
+  <button on.click={copy_link()}><Icon class="wide-only" name={icons.link}/>"Copy link"</button>
+  <div class="outcome">
+    <p role="status">
+      if @outcome == :copied { "Link copied." }
+    </p>
+    if @outcome is :refused(link) {
+      <label>
+        "This browser wouldn't copy the link, so here it is to copy by hand."
+        <textarea readonly autofocus rows="3" value={link} on.mount={offer(element)}></textarea>
+      </label>
+    }
+  </div>
+}
