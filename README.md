@@ -130,7 +130,7 @@ A trick is a pose, and any movement that ends in that pose shows it.
   Older saves open with "Just the toes". The page can't make a choice before the toe grab is
   learned, and one that an edited save or link puts there counts for nothing.
 - For the thinker and the pretzel, the yellow shadow's arm is drawn in front of the baby, with its
-  hand at the mouth.
+  hand at the mouth, until the baby's own hand is there.
 
 ## Sending a baby in a link
 

@@ -74,6 +74,36 @@ test "the caption, the strip, the shadow and the verdict go by the chosen trick"
   expect chosen(tab) == ["Sleepwalker"] and knack(tab) == "65%"
 }
 
+test "the shadow's hand is in front of her mouth for the thinker and the pretzel, clear of her eyes" {
+  set_time_limit(120s)
+  tab = awake(ada())
+  (width, height) = each((1280, 800), (360, 640))
+  tab.resize(width, height)
+  for trick in ["Thinker", "Pretzel"] {
+    choose(tab, trick)
+
+    // What comes later in an SVG is drawn on top.
+    arm = "#baby > .figure ~ .ghost-arm"
+    expect tab.bounding_box(css("{arm} .skin g")).overlaps(tab.bounding_box(css("#baby .mouth")))
+    eyes = tab.bounding_boxes(css("#baby .eye"))
+    expect eyes.size == 2 and not eyes.any(eye => eye.overlaps(tab.bounding_box(css(arm))))
+  }
+}
+
+test "the shadow is in front of her only while she's awake and her hand has that way to go" {
+  in_front = css("#baby .ghost-arm")
+  tab = awake(ada())
+  for trick in tab.texts(css("#choices .name")) {
+    choose(tab, trick)
+    expect tab.is_visible(in_front) == (trick is "Thinker" | "Pretzel")
+  }
+
+  tab.press_in("Nap", "enter")
+  expect not tab.is_visible(in_front)
+  tab.close()
+  expect not awake(ada_with(:pretzel, events: moving([:arm_in]))).is_visible(in_front)
+}
+
 test "an unsteady step toward the trick gets a dashed caption" {
   tab = awake(ada_with(:sleepwalker, events: rounds(1) + moving([:arm_out])))
   expect tab.texts(css("#latest.step")) == ["☆ Step 1: Arm out"]

@@ -47,3 +47,12 @@
   stroke-linecap: round;
   stroke-linejoin: round;
 }
+
+/* Yellow alone would be lost on the paler skins, so this has a dark edge. */
+.ghost-arm {
+  --tone: var(--ghost);
+  --edge: #8a5a00;
+  opacity: 0.75;
+  stroke-linecap: round;
+  stroke-linejoin: round;
+}

@@ -29,6 +29,11 @@ pub view Ghost(stance: Stance) {
   </g>
 }
 
+// The ghost's arm, with a hand, for drawing over a baby who would hide it.
+pub view GhostArm(stance: Stance) {
+  <g class="ghost-arm"><BareArm stance={stance}/></g>
+}
+
 view Torso(stance: Stance) {
   <g transform="rotate({-stance.curl / 2.0} -70 -44)">
     <path class="onesie" d="M-72-82C-40-98 10-98 44-80A40 40 0 0 1 44-1H-66A41 41 0 0 1-72-82Z"/>
@@ -57,7 +62,7 @@ view Leg(stance: Stance) {
   </g>
 }
 
-view Arm(stance: Stance) {
+view BareArm(stance: Stance) {
   live bones = stance.skeleton()
 
   for layer in Layer.all {
@@ -72,6 +77,12 @@ view Arm(stance: Stance) {
       </g>
     </g>
   }
+}
+
+view Arm(stance: Stance) {
+  live bones = stance.skeleton()
+
+  <BareArm stance={stance}/>
   <g transform="translate({@bones.shoulder.x} {@bones.shoulder.y}) rotate({-stance.upper_arm})">
     <circle class="cloth" r="18"/>
     <path class="onesie" d="M-4-18H20Q25 0 20 18H-4"/>

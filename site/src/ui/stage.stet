@@ -3,7 +3,7 @@ import ../baby/baby { Cheer }
 import ../teaching/coach { unsteady_step, wanted_goal }
 import ../teaching/skills { holding_toes }
 import ./confetti { Confetti }
-import ./figure { Figure, Ghost, Mood }
+import ./figure { Figure, Ghost, GhostArm, Mood }
 import ./play
 import ./rig { stance_of }
 import ./room { Room }
@@ -31,6 +31,13 @@ pub view Stage() {
           <Ghost stance={stance_of(last.movement.to())}/>
         }
         <Figure stance={play.beat.stance(@pose)} mood={@mood}/>
+        // Once the baby's own hand is there, it covers the shadow's, as its other limbs do.
+        if play.is_awake
+            and play.game.trick is some(trick)
+            and trick.arm == :mouth
+            and @pose.arm != :mouth {
+          <GhostArm stance={stance_of(trick.pose())}/>
+        }
       </g>
       if not play.is_awake {
         <text class="snores" x="270" y="185">
