@@ -48,6 +48,7 @@ fn Diary.has_a_moment_for(self, choice: Choice) -> Bool {
 
 // Saving any game and playing it back gives that very game: its likings, charm, credit and notes.
 pub proof fn every_game_comes_back(game: Game) {
+  claim diary_of(game).can_be_replayed()
   claim if diary_of(game).replay() returns replayed { identical(replayed, some(game)) }
 
   record_could_be_true(game)

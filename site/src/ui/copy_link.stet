@@ -33,6 +33,9 @@ pub view CopyLink() {
   action copy_link() {
     skip if running
 
+    // Copying changes nothing about the baby, since whatever does is saved or taken up.
+    claim play.save never called and play.take_up never called
+
     @outcome = :untried
     guest = Guest { profile: play.profile, game: play.game }
     link = "{window.origin}{plain_address()}#{fragment_for(guest)}"

@@ -8,11 +8,13 @@ import ../teaching/entries { Entry, diary_from, entries_of }
 import ../teaching/game { Game }
 import ./profile { Profile, Skin }
 
+part proofs/link_text
+
 // A baby who's on its way to another browser.
 pub data Guest { profile: Profile, game: Game }
 
 // Links that have been sent rely on these letters.
-const letters: List<(u8, Entry)> = [
+const letters: List<(Ascii, Entry)> = [
   ('o', :move(:arm_out)),
   ('i', :move(:arm_in)),
   ('u', :move(:lift)),
@@ -29,31 +31,81 @@ const letters: List<(u8, Entry)> = [
   ('P', :choice(:pretzel)),
 ]
 
-fn letter_for(entry: Entry) -> u8 {
+fn letter_for(entry: Entry) -> Ascii {
   letters.first_where(pair => pair.1 == entry)?.0 else panic("every entry has a letter")
 }
 
 fn entry_for(letter: u8) -> Entry? { letters.first_where(pair => pair.0 == letter)?.1 }
 
 pub fn fragment_for(guest: Guest) -> Text {
-  var story = ""
-  for entry in entries_of(diary_of(guest.game)) { story.push(letter_for(entry)) }
+  claim if entries_of(diary_of(guest.game)) returns told {
+    result == written(
+      guest.profile.skin.name,
+      codec.hex_of(guest.profile.typed_name),
+      told.map(letter_for),
+    )
+  }
 
-  sealed("{guest.profile.skin.name}-{codec.hex(guest.profile.typed_name)}-{story}")
+  story = entries_of(diary_of(guest.game)).map(letter_for)
+  sealed("{guest.profile.skin.name}-{codec.hex(guest.profile.typed_name)}-{story.as_str()}")
 }
 
 fn sealed(body: Str) -> Text { "{body}-{crc.crc32(0, body)}" }
 
 // Returns none unless the fragment holds a whole baby.
 pub fn guest_in(fragment: Str) -> Guest? {
+  claim if result is not none {
+    fragment.parts('-') is [skin, name, story, _] and fragment == written(skin, name, story)
+  }
+
   [skin, name, story, _] = fragment.split('-').list() else return none
   if fragment != sealed("{skin}-{name}-{story}") { return none }
 
   typed_name = try (try codec.from_hex(name)).utf8()
   profile = Profile { typed_name, skin: try Skin.from_name(skin) }
-  var entries = List<Entry>()
-  for letter in story.bytes { entries.push(try entry_for(letter)) }
+  entries = story.bytes.filter_map(entry_for)
+  if entries.size != story.size { return none }
 
   game = try diary_from(entries).replay()
   if game.baby.movements.is_empty() { none } else { Guest { profile, game } }
+}
+
+// The baby that a link brings is the one that was copied, in its name, its skin and all of its
+// game.
+pub proof fn every_guest_arrives(guest: Guest) {
+  require not guest.game.baby.movements.is_empty()
+  claim if fragment_for(guest) returns fragment and guest_in(fragment) returns arrived {
+    identical(arrived, some(guest))
+  }
+
+  diary.every_game_comes_back(guest.game)
+  entries.diary_survives_as_entries(diary_of(guest.game))
+  if entries_of(diary_of(guest.game)) returns told {
+    story = told.map(letter_for)
+    letters_read_back(told)
+    fields_have_no_dash(guest.profile, told)
+    written_splits(guest.profile.skin.name, codec.hex_of(guest.profile.typed_name), story)
+  }
+}
+
+// A link that's cut short never passes for a younger baby, or any other.
+pub proof fn no_part_will_do(guest: Guest, part: Str) {
+  claim if fragment_for(guest) returns whole
+      and part.size < whole.size
+      and whole.starts_with(part)
+      and guest_in(part) returns arrived {
+    arrived is none
+  }
+
+  if entries_of(diary_of(guest.game)) returns told and part.parts('-') is [skin, name, story, _] {
+    fields_have_no_dash(guest.profile, told)
+    only_the_whole_is_written(
+      guest.profile.skin.name,
+      codec.hex_of(guest.profile.typed_name),
+      told.map(letter_for),
+      skin,
+      name,
+      story,
+    )
+  }
 }

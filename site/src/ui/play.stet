@@ -234,6 +234,14 @@ pub fn start_over(asked_about: Profile, as_it_was: Game) {
 
 // Takes in a link's baby if that erases nobody, and returns false otherwise.
 pub fn take_in(guest: Guest) -> Bool {
+  spec has_no_past = old @game.baby.movements.is_empty()
+    and old @game.baby.cheers.is_empty()
+    and old @game.choices.is_empty()
+  spec is_the_same = guest.profile == old @profile and guest.game == old @game
+  claim result == ((has_no_past and old @profile.typed_name.is_blank()) or is_the_same)
+  claim (settle_in called) == result
+  claim before settle_in(arrived) { identical(arrived, guest) }
+
   is_blank = @profile.typed_name.is_blank() and diary_of(@game) == Diary {}
   has_room = is_blank or (guest.profile == @profile and guest.game == @game)
   if has_room { settle_in(guest) }
@@ -242,6 +250,9 @@ pub fn take_in(guest: Guest) -> Bool {
 
 // Erases the baby for a link's, unless another tab has changed it since the player was asked.
 pub fn replace_with(guest: Guest, asked_about: Profile, as_it_was: Game) {
+  claim (settle_in called) == (asked_about == old @profile and as_it_was == old @game)
+  claim before settle_in(arrived) { identical(arrived, guest) }
+
   if asked_about != @profile or as_it_was != @game { return refuse_to_erase() }
 
   settle_in(guest)
@@ -252,6 +263,11 @@ fn refuse_to_erase() {
 }
 
 fn settle_in(guest: Guest) {
+  claim save called
+  claim before save() {
+    @profile == guest.profile and identical(@game, guest.game) and @phase != :awake
+  }
+
   @profile = guest.profile
   @was_save_unreadable = false
   take_up(guest.game)
