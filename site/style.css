@@ -40,6 +40,9 @@ html { scrollbar-gutter: stable }
 #notices { inset: auto 0.5rem 0.5rem auto; margin: 0 }
 .toasts.raised { --toasts-inset: auto 0.5rem 4.25rem auto }
 
+/* A link's question has two names in its title, and either may be wider than a phone. */
+dialog:not(.book) { overflow-wrap: anywhere }
+
 @media print {
   html, body { background: none; scrollbar-gutter: auto }
 }

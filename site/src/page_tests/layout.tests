@@ -1,7 +1,9 @@
 // Where things are on the screen during play, whatever the page is saying.
 import test_tabs { BoundingBox, BrowserTab, css, wait }
-import ../app { charm, chosen, muted_tab, resume, resume_game, resume_graduate }
+import ../app { address_of, charm, chosen, muted_tab, resume, resume_game, resume_graduate }
 import ../teaching/game { ada, ada_with, moving, rounds, sleepwalk }
+import ../ui/link { Guest }
+import ../ui/profile { Profile }
 
 with test_tabs
 
@@ -258,4 +260,21 @@ test "on every screen, the widest name fits in the cards, the notices and the bo
     tab.resize(screen.width, screen.height)
     expect not tab.overflows_horizontally(css("html, .floor > *, dialog[open], .toast"))
   }
+}
+
+test "on a phone, the widest name fits in a link's question and its greeting" {
+  set_time_limit(120s)
+  (name, screen) = ("W".repeat(16), each(phones[0], phones[3]))
+  tab = resume("lift", [], name: name)
+  tab.set_reduced_motion(true)
+  tab.resize(screen.width, screen.height)
+  tab.visit(address_of(Guest { profile: Profile { typed_name: name }, game: ada() }))
+  expect screen.holds(tab.bounding_box("Replace"))
+  expect not tab.overflows_horizontally(css("html, dialog[open]"))
+
+  tab.click("Replace")
+  expect tab.is_visible("{name} has come to play.")
+    and not tab.overflows_horizontally(css(".toast"))
+  expect_all_in_view(tab, screen)
+  expect are_apart(tab, ".toast", ".stage, #cheer, #verdict, .toolbar button")
 }

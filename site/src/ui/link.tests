@@ -60,6 +60,10 @@ test "a good checksum doesn't let in what can't be read, or what no baby could h
   }
 }
 
+test "a choice before the toe grab counts for nothing, as it does in a save" {
+  expect guest_in(sealed("tan-41-uTs"))?.game.goal() == :skill(:kick)
+}
+
 test "other text holds no baby" (text: Text) { expect guest_in(text) is none }
 
 test "a long childhood's link fits in a message, with the longest name that can be typed" {
