@@ -3,7 +3,8 @@
 A baby lies on a rug, trying small arm, hip and knee movements at random. All you can do is cheer.
 Cheer at the right instants, and you'll build a kick into a flagpole, a tuck, a reach and at last a
 toe grab, usually in five to ten minutes. The baby book keeps the skills, along with the habits that
-you taught by accident. After the toes, there are five party tricks to teach.
+you taught by accident. After the toes, there are five party tricks to teach. A link hands
+a copy of the baby to another browser.
 
 It's a web page of HTML and SVG, written in Stet. Stet's pages are experimental, and this one has
 only been tried in Chromium.
@@ -140,12 +141,13 @@ A trick is a pose, and any movement that ends in that pose shows it.
 - Opening a link, or pasting it into a tab that's showing the page, brings a copy of that baby,
   napping, and saves it. The book closes if it was open.
 - **A browser keeps one baby, so a link asks before it replaces another.** The ticket has a link go
-  straight to its baby, but a baby is erased only after a yes (below). The one that's here naps while
-  you're asked, and a no leaves it as it was. Nothing is asked if it's just the same as the link's,
-  or if it's a newborn with no name, wriggle or cheer. A skin alone doesn't count, since "New baby"
-  keeps that too. A save that can't be read is set aside as usual.
+  straight to its baby, but a baby is erased only after a yes (below). The one that's here naps
+  while you're asked, and a no leaves it as it was. Nothing is asked if it's just the same as the
+  link's, or if it's a newborn with no name, wriggle or cheer. A skin alone doesn't count, since
+  "New baby" keeps that too. A save that can't be read is set aside as usual.
 - A link that's cut short or damaged, has no wriggle, or tells of what no baby could have done
-  brings nobody. A notice says so for ten seconds, or until the next link or cheer, and play goes on.
+  brings nobody. A notice says so for ten seconds, or until the next link or cheer, and play goes
+  on.
 - Whatever comes of a link, the address goes back to the plain one at once, so neither a reload nor
   Back opens it again.
 
@@ -212,6 +214,15 @@ as "baby.unread" at the next save that fits. The welcome card says so until play
 It's proved which diaries are refused. Setting them aside and saying so are only tested. That a
 diary which was let in does play back is checked on every load.
 
+**A link brings the baby who was copied, or nobody.**
+It's proved that reading the link of any baby who has made a wriggle gives that very baby, with its
+name, skin, likings, charm, chosen trick and book, and that the same link cut short at any place
+gives none. It's proved that when the page takes a baby in, it calls its `save` with that baby in
+place and not awake, and that copying neither saves a baby nor takes one up. That the page writes
+the link from the baby that it shows, and hands what follows the "#" to the reader, is only tested.
+So are the refusal of a link that's damaged or impossible, a link's length and letters, the address,
+the notices and the clipboard. A refused clipboard is tested with a fake one.
+
 **A tab never overwrites play that it hasn't seen, unless two tabs save in the same instant.**
 Then one cheer, movement or choice may be lost, with nothing said. A tab that can't save plays on,
 and its next save that fits holds all of its play. But if another tab saves first, the saved baby
@@ -227,7 +238,9 @@ each thing that saves, and against a model of two tabs whose storage fills and e
 
 **A baby is erased only after a yes, and only as it was when you were asked.**
 It's proved that the page starts again only after a yes, and that it erases nothing unless the baby
-still matches a copy of it. That the copy is taken as the question opens is only tested.
+still matches a copy of it. The same is proved of a link, which needs no yes just when the tab's
+baby is the same as the link's, or has no name, wriggle, cheer or choice. That the copy is taken as
+the question opens, and that the tab first looks for a save that it missed, are only tested.
 
 **The page never calls a cheer a mistake, or late, when its latest movement was a step of the way
 that the page was showing.**
@@ -249,8 +262,8 @@ On any screen from 360 by 640 upright or 667 by 375 sideways, play begins with t
 and the whole verdict in view together, and a verdict about Pip takes three lines at most. Notices
 keep to the bottom right corner, where they may cover the lesson card or the strip, but not the
 baby, the caption, the button, the verdict or the toolbar. This is only tested, in Chromium, on 72
-sizes of screen. A warning about another tab can need more room than that, for the few seconds that
-it shares the corner with the notices of several new habits.
+sizes of screen. A warning about another tab or a bad link can need more room than that, for the few
+seconds that it shares the corner with the notices of several new habits.
 
 Apart from the baby's pick, which is proved never to panic, the proofs are about calls that return.
 Those about the page rely on Stet's model of pages, which is experimental. That a movement starts
@@ -258,7 +271,7 @@ from the pose that the baby is in is checked as the page runs, each time that on
 
 These are only tested too:
 
-- the caption, the lesson card, the pace and dozing off;
+- the caption, the lesson card, the yellow shadow, the pace and dozing off;
 - that space does what enter does on each button outside the book, and that none loses the focus;
 - that each trick can be chosen by touch, mouse and keyboard on three sizes of screen, without
   moving the Cheer button, and that space cheers after a click on one;
@@ -276,8 +289,8 @@ No test splits a printout into sheets.
 |-|-|
 | baby/ | The body, the preferences, the dice, the cheer's credit and the record. It knows nothing of the goal |
 | teaching/ | Skills, tricks, habits, lessons, the coach's verdicts, the book's counts and the saved diary |
-| teaching/proofs/ | The working for the proof that a saved game comes back. None of it runs |
-| ui/ | The page's state (play.stet), its timing, its drawings and its views |
+| teaching/proofs/, ui/proofs/ | The working for the proofs that a saved or sent game comes back. None of it runs |
+| ui/ | The page's state (play.stet), its timing, its drawings and its views, and what a link holds (link.stet) |
 | page_tests/ | Tests that use the page as a person would |
 
 The page uses Stet's look, icons, dialogs, toasts and data table. It leaves out widgets/shortcuts,
