@@ -153,75 +153,97 @@ A trick is a pose, and any movement that ends in that pose shows it.
 
 ## The rules, and how they're checked
 
+These limits apply to every rule below.
+
+- The proofs are about calls that finish. Only the baby's pick is proved never to panic.
+- The proofs about the page rely on Stet's model of pages, which is experimental.
+- No proof covers what's drawn or how it's worded, and none stops the page's own code from swapping
+  the baby by a route that isn't named below. Both are only tested.
+- Where the page is proved to *try to save*, the save can still fail for lack of room, or give way
+  to another tab's.
+
 **A cheer credits only movements made before it, and the most recent gets the most.**
-It's proved that a cheer raises no liking but those of the last four recorded movements, and that
-each one credited gets strictly less than the one after it, and becomes likelier in its pose.
-The latest always gets something, unless the charm has run out. The likings of every other pose are
-left alone, and moving never raises a liking. The figures above for credit, charm and wear are
-proved exactly, and the strip's points are what the recorded cheers gave. On the page, it's proved
-that a press cheers once if the baby is awake and not at all otherwise, and that it records no
-movement. The compiler refuses any other route to a cheer but replaying a saved one. It's proved
-that a movement lands as soon as its beat has been given 0.15 seconds, and no sooner. That the page
-gives it the time that has passed, that the limbs arrive on that frame with no jump, that one tap or
-key makes one press, and how the strip is drawn, are only tested.
+
+- Proved: a cheer raises no liking but those of the last four recorded movements. Each one that's
+  credited gets less than the one after it, and becomes likelier in its pose. The latest always gets
+  something, unless the charm has run out. Other poses are left alone, and moving never raises a
+  liking.
+- Proved: the figures above for credit, charm and wear are exact, and the strip's points are what
+  the cheers gave.
+- Proved: a press cheers once if the baby is awake, never otherwise, and records no movement.
+  Nothing else can cheer, apart from playing back a save or a link.
+- Proved: a movement lands as soon as its own clock reaches 0.15 seconds, and no sooner.
+- Only tested: that this clock starts at zero and keeps time, that the limbs arrive on that frame
+  with no jump, and that one tap or key makes one press.
 
 **The baby chooses from its learned preferences, and never knows the goal.**
-It's proved that a newborn likes nothing more than anything else, that a move's weight depends on
-its liking alone, and that each move is picked by as many rolls of the dice as its weight. The baby
-rolls the dice itself, once for each movement, and the compiler refuses any call from its code to
-the code that knows the skills (see package.stet). It's proved that the page, as time passes,
-doesn't roll again or drop or swap what was picked, and records just that. The compiler refuses any
-other route to the dice, or to the record but replaying a saved one (see app.stet). It's also proved
-that a movement or a cheer changes the baby just as it would with no lesson or trick, and that no
-liking passes 1,600, so a roll can't overflow. The proofs trust Stet's random numbers to be fair.
-That the page keeps the same baby from one event to the next, until it loads or starts again, is
-only tested.
+
+- Proved: a newborn likes everything equally, and each move's share of the dice follows from its
+  liking alone. The proofs trust Stet's random numbers to be fair. No liking passes 1,600, so a roll
+  can't overflow.
+- Proved: the baby's code can't call the code that knows the skills (see package.stet). A movement
+  or a cheer changes the baby just as it would with no lesson or trick.
+- Proved: the baby rolls once for each movement. As time passes, the page records just what was
+  picked, and never rolls again, drops it or swaps it. Nothing else can roll the dice, and nothing
+  else can record a movement, apart from playing back a save or a link (see app.stet).
+- Checked each time that a movement is recorded: it starts from the pose that the baby is in.
 
 **Choosing a trick never changes the baby, or what has already been learned or noted.**
-It's proved that a choice changes nothing in the game but the choice, that no trick is chosen or
-learned before the toe grab, and that no later movement, cheer or choice changes a lesson, a trick
-or a habit that's in the book, or its wriggle. On the page, it's proved that choosing clears the
-verdict and saves, and that up to that save it leaves the nap, the dozing and a movement under way
-alone. That the same luck then gives the same movements on the page is only tested.
+
+- Proved: a choice changes nothing in the game but the choice, and no trick is chosen or learned
+  before the toe grab. Once a lesson, a trick or a habit is in the book, no movement, cheer or
+  choice changes it or its wriggle.
+- Proved: on the page, choosing clears the verdict and tries to save. Up to that save, it leaves the
+  nap, the dozing and a movement under way alone.
+- Only tested: that the same luck then gives the same movements on the page.
 
 **The body, the skills, the tricks and the habits are as the tables above say.**
-It's proved which moves each pose allows, where each one leads, which movements count as each skill,
-trick and habit, and that "closer" goes by the fewest moves. It's also proved that lessons are
-passed, tricks are learned and habits are noted just when those rules say, given the knack and the
-chances. Working those out is only tested, on drawn babies: each knack and likeliest way against a
-separate model, and the chances against the rolls.
+
+- Proved: which moves each pose allows, where each one leads, which movements count as each skill,
+  trick and habit, and that "closer" goes by the fewest moves.
+- Proved: lessons are passed, tricks are learned and habits are noted just when the rules say,
+  provided that the knack and the chances are right.
+- Only tested, on random babies: the knack, the chances and the likeliest way there.
 
 **Every count in the baby book matches the recorded movements.**
-It's proved that the totals, each skill's and each trick's count and first time, each habit's count
-and each row of the table equal a count of the record, and that the table's rows add up to the
-total. The tricks have pages just when the toe grab is learned. "Learned on" is there just for the
-lessons and tricks that were learned, and names the wriggle that did it. The growth chart has one
-tick for each skill shown and each cheer, and no others. A habit's wriggle and picture are of the
-movement that taught it, and "still a favorite" follows the rule above. No proof covers drawing all
-that on the page, so tests read the whole book back, for drawn games and long ones.
+
+- Proved: the totals, each row of the table, the count of each skill, trick and habit, and each
+  "First on" match the record. The table's rows add up to the total.
+- Proved: the tricks have pages just when the toe grab is learned. "Learned on" is there just for
+  what was learned, and names the wriggle that did it. A habit's wriggle and picture are of the
+  movement that taught it, and "still a favorite" follows the rule above. The growth chart has one
+  tick for each skill shown and each cheer, and no others.
+- Only tested: that the page shows those figures. Tests read the whole book back, for random games
+  and long ones.
 
 **A saved baby comes back as it was.**
-It's proved that playing back any game's diary gives that very game, with its likings, charm,
-credit, lessons, choices, tricks and habits. A diary reads back the same from JSON, and is refused
-only if no baby could have done what it says. It's proved that the page calls its `save` after each
-movement, cheer and choice. That what it saved is the baby on the page, name and all, is only
-tested, after every event of every page test. Reloading, opening an older save and sharing between
-tabs are only tested too.
+A save holds the name, the skin and a *diary* of every movement, cheer and choice.
+
+- Proved: a diary reads back the same from JSON, and playing it back gives that very game, with its
+  likings, charm, credit, lessons, choices, tricks and habits.
+- Proved: the check on a diary refuses it just when no baby could have done what it says.
+- Proved: the page tries to save after each movement, cheer and choice.
+- Only tested: that what it saves is the baby on the page, name and all, and that reading a save
+  applies that check and refuses nothing good. So are reloading, opening an older save and sharing
+  between tabs.
+- Checked on every load: a diary that was let in does play back.
 
 A save that can't be read or played back gives a newborn, and is set aside in the browser's storage
 as "baby.unread" at the next save that fits. The welcome card says so until play starts, or until
 "New baby". Naming the newborn is a save, so a reload after that finds a good one and says nothing.
-It's proved which diaries are refused. Setting them aside and saying so are only tested. That a
-diary which was let in does play back is checked on every load.
+All of that is only tested. If the page is opened at a link, nothing is said, which is a bug (see
+REVIEWS.md).
 
 **A link brings the baby who was copied, or nobody.**
-It's proved that reading the link of any baby who has made a wriggle gives that very baby, with its
-name, skin, likings, charm, chosen trick and book, and that the same link cut short at any place
-gives none. It's proved that when the page takes a baby in, it calls its `save` with that baby in
-place and not awake, and that copying neither saves a baby nor takes one up. That the page writes
-the link from the baby that it shows, and hands what follows the "#" to the reader, is only tested.
-So are the refusal of a link that's damaged or impossible, a link's length and letters, the address,
-the notices and the clipboard. A refused clipboard is tested with a fake one.
+
+- Proved: reading the link of any baby who has made a wriggle gives that very baby, with its name,
+  skin, likings, charm, chosen trick and book. The same link cut short at any place gives nobody.
+- Proved: a baby that the page takes in isn't awake, and the page tries to save it. Copying a link
+  doesn't save the baby or take up another.
+- Only tested: that the page writes the link from the baby that it shows, and takes in the baby that
+  it read from the address. So are the refusal of a damaged or impossible link, a link's length,
+  that its format stays the same, the address, the notices and the clipboard. A refused clipboard is
+  tested with a fake one.
 
 **A tab never overwrites play that it hasn't seen, unless two tabs save in the same instant.**
 Then one cheer, movement or choice may be lost, with nothing said. A tab that can't save plays on,
@@ -230,32 +252,37 @@ wins. This tab takes it up, not yet awake, as soon as it hears of it, or else in
 next save. It says once that its play was dropped, in a notice that stays until it's dismissed or
 the next cheer.
 
-It's proved that the page looks at the storage before each write, and writes just if that holds no
-readable save but the one that it last noted. The compiler refuses any other route to a write. It's
-also proved that taking up a save asks for the notice just if play was marked as unsaved. Noting the
-right save, marking that play, taking up the other baby and showing the notice are only tested: for
-each thing that saves, and against a model of two tabs whose storage fills and empties.
+- Proved: the page looks at the storage before each write, and writes unless it finds a readable
+  save other than the one that it remembers. There's no other route to a write.
+- Proved: a tab that takes up another's save asks for the notice just when it has marked its own
+  play as unsaved.
+- Only tested: that it remembers the right save, marks that play, takes up the other baby and shows
+  the notice. Tests try each thing that saves, and two tabs whose storage fills and empties.
 
 **A baby is erased only after a yes, and only as it was when you were asked.**
-It's proved that the page starts again only after a yes, and that it erases nothing unless the baby
-still matches a copy of it. The same is proved of a link, which needs no yes just when the tab's
-baby is the same as the link's, or has no name, wriggle, cheer or choice. That the copy is taken as
-the question opens, and that the tab first looks for a save that it missed, are only tested.
+
+- Proved: "New baby" and a link each replace the baby only after a yes, and only if it still matches
+  a copy that the page took earlier. A link needs no yes just when this tab's baby is the same as
+  the link's, or has no name, wriggle, cheer or choice.
+- Only tested: that the yes is to the right question, that the copy is taken as the question opens,
+  and that the tab first looks for a save that it missed.
 
 **The page never calls a cheer a mistake, or late, when its latest movement was a step of the way
 that the page was showing.**
-It's proved that a step of the likeliest way, as that was just before the cheer, never gets "Oops"
-or "A beat late", and is called a detour wherever it would have, and that nothing else is called
-one. It's also proved that the skill, trick or movement which a verdict names is the one that got
-the most, or was about to land or had just gone by, as it says, and that a movement which passed a
-lesson or learned a trick is right on time whatever is chosen. That the page shows that same way is
-only tested, on drawn babies and in play with movements between the cheers. So is the wording.
+
+- Proved: a step of the likeliest way, as that was just before the cheer, never gets "Oops" or "A
+  beat late". It's called a detour in their place, and nothing else is called one.
+- Proved: what a verdict names really did get the most, was about to land or had just gone by, as it
+  says. While there's charm left, a cheer just after a movement that passed a lesson or learned a
+  trick is right on time, whatever is chosen.
+- Only tested: that the page shows that same way, on random babies and in play.
 
 **With the sound off, nothing sounds. With it on, the big button brings it back.**
-It's proved that a note is sent to the speaker just when the sound is on, and the compiler refuses
-any other route to one. The rest is only tested, with a fake speaker: that turning the sound off
-cuts short the notes already begun, and that if the browser has suspended it, the next press of the
-big button resumes it, without the notes that were missed. No test hears the real speaker.
+
+- Proved: a note is sent to the speaker just when the sound is on, and there's no other route to it.
+- Only tested, with a fake speaker: turning the sound off cuts short the notes already begun. If the
+  browser has suspended the sound, the next press of the big button resumes it, without the notes
+  that were missed. No test hears the real speaker.
 
 **The Cheer button stays where your thumb is, whatever the page says.**
 On any screen from 360 by 640 upright or 667 by 375 sideways, play begins with the baby, the button
@@ -264,10 +291,6 @@ keep to the bottom right corner, where they may cover the lesson card or the str
 baby, the caption, the button, the verdict or the toolbar. This is only tested, in Chromium, on 72
 sizes of screen. A warning about another tab or a bad link can need more room than that, for the few
 seconds that it shares the corner with the notices of several new habits.
-
-Apart from the baby's pick, which is proved never to panic, the proofs are about calls that return.
-Those about the page rely on Stet's model of pages, which is experimental. That a movement starts
-from the pose that the baby is in is checked as the page runs, each time that one is recorded.
 
 These are only tested too:
 
