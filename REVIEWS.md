@@ -56,3 +56,61 @@ Two small bugs, both in opening a link. I found no wrong count, no lost play and
   16 can be typed. On a phone, its greeting covers the baby and the button.
 - **With storage full, a yes doesn't last.** The page says "Ada has come to play." beside "Your
   changes couldn't be saved on this device.", and a reload brings Bo back.
+
+## 2027-01-09, at 38ee118
+
+Two more small bugs, both in how the page is shown. I found no wrong count, no wrong verdict and no
+panic. The code hasn't changed since the review above, so its two bugs are still open.
+
+**What I tried,** all on the built page in Chromium, and mostly where that review didn't look:
+
+- 13 games of party tricks, of 600 wriggles each on a sped-up clock, with switches, naps and changes
+  of pace at random moments. The knack, the way there, the captions, the strip, the charm and some
+  1,400 verdicts agreed with a separate model, as did the tricks' counts after a reload. Each trick
+  was learned in some game, and the baby's picks fitted its chances.
+- Handing a baby of up to 9,000 wriggles between two windows, on a slowed processor too. Also a
+  frozen tab, Back to a page that had missed 300 wriggles, and two windows acting in one instant.
+- Two unreadable saves in a row, one with storage full, one damaged during play, and bad settings.
+- Double clicks, long presses, two fingers, the space bar after 30 kinds of click, names typed by an
+  input method, scrolling during play, screens down to 320 by 256, and high contrast.
+- The sound, measured at the page's output: on, off, suspended, and turned off in another window.
+  I didn't try a real phone, a screen reader or another browser.
+
+*Ada's link* below brings her as she is in TICKET.md's case 2, just before its first cheer:
+`/#deep-416461-usuYbuoYosYfusuYbuoYosYfusuYbuoYosYfSoos-3515204509`.
+
+### Bugs
+
+**1. If the page is scrolled to show the way there, a cheer can move the Cheer button away.**
+
+- Input: open Ada's link at 1280 by 800. Her way has 11 steps, and the line that names the wobbliest
+  is off the screen. Scroll down 80 pixels, which shows it along with the baby, the caption and the
+  button. Click the middle of "Wake up", click again before she moves, and a second later click once
+  more, all without moving the mouse.
+- Right answer: the button stays put, and she gets two cheers. README.md has "The Cheer button stays
+  where your thumb is, whatever the page says", which the ticket in a55590d says must hold.
+- What it did: at the first cheer, the way became 3 steps and the page jumped back to the top. The
+  button, which is 60 pixels tall, went 80 pixels down the screen, and the last click cheered
+  nobody. At 1536 by 730, scrolled to the bottom, it went 178 pixels.
+
+**2. In high contrast, the Sound button and the five skins can't be seen.**
+
+- Input: open the page at 1280 by 800 with nothing saved and with `forced-colors: active`, as
+  Windows' contrast themes set it. I emulated that in Chromium, in both light and dark.
+- Right answer: every control can be seen. No ticket names high contrast, but the sound starts on,
+  and that button is the page's only way to turn it off.
+- What it did: while the sound is on, its button is white on white, or black on black, so the
+  toolbar just has a gap. The row of skins is blank too. During play, so are the knack's bar and its
+  60% mark, though the figure can still be read.
+
+### For the owner to decide
+
+- **A slip of the hand teaches the baby.** A double click on "Wake up" also cheers whatever came
+  before the nap, however long ago. TICKET.md's Ada, at 27 wriggles, got "A beat late.", and the
+  dramatic flop went in her book for good. On a phone, a swipe that starts on the button cheers as
+  it scrolls, and two fingers cheer twice.
+- **Once "Your changes couldn't be saved on this device." is dismissed, nothing shows that saving
+  still fails.** With storage full, I dismissed it and played on to 39 wriggles. A reload gave 27.
+- **A damaged save that's still JSON can pass for a newborn.** Change "diary" to "diarx" in Ada's
+  save. She opens with her name, no wriggles and no word that the save couldn't be read. Its text is
+  kept, as "baby.replaced". I got there only by editing the save.
