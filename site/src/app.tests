@@ -80,3 +80,12 @@ pub fn resume_guest(guest: Guest, has_touch: Bool = false) -> BrowserTab {
 }
 
 pub fn address_of(guest: Guest) -> Text { "/#{fragment_for(guest)}" }
+
+// Ada with 27 wriggles, the last of them a flop, and 9 cheers.
+pub const young_ada = "/#deep-416461-usuYbuoYosYfusuYbuoYosYfusuYbuoYosYf-1917381231"
+
+// Opens the book, and reads its first line.
+pub fn totals(tab: BrowserTab) -> Text {
+  tab.press_in("Baby book", "enter")
+  tab.texts(css("#totals"))[0]
+}
