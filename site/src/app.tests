@@ -1,8 +1,8 @@
 // Ways to open the page and to read what it shows, for the tests in page_tests/.
-import json
+import json { Json }
 import test_tabs { BrowserTab, css, open_blank_tab }
 import ./baby/body { Move }
-import ./teaching/diary { diary_of }
+import ./teaching/diary { Diary, diary_of }
 import ./teaching/game { Game, played, raised_by }
 import ./ui/link { Guest, fragment_for }
 
@@ -84,8 +84,17 @@ pub fn address_of(guest: Guest) -> Text { "/#{fragment_for(guest)}" }
 // Ada with 27 wriggles, the last of them a flop, and 9 cheers.
 pub const young_ada = "/#deep-416461-usuYbuoYosYfusuYbuoYosYfusuYbuoYosYf-1917381231"
 
-// Opens the book, and reads its first line.
+// Reads the book's first line, which puts the baby down for a nap.
 pub fn totals(tab: BrowserTab) -> Text {
   tab.press_in("Baby book", "enter")
-  tab.texts(css("#totals"))[0]
+  text = copy tab.texts(css("#totals"))[0]
+  tab.press_in("Close", "enter")
+  text
+}
+
+data Save { diary: Diary }
+Save is Json
+
+pub fn saved_diary(tab: BrowserTab) -> Diary {
+  json.decode<Save>(tab.stored(:local, "baby") else panic("nothing is saved")).diary
 }

@@ -1,9 +1,8 @@
 // What a choice of trick leaves alone, and how other tabs hear of it.
 import clock { FakeRandom }
-import json { Json }
 import random
 import test_tabs { BrowserTab, css, open_tab, wait }
-import ../app { charm, choose, chosen, mood, points, resume_game }
+import ../app { charm, choose, chosen, mood, points, resume_game, saved_diary }
 import ../teaching/diary { Diary }
 import ../teaching/game { ada, ada_with, rounds }
 
@@ -12,13 +11,6 @@ with test_tabs, Random = FakeRandom()
 const choices: List<Text> = [
   "Sleepwalker", "Water-skier", "Goalpost", "Thinker", "Pretzel", "Just the toes",
 ]
-
-data Save { diary: Diary }
-Save is Json
-
-fn saved_diary(tab: BrowserTab) -> Diary {
-  json.decode<Save>(tab.stored(:local, "baby") else panic("nothing is saved")).diary
-}
 
 // Cheers every third of 60 wriggles, and returns what the page showed after each. A limb is on its
 // way for two frames in every ten, so a good many of the switches come then.

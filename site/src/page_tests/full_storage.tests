@@ -1,9 +1,7 @@
 // Play that can't be saved, and what becomes of it once another tab has saved.
-import json { Json }
 import random
 import test_tabs { BrowserTab, css, open_tab, wait }
-import ../app { choose, mood, resume, resume_game }
-import ../teaching/diary { Diary }
+import ../app { choose, mood, resume, resume_game, saved_diary, totals }
 import ../teaching/game { ada }
 
 with test_tabs
@@ -13,13 +11,6 @@ const dropped =
 
 fn times_told(tab: BrowserTab) -> Int {
   tab.texts(css(".toast")).count(text => text.contains("was dropped"))
-}
-
-fn totals(tab: BrowserTab) -> Text {
-  tab.press_in("Baby book", "enter")
-  text = copy tab.texts(css("#totals"))[0]
-  tab.press_in("Close", "enter")
-  text
 }
 
 fn press(tab: BrowserTab, button: Str) { tab.press_in(button, "enter") }
@@ -35,13 +26,6 @@ fn tab_with_unsaved_play() -> BrowserTab {
   expect totals(tab) == "4 wriggles and 2 cheers so far"
   tab.set_storage_full(false)
   tab
-}
-
-data Save { diary: Diary }
-Save is Json
-
-fn saved_diary(tab: BrowserTab) -> Diary {
-  json.decode<Save>(tab.stored(:local, "baby") else panic("nothing is saved")).diary
 }
 
 // A second tab takes the saved baby on to 50 wriggles and 3 cheers, and naps.

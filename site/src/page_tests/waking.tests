@@ -1,6 +1,7 @@
 // Waking the baby, which teaches it nothing.
-import test_tabs { BrowserTab, css, wait }
-import ../app { charm, muted_tab, totals, young_ada }
+import random
+import test_tabs { BrowserTab, css, open_tab, wait }
+import ../app { charm, muted_tab, saved_diary, totals, young_ada }
 
 with test_tabs
 
@@ -37,7 +38,8 @@ test "a slip of the hand on Wake up wakes her, and does no more" {
 
   expect tab.is_visible("Cheer!") and charm(tab) == "6" and not has_a_verdict(tab)
   expect tab.texts(css(".toast")).all(text => not text.contains("New habit"))
-  expect totals(tab) == "27 wriggles and 9 cheers so far" and tab.count(css("#habits li")) == 0
+  tab.press_in("Baby book", "enter")
+  expect tab.is_visible("27 wriggles and 9 cheers so far") and tab.count(css("#habits li")) == 0
 }
 
 type Rest = nap | book | doze
@@ -70,7 +72,8 @@ test "a press in the first half second doesn't start it again, and the next one 
   tab.press("space")
   expect tab.texts(css("#verdict")) == ["A beat late. “Flop” got more than the toe grab."]
   expect charm(tab) == "3" and tab.is_visible("New habit: The dramatic flop")
-  expect totals(tab) == "27 wriggles and 10 cheers so far"
+  tab.press_in("Baby book", "enter")
+  expect tab.is_visible("27 wriggles and 10 cheers so far")
   expect tab.texts(css("#habits h4")) == ["The dramatic flop"]
 }
 
@@ -84,4 +87,63 @@ test "later in play, two quick presses are two cheers" {
   }
 
   expect totals(tab) == "28 wriggles and 11 cheers so far"
+}
+
+type Hand = mouse | finger | space | enter
+
+fn press_by(tab: BrowserTab, hand: Hand) {
+  match hand {
+    :mouse => tab.click(big_button)
+    :finger => tab.tap(big_button)
+    :space | :enter => {
+      tab.focus(big_button)
+      tab.key_down(hand.name)
+      tab.key_repeat(hand.name)
+      tab.key_up(hand.name)
+    }
+  }
+}
+
+type Sleep = nap | book | reload | other_tab | new_baby
+
+// A plain model of the rule, which knows only how long the baby has been awake.
+test "however a baby is woken, no press cheers for half a second, and each one after that does" {
+  set_time_limit(300s)
+  (tab, sleep) = (open_young_ada(), each(Sleep.all))
+  var dice = random.new(u64(Int(sleep))), tried = Set<Bool>()
+  for _ in 0..4 {
+    match sleep {
+      :nap => tab.press_in("Nap", "enter")
+      :book => for button in ["Baby book", "Close"] { tab.press_in(button, "enter") }
+      :reload => tab.reload()
+      :other_tab => {
+        other = open_tab("/")
+        other.press("space")
+        other.close()
+      }
+      :new_baby => for button in ["Baby book", "New baby", "Start again"] {
+        tab.press_in(button, "enter")
+      }
+    }
+
+    wait(250ms * dice.below(4))
+    var cheers = saved_diary(tab).cheers.size, awake_for = 0s
+    if sleep == :new_baby {
+      tab.press_in("Start with a kick", "enter")
+    } else {
+      press_by(tab, Hand.all[dice.below(4)])
+    }
+
+    while awake_for < 700ms {
+      pause = [0ms, 100ms, 250ms, 499ms, 500ms][dice.below(5)]
+      wait(pause)
+      awake_for += pause
+      press_by(tab, Hand.all[dice.below(4)])
+      if awake_for >= 500ms { cheers += 1 }
+      expect (awake_for, saved_diary(tab).cheers.size) == (awake_for, cheers)
+      tried.add(awake_for >= 500ms)
+    }
+  }
+
+  expect tried.size == 2
 }
