@@ -30,6 +30,10 @@ The other controls set the pace and the sound, start a nap and open the book. No
 anything, and the space bar works any button that you've tabbed to. The baby is saved in the
 browser, and dozes off after 100 movements without a cheer.
 
+The big button also wakes the baby. For half a second after that, or after "Start with a kick", a
+press is no cheer. It costs no charm, gets no verdict and doesn't start the half second again. A key
+that's held down is one press.
+
 ## How the baby moves
 
 A pose is a notch for each of three joints. The arm is at the *mouth*, at the *ear*, *up* or *out*.
@@ -170,11 +174,19 @@ These limits apply to every rule below.
   liking.
 - Proved: the figures above for credit, charm and wear are exact, and the strip's points are what
   the cheers gave.
-- Proved: a press cheers once if the baby is awake, never otherwise, and records no movement.
-  Nothing else can cheer, apart from playing back a save or a link.
+- Proved: a press records no movement. Nothing else can cheer, apart from playing back a save or a
+  link.
 - Proved: a movement lands as soon as its own clock reaches 0.15 seconds, and no sooner.
-- Only tested: that this clock starts at zero and keeps time, that the limbs arrive on that frame
-  with no jump, and that one tap or key makes one press.
+- Only tested: that this clock starts at zero and keeps time, and that the limbs arrive on that
+  frame with no jump.
+
+**Waking the baby never teaches it anything, and each press after the first half second is one
+cheer.**
+
+- Proved: a press cheers once if the baby is awake and half a second has passed since the time noted
+  for its waking, and never otherwise. Waking notes the clock's time, and a press wakes only a baby
+  who isn't awake.
+- Only tested: that nothing else changes that time, and that one click, tap or key makes one press.
 
 **The baby chooses from its learned preferences, and never knows the goal.**
 

@@ -1,6 +1,6 @@
 // Ways to open the page and to read what it shows, for the tests in page_tests/.
 import json { Json }
-import test_tabs { BrowserTab, css, open_blank_tab }
+import test_tabs { BrowserTab, css, open_blank_tab, wait }
 import ./baby/body { Move }
 import ./teaching/diary { Diary, diary_of }
 import ./teaching/game { Game, played, raised_by }
@@ -19,6 +19,12 @@ pub fn start() -> BrowserTab {
   tab.set_frame_rate(20)
   tab.click("Start with a kick")
   tab
+}
+
+// Wakes the baby, and waits until a press would cheer it. It hasn't begun to move by then.
+pub fn wake(tab: BrowserTab) {
+  tab.press_in("Wake up", "enter")
+  wait(500ms)
 }
 
 // Where the near arm and leg are drawn.

@@ -104,7 +104,10 @@ test "whatever another tab does meanwhile, a yes erases the baby just if it's as
     :set_pace => other.click("Wild")
     :wake => wait(500ms)
     :move => wait(2s)
-    :cheer => other.press("space")
+    :cheer => {
+      wait(500ms)
+      other.press("space")
+    }
   }
 
   asking.press_in("Start again", "enter")

@@ -1,6 +1,6 @@
 // The cheer button, and what it credits.
 import test_tabs { css, wait }
-import ../app { charm, limbs, mood, points, resume, start }
+import ../app { charm, limbs, mood, points, resume, start, wake }
 
 with test_tabs
 
@@ -18,6 +18,7 @@ test "a cheer credits the movement that has landed, and not the one that's on it
 
 test "a press counts when it starts, and only once however long it's held" {
   tab = start()
+  wait(500ms)
   tab.point_at("Cheer!", 60.0, 25.0)
   tab.pointer_down()
   expect charm(tab) == "7"
@@ -50,7 +51,7 @@ test "the baby loves the first cheer, and is unimpressed by the fifth" {
 
 test "a late cheer is called late, and the flop gets the most" {
   tab = resume("lift straighten flop", [])
-  tab.press("space")
+  wake(tab)
   tab.press("space")
   expect tab.texts(css("#verdict")) == ["A beat late. “Flop” got more than the kick."]
   expect points(tab) == ["+40", "+70", "+100"]

@@ -47,6 +47,7 @@ test "the pace sets how often the baby moves" {
 
 test "space cheers after a click on the toolbar, but not for someone who has tabbed there" {
   tab = start()
+  wait(500ms)
   tab.click("Wild")
   tab.press("space")
   expect charm(tab) == "7"

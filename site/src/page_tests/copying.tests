@@ -1,6 +1,6 @@
 // Copying a link to the baby, and opening it in another browser.
 import test_tabs { BrowserTab, css, open_blank_tab, open_tab, wait }
-import ../app { address_of, mood, resume, resume_guest, start }
+import ../app { address_of, mood, resume, resume_guest, start, wake }
 import ../ui/copy_link { Copier }
 import ../ui/link { sleepwalking_ada }
 
@@ -74,7 +74,8 @@ test "a link holds the baby as it is at that moment, and later play doesn't reac
   first = copy_link(tab)
   tab.press("escape")
   tab.set_storage_full(true)
-  for _ in 0..2 { tab.press("space") }
+  wake(tab)
+  tab.press("space")
 
   tab.press_in("Baby book", "enter")
   expect not tab.is_visible("Link copied.")
@@ -94,6 +95,7 @@ test "a link holds the baby as it is at that moment, and later play doesn't reac
 
 test "the book has no link to copy until the baby has made a wriggle" {
   tab = start()
+  wait(500ms)
   tab.press("space")
   tab.press_in("Baby book", "enter")
   expect tab.is_visible("Print") and not tab.is_visible("Copy link")

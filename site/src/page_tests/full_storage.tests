@@ -1,7 +1,7 @@
 // Play that can't be saved, and what becomes of it once another tab has saved.
 import random
 import test_tabs { BrowserTab, css, open_tab, wait }
-import ../app { choose, mood, resume, resume_game, saved_diary, totals }
+import ../app { choose, mood, resume, resume_game, saved_diary, totals, wake }
 import ../teaching/game { ada }
 
 with test_tabs
@@ -87,7 +87,8 @@ fn ready_for(deed: Deed, is_storage_full: Bool) -> BrowserTab {
   if is_newborn {
     tab.type("Baby's name", "A")
   } else {
-    for button in ["Wake up", "Cheer!"] { press(tab, button) }
+    wake(tab)
+    press(tab, "Cheer!")
   }
 
   if deed == :wake { press(tab, "Nap") }
@@ -184,7 +185,7 @@ test "however storage fills and empties, saved play is never lost, and other pla
     (player, is_full) = (dice.below(2), dice.below(2) == 0)
     (tab, other) = (tabs[player], tabs[1 - player])
     tab.set_storage_full(is_full)
-    press(tab, "Wake up")
+    wake(tab)
     wait(100ms * dice.below(20))
     press(tab, "Cheer!")
     now = totals(tab)

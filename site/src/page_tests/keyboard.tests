@@ -1,12 +1,12 @@
 // Using the page with only a keyboard, where the space bar is also the big button.
 import test_tabs { BrowserTab, css, open_tab }
-import ../app { charm, resume, resume_graduate }
+import ../app { charm, resume, resume_graduate, wake }
 
 with test_tabs
 
 test "space on a notice's button dismisses it, and isn't a cheer" {
   tab = resume("lift flop", [])
-  tab.press("space")
+  wake(tab)
   tab.press("space")
   expect tab.is_visible("New habit: The dramatic flop")
 
@@ -17,7 +17,8 @@ test "space on a notice's button dismisses it, and isn't a cheer" {
 test "space still cheers after one of several notices is clicked away" {
   tab = resume("lift straighten lift bend straighten lower bend", [])
   tab.set_reduced_motion(true)
-  for _ in 0..3 { tab.press("space") }
+  wake(tab)
+  for _ in 0..2 { tab.press("space") }
 
   tab.click(css(".toast:first-child button"))
   tab.press("space")
@@ -45,7 +46,8 @@ fn open_on(scene: Scene) -> BrowserTab {
 
   tab.focus(css("#cheer"))
   if scene != :newborn {
-    for _ in 0..2 { tab.press("space") }
+    wake(tab)
+    tab.press("space")
   }
 
   tab

@@ -1,6 +1,6 @@
 // Where things are on the screen during play, whatever the page is saying.
 import test_tabs { BoundingBox, BrowserTab, css, wait }
-import ../app { address_of, charm, chosen, muted_tab, resume, resume_game, resume_graduate }
+import ../app { address_of, charm, chosen, muted_tab, resume, resume_game, resume_graduate, wake }
 import ../teaching/game { ada, ada_with, moving, rounds, sleepwalk }
 import ../ui/link { Guest }
 import ../ui/profile { Profile }
@@ -49,7 +49,7 @@ test "on a phone, a late cheer leaves the button where it was, and its notice co
   screen = each(phones)
   tab = resume("lift straighten flop", [])
   tab.resize(screen.width, screen.height)
-  tab.press("space")
+  wake(tab)
   button = tab.bounding_box("Cheer!")
   tab.press("space")
   wait(300ms)
@@ -71,7 +71,7 @@ fn expect_all_in_view(tab: BrowserTab, screen: Screen) {
 // The stage holds both the baby and the caption.
 fn expect_a_steady_page(tab: BrowserTab, presses: Int) {
   tab.set_reduced_motion(true)
-  tab.press("space")
+  wake(tab)
   buttons = screens().map(screen => {
     tab.resize(screen.width, screen.height)
     tab.bounding_box("Cheer!")
@@ -161,7 +161,7 @@ test "every trick can be read and chosen by any hand, and none moves the button"
 test "after a click on a trick, the space bar cheers" {
   set_time_limit(120s)
   tab = resume_game(ada())
-  tab.press("space")
+  wake(tab)
   tab.click("Thinker")
   tab.press("space")
   expect charm(tab) == "3" and chosen(tab) == ["Thinker"] and tab.is_focused("Cheer!")

@@ -1,6 +1,6 @@
 // What the page says about the lesson.
 import test_tabs { css }
-import ../app { limbs, points, resume, resume_game, start }
+import ../app { limbs, points, resume, resume_game, start, wake }
 import ../teaching/game { Game, raised_by }
 import ../teaching/knack { knack, percent }
 
@@ -48,7 +48,7 @@ test "the yellow shadow is where the legs go in the lesson's skill" {
 
 test "an accidental habit is announced" {
   tab = resume("lift flop", [])
-  tab.press("space")
+  wake(tab)
   tab.press("space")
   expect tab.is_visible("New habit: The dramatic flop")
 }

@@ -1,6 +1,6 @@
 // What goes on paper.
 import test_tabs { css }
-import ../app { resume, resume_graduate }
+import ../app { resume, resume_graduate, wake }
 
 with test_tabs
 
@@ -29,7 +29,7 @@ test "whatever else is on the screen, a printout holds the whole book and nothin
   set_time_limit(120s)
   tab = resume("lift flop", [])
   tab.set_storage_full(true)
-  tab.press("space")
+  wake(tab)
   tab.press("space")
   tab.click("Baby book")
   if each(false, true) { tab.click("New baby") }

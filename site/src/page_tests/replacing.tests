@@ -1,6 +1,6 @@
 // Opening a link in a browser that already has a baby.
 import test_tabs { BrowserTab, css, open_tab, wait }
-import ../app { address_of, mood, resume }
+import ../app { address_of, mood, resume, wake }
 import ../teaching/game { ada }
 import ../ui/link { as_ada, sleepwalking_ada }
 
@@ -58,7 +58,8 @@ test "the same link twice asks nothing, but it does once she has played on" {
   tab = open_tab(address)
   expect tab.is_visible(greeting) and tab.count(css("dialog[open]")) == 0
 
-  for _ in 0..2 { tab.press("space") }
+  wake(tab)
+  tab.press("space")
 
   tab.visit(address)
   expect tab.is_visible("Replace Ada with Ada from the link?")

@@ -49,26 +49,32 @@ fn baby_as_shown(tab: BrowserTab) -> (List<Text>, Text?) {
   (tab.texts(css("#recent li, .lesson")), charm(tab))
 }
 
+fn pass(time: Duration, edit total: Duration) {
+  wait(time)
+  total += time
+}
+
 test "whatever two tabs do by turns, they show one baby, and no cheer is lost or doubled" {
   set_time_limit(120s)
   tabs = [resume("lift straighten", [2]), open_tab("/")]
   for tab in tabs { tab.set_frame_rate(10) }
 
-  // It takes two presses in a row to cheer, so those come up most.
-  steps = Step.all[..] + [Step.press, :press, :press]
-  var dice = random.new(each(0..4)), cheers = 1
+  // It takes a press, a wait and another press to cheer, so those come up most.
+  steps = Step.all[..] + [Step.press, :press, :press, :wait_a_beat]
+  var dice = random.new(each(0..4)), cheers = 1, awake_for = 0s
   for _ in 0..60 {
     tab = tabs[dice.below(2)]
     is_awake = tab.is_visible("Cheer!")
     match steps[dice.below(steps.size)] {
       :press => {
-        if is_awake { cheers += 1 }
+        if not is_awake { awake_for = 0s } else if awake_for >= 500ms { cheers += 1 }
+
         tab.press_in(css("#cheer"), "enter")
       }
       :nap => if is_awake { tab.press_in("Nap", "enter") }
       :reload => tab.reload()
-      :wait_a_little => wait(200ms)
-      :wait_a_beat => wait(1400ms)
+      :wait_a_little => pass(200ms, edit awake_for)
+      :wait_a_beat => pass(1400ms, edit awake_for)
     }
 
     expect baby_as_shown(tabs[0]) == baby_as_shown(tabs[1])

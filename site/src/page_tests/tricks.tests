@@ -1,6 +1,6 @@
 // Choosing a party trick, and teaching it.
 import test_tabs { BrowserTab, css, wait }
-import ../app { charm, choose, chosen, limbs, mood, resume, resume_game }
+import ../app { charm, choose, chosen, limbs, mood, resume, resume_game, wake }
 import ../teaching/game { Game, ada, ada_with, moving, rounds, sleepwalk }
 
 with test_tabs
@@ -15,7 +15,7 @@ fn cheer(tab: BrowserTab) -> Text {
 
 fn awake(game: Game) -> BrowserTab {
   tab = resume_game(game, name: "Ada")
-  tab.press_in("Wake up", "enter")
+  wake(tab)
   tab
 }
 
@@ -49,7 +49,7 @@ test "a save from before there were tricks offers them all, each with its own kn
 test "the card has no tricks until the toe grab lands" {
   tab = awake(ada(wriggles: 25))
   expect tab.count(css("#choices")) == 0
-  wait(1500ms)
+  wait(1s)
   expect tab.is_visible("Ada learned the toe grab!") and chosen(tab) == ["Just the toes"]
 }
 
@@ -113,7 +113,7 @@ test "an unsteady step toward the trick gets a dashed caption" {
 fn just_after(game: Game, wanted: Str) -> BrowserTab {
   for _ in 0..60 {
     tab = awake(game)
-    wait(1500ms)
+    wait(1s)
     if tab.texts(css("#recent .name")).last() == wanted { return tab }
     tab.close()
   }

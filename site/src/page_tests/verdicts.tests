@@ -1,7 +1,7 @@
 // The verdict on a cheer, and whether it agrees with the advice that the page was giving.
 import random
 import test_tabs { BrowserTab, css, wait }
-import ../app { resume, resume_after }
+import ../app { resume, resume_after, wake }
 import ../baby/body { Move }
 
 with test_tabs
@@ -10,7 +10,7 @@ const detour = "“Arm in” got the most. It's a detour, but it's on Pip's way 
 
 fn awake(moves: Str, cheers: [Int]) -> BrowserTab {
   tab = resume(moves, cheers)
-  tab.press("space")
+  wake(tab)
   tab
 }
 
@@ -62,7 +62,7 @@ fn checked_cheer(tab: BrowserTab) -> Text {
 test "every verdict agrees with the way that was showing before the press" (events: List<Move?>) {
   set_time_limit(120s)
   tab = resume_after(events)
-  tab.press_in("Wake up", "enter")
+  wake(tab)
   for _ in 0..3 { _ = checked_cheer(tab) }
 }
 

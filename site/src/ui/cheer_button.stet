@@ -6,13 +6,14 @@ import ./sound
 pub view CheerButton() {
   // A click only comes when the press ends, which can be a whole movement too late. So a pointer
   // cheers as it goes down, and a click counts only if no pointer made it. But a phone may not let
-  // the sound start again until the finger lifts.
+  // the sound start again until the finger lifts. A held enter would click again at each repeat.
   <button
     id="cheer"
     class="cheer"
     aria-keyshortcuts="Space"
     on.pointerdown={if event.button == 0 { play.press() }}
     on.click={if event.click_count == 0 { play.press() } else { sound.bring_back() }}
+    on.keydown={if event.key == "Enter" and event.repeat { event.prevent_default() }}
     on.keyup.space.prevent={}
   >
     if play.is_awake { "Cheer!" } else { "Wake up" }

@@ -19,9 +19,12 @@ import ./sound
 // what it has learned.
 const movements_before_dozing = 100
 
+// No press cheers for this long after a waking, so a double click teaches nothing.
+const time_to_stir = 500ms
+
 const save_key = "baby"
 
-pub type Phase = newborn | awake | napping
+pub type Phase = newborn | awake(since: MonotonicTime) | napping
 
 // `saves` makes every save a change, so other tabs hear even one that only wakes the baby.
 data SavedBaby { profile: Profile = Profile {}, diary: Diary = Diary {}, saves: Int = 0 }
@@ -68,7 +71,7 @@ pub var verdict: Verdict? = none
 var unattended_movements = 0
 
 pub live name: Text = @profile.name()
-pub live is_awake = @phase == :awake
+pub live is_awake = @phase is :awake(_)
 pub live goal = @game.goal()
 pub live chain = way_there(@game)
 
@@ -138,17 +141,29 @@ pub action celebrate(learned: Goal) {
   await sleep(2500ms)
 }
 
-// The big button cheers a baby who's awake, and wakes one who isn't.
+// The big button wakes a baby who isn't awake, and cheers one who has had time to stir.
 pub fn press() {
-  claim Game.cheer.calls.size == if old @phase == :awake { 1 } else { 0 }
+  claim if old @phase is :awake(since) {
+    last Clock.monotonic returned now
+      and Game.cheer.calls.size == if now - since >= 500ms { 1 } else { 0 }
+  } else {
+    Game.cheer never called
+  }
+
   claim after Game.cheer returned _ { save called }
+
+  // A press that comes too soon doesn't start the half second again.
+  claim (wake called) == (old @phase is not :awake(_))
 
   // A press never hurries a movement into the record, where it would be credited, or drops one.
   claim Game.make never called and Baby.pick never called and Beat.at_rest never called
 
-  is_a_cheer = @is_awake
+  at_the_press = @phase
   sound.bring_back()
-  if is_a_cheer { cheer() } else { wake() }
+  match at_the_press {
+    :awake(since) => if Clock.monotonic() - since >= time_to_stir { cheer() }
+    else => wake()
+  }
 }
 
 fn cheer() {
@@ -177,7 +192,13 @@ action ring_out(heard: Cheer) {
 }
 
 pub fn wake() {
-  @phase = :awake
+  // Each waking has a half second of its own, and leaves the baby's timing alone.
+  claim save called
+  claim before save() {
+    last Clock.monotonic returned now and @phase == :awake(now) and identical(@beat, old @beat)
+  }
+
+  @phase = :awake(Clock.monotonic())
   @was_save_unreadable = false
   @unattended_movements = 0
   save()
@@ -265,7 +286,7 @@ fn refuse_to_erase() {
 fn settle_in(guest: Guest) {
   claim save called
   claim before save() {
-    @profile == guest.profile and identical(@game, guest.game) and @phase != :awake
+    @profile == guest.profile and identical(@game, guest.game) and @phase is not :awake(_)
   }
 
   @profile = guest.profile
