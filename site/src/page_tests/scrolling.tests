@@ -1,0 +1,74 @@
+// The big button keeps its place on the screen, however the page is scrolled.
+import test_tabs { BoundingBox, BrowserTab, css, wait }
+import ../app { muted_tab, totals }
+
+with test_tabs
+
+const big_button = css("#cheer")
+
+// Her way to the sleepwalker has 11 steps, and a cheer makes it 3.
+const sleepwalking_ada = "/#deep-416461-usuYbuoYosYfusuYbuoYosYfusuYbuoYosYfSoos-3515204509"
+
+const to_the_bottom = 5000.0
+
+fn open_at(address: Str, width: Int, height: Int) -> BrowserTab {
+  tab = muted_tab()
+  tab.resize(width, height)
+  tab.set_reduced_motion(true)
+  tab.visit(address)
+  tab.set_frame_rate(10)
+  tab
+}
+
+fn scroll(tab: BrowserTab, pixels: F64) {
+  tab.scroll_by(css("main"), 0.0, pixels)
+  wait(100ms)
+}
+
+fn scrolled(tab: BrowserTab) -> F64 { -tab.bounding_box(css("main")).y }
+fn place(tab: BrowserTab) -> BoundingBox { tab.bounding_box(big_button) }
+
+test "a cheer that shortens the way leaves the button under the mouse" {
+  set_time_limit(120s)
+  (width, height, pixels) = each((1280, 800, 80.0), (1536, 730, to_the_bottom), (390, 800, 100.0))
+  tab = open_at(sleepwalking_ada, width, height)
+  scroll(tab, pixels)
+  expect scrolled(tab) >= 80.0 and tab.count(css("#chain li")) == 11
+
+  button = place(tab)
+  tab.hover(big_button)
+  for i, pause in [700ms, 1s, 0s] {
+    tab.pointer_down()
+    tab.pointer_up()
+    if i == 1 {
+      expect tab.texts(css("#verdict")) == ["Right on time! That sleepwalker got the most."]
+      expect tab.count(css("#chain li")) == 3
+    }
+
+    wait(pause)
+    expect place(tab) == button
+  }
+
+  expect totals(tab).ends_with(" and 11 cheers so far")
+}
+
+test "so does choosing a trick with a shorter way" {
+  set_time_limit(120s)
+  tab = open_at(sleepwalking_ada, 1280, 800)
+  scroll(tab, 80.0)
+  button = place(tab)
+  tab.click("Goalpost")
+  wait(100ms)
+  expect tab.count(css("#chain li")) == 4 and place(tab) == button
+}
+
+test "waking her doesn't move a button that's partly off the screen" {
+  set_time_limit(120s)
+  tab = open_at(sleepwalking_ada, 667, 375)
+  tab.reload()
+  scroll(tab, place(tab).y + 20.0)
+  button = place(tab)
+  tab.press("space")
+  wait(100ms)
+  expect button.y < 0.0 and tab.is_focused("Cheer!") and place(tab) == button
+}
