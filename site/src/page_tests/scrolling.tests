@@ -1,6 +1,9 @@
 // The big button keeps its place on the screen, however the page is scrolled.
+import random
 import test_tabs { BoundingBox, BrowserTab, css, wait }
-import ../app { muted_tab, totals }
+import ../app { address_of, muted_tab, totals }
+import ../teaching/game { ada }
+import ../ui/link { as_ada }
 
 with test_tabs
 
@@ -71,4 +74,38 @@ test "waking her doesn't move a button that's partly off the screen" {
   tab.press("space")
   wait(100ms)
   expect button.y < 0.0 and tab.is_focused("Cheer!") and place(tab) == button
+}
+
+type Step = scroll | press | move | choose
+
+// The younger Ada passes her last lesson at her next movement, which changes the whole card.
+test "wherever the page is scrolled to, nothing in play moves the button" {
+  set_time_limit(300s)
+  (seed, width, height) = each((1, 1280, 800), (2, 1536, 730), (3, 667, 375), (4, 360, 640))
+  is_pupil = each(false, true)
+  address = if is_pupil { address_of(as_ada(ada(wriggles: 25))) } else { sleepwalking_ada }
+  tab = open_at(address, width, height)
+  tab.reload()
+  scroll(tab, to_the_bottom)
+
+  var dice = random.new(u64(seed)), button = place(tab), heights = Set<Int>()
+  for step in [Step.press, :move] + List.filled_by(30, _ => Step.all[dice.below(4)]) {
+    match step {
+      :scroll => {
+        scroll(tab, [to_the_bottom, -30.0, -150.0][dice.below(3)])
+        button = place(tab)
+      }
+      :press => tab.press("space")
+      :move => wait(1400ms)
+
+      // A click by the mouse would first scroll to what it clicks.
+      :choose => tab.fire_event(css("#choices button:nth-child({1 + dice.below(6)})"), "click")
+    }
+
+    wait(100ms)
+    expect (step, place(tab)) == (step, button)
+    heights.add(tab.bounding_box(css(".lesson")).height.to_int_clamped(0, 5000))
+  }
+
+  expect heights.size > 1 and tab.count(css(".ladder .learned")) == 5
 }
