@@ -296,13 +296,17 @@ that the page was showing.**
   browser has suspended the sound, the next press of the big button resumes it, without the notes
   that were missed. No test hears the real speaker.
 
-**The Cheer button stays where your thumb is, whatever the page says.**
+**The Cheer button stays where your thumb is, whatever the page says and however it's scrolled.**
 On any screen from 360 by 640 upright or 667 by 375 sideways, play begins with the baby, the button
 and the whole verdict in view together, and a verdict about Pip takes three lines at most. Notices
 keep to the bottom right corner, where they may cover the lesson card or the strip, but not the
 baby, the caption, the button, the verdict or the toolbar. This is only tested, in Chromium, on 72
 sizes of screen. A warning about another tab or a bad link can need more room than that, for the few
 seconds that it shares the corner with the notices of several new habits.
+
+No waking, cheer, movement, lesson or choice scrolls the page, though starting a newborn and opening
+a link bring the baby into view. A card that shrinks leaves a gap below it, until the page is
+scrolled back up or changes its width. This is only tested too, with random play on four screens.
 
 These are only tested too:
 

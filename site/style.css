@@ -24,8 +24,9 @@
 
 html, body { background: #fdf5ea; color: var(--ink) }
 
-/* A scroll bar that came and went with a long verdict would move the cheer button. */
-html { scrollbar-gutter: stable }
+/* A scroll bar that came and went with a long verdict would move the cheer button. So would a
+   browser that scrolled to keep some part of the lesson card still. */
+html { scrollbar-gutter: stable; overflow-anchor: none }
 
 /* Notices keep to the bottom corner, and are no wider than the lesson card. So they lie over that
    card when it's beside the nursery, and below the verdict when it isn't. */

@@ -7,6 +7,12 @@ main {
   color: var(--ink);
 }
 
+/* A card that shrinks leaves a gap until the page is scrolled back up (see ui/steady.stet). A new
+   baby's page is let go, or the gap might be all that showed of it. */
+@media screen {
+  main:not(:has(.newborn)) { min-height: var(--reach) }
+}
+
 header {
   display: flex;
   flex-wrap: wrap;

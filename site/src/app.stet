@@ -15,6 +15,7 @@ import ./ui/rhythm
 import ./ui/settings
 import ./ui/sound { Speaker, WebAudio }
 import ./ui/stage { Stage }
+import ./ui/steady
 import ./ui/strip { Strip }
 import ./ui/toolbar { Toolbar }
 import ./ui/welcome { Welcome }
@@ -82,6 +83,7 @@ view Page() {
     class="light"
     class.reading={@is_book_open}
     style.--skin={play.profile.skin.color}
+    style.--reach="{steady.reach}px"
     on.keydown={press_space(event)}
   >
     <header><h1>"Those Are Your Feet"</h1><Toolbar on.open_book={open_book()}/></header>

@@ -1,7 +1,7 @@
 // The big button keeps its place on the screen, however the page is scrolled.
 import random
 import test_tabs { BoundingBox, BrowserTab, css, wait }
-import ../app { address_of, muted_tab, totals }
+import ../app { address_of, muted_tab, totals, young_ada }
 import ../teaching/game { ada }
 import ../ui/link { as_ada }
 
@@ -29,6 +29,13 @@ fn scroll(tab: BrowserTab, pixels: F64) {
 }
 
 fn scrolled(tab: BrowserTab) -> F64 { -tab.bounding_box(css("main")).y }
+
+// What's under the cards, which is the page's padding at least.
+fn gap(tab: BrowserTab) -> F64 {
+  (page, cards) = (tab.bounding_box(css("main")), tab.bounding_box(css(".floor")))
+  page.y + page.height - (cards.y + cards.height)
+}
+
 fn place(tab: BrowserTab) -> BoundingBox { tab.bounding_box(big_button) }
 
 test "a cheer that shortens the way leaves the button under the mouse" {
@@ -74,6 +81,35 @@ test "waking her doesn't move a button that's partly off the screen" {
   tab.press("space")
   wait(100ms)
   expect button.y < 0.0 and tab.is_focused("Cheer!") and place(tab) == button
+}
+
+type Departure = scroll_up | turn_the_phone | new_baby | link
+
+test "the gap that a shorter way leaves goes once it isn't holding the button in place" {
+  set_time_limit(120s)
+  tab = open_at(sleepwalking_ada, 390, 800)
+  scroll(tab, to_the_bottom)
+  tab.fire_event(css("#choices button", showing: "Goalpost"), "click")
+  expect gap(tab) > 100.0
+
+  departure = each(Departure.all)
+  match departure {
+    :scroll_up => scroll(tab, -to_the_bottom)
+    :turn_the_phone => tab.resize(800, 390)
+    :new_baby => {
+      for button in ["Baby book", "New baby"] { tab.fire_event(button, "click") }
+
+      tab.click("Start again")
+    }
+    :link => {
+      tab.visit(young_ada)
+      tab.click("Replace")
+    }
+  }
+
+  wait(200ms)
+  expect gap(tab) < 25.0
+  if departure == :link { expect scrolled(tab) == 0.0 }
 }
 
 type Step = scroll | press | move | choose

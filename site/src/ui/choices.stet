@@ -1,16 +1,11 @@
 // The party tricks that a graduate can be taught, and the way back to just the toes.
-import browser
 import icons { Icon }
 import ../baby/body { Pose }
 import ../teaching/skills { holding_toes }
 import ../teaching/tricks { Trick }
 import ./play
 import ./snapshot { Portrait }
-
-// Window.focus would scroll a phone up to the button, and away from what the card now says.
-fn focus_the_big_button() {
-  if document.get_element_by_id("cheer") is some(button) { button.focus(prevent_scroll: true) }
-}
+import ./steady { focus_the_big_button }
 
 pub view Choices() {
   // Space works these buttons for someone who has tabbed to one. After a click, it's for cheering.

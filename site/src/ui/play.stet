@@ -14,6 +14,7 @@ import ./profile { Profile, Skin }
 import ./rhythm { Beat }
 import ./settings
 import ./sound
+import ./steady { focus_the_big_button }
 
 // A baby who hears nothing for this many movements dozes off, so a forgotten tab doesn't wear away
 // what it has learned.
@@ -198,11 +199,12 @@ pub fn wake() {
     last Clock.monotonic returned now and @phase == :awake(now) and identical(@beat, old @beat)
   }
 
+  // A newborn's button may be hidden until play starts, and has to be brought into view.
+  if @phase == :newborn { Window.focus("cheer") } else { focus_the_big_button() }
   @phase = :awake(Clock.monotonic())
   @was_save_unreadable = false
   @unattended_movements = 0
   save()
-  Window.focus("cheer")
 }
 
 pub fn nap() {
