@@ -90,6 +90,9 @@ pub fn address_of(guest: Guest) -> Text { "/#{fragment_for(guest)}" }
 // Ada with 27 wriggles, the last of them a flop, and 9 cheers.
 pub const young_ada = "/#deep-416461-usuYbuoYosYfusuYbuoYosYfusuYbuoYosYf-1917381231"
 
+// Bo with 2 wriggles and 1 cheer.
+pub const bo = "/#fair-426f-usY-1424189974"
+
 // Reads the book's first line, which puts the baby down for a nap.
 pub fn totals(tab: BrowserTab) -> Text {
   tab.press_in("Baby book", "enter")

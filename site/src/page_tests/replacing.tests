@@ -1,6 +1,6 @@
 // Opening a link in a browser that already has a baby.
 import test_tabs { BrowserTab, css, open_tab, wait }
-import ../app { address_of, mood, resume, wake }
+import ../app { address_of, bo, mood, resume, totals, wake, young_ada }
 import ../teaching/game { ada }
 import ../ui/link { as_ada, sleepwalking_ada }
 
@@ -123,4 +123,27 @@ test "a link takes the place of any question that's open" {
   expect tab.is_visible(greeting) and tab.count(css("dialog[open]")) == 0
   tab.press_in("Baby book", "enter")
   expect tab.texts(css("#totals")) == ["27 wriggles and 9 cheers so far"]
+}
+
+fn asks(tab: BrowserTab, words: Str) -> Bool { tab.has_text(css("dialog[open]"), words) }
+
+test "an old link to the same baby says how far each has got" {
+  older_ada = "/#deep-416461-usuYbuoYosYfusuYbuoYosYfusuYbuoYosYfSoosYbufoosYbufoosYbuf-449367736"
+  open_tab(older_ada).close()
+  tab = open_tab(young_ada)
+  expect tab.is_visible("Replace Ada with Ada from the link?")
+  expect asks(tab, "Here: 45 wriggles and 12 cheers.")
+  expect asks(tab, "In the link: 27 wriggles and 9 cheers.")
+  expect asks(tab, "Ada's skills and baby book in this browser will be gone for good.")
+
+  (answer, left) = each(("Cancel", "45 wriggles"), ("Replace", "27 wriggles"))
+  tab.press_in(answer, "enter")
+  expect totals(tab).starts_with(left)
+}
+
+test "the question counts a newborn's nothing, and a single cheer" {
+  tab = resume("", [], name: "Ada")
+  tab.visit(bo)
+  expect asks(tab, "Here: 0 wriggles and 0 cheers.")
+  expect asks(tab, "In the link: 2 wriggles and 1 cheer.")
 }
