@@ -1,7 +1,7 @@
 // Opening a link in a browser that already has a baby.
 import test_tabs { BrowserTab, css, open_tab, wait }
-import ../app { address_of, bo, mood, resume, totals, wake, young_ada }
-import ../teaching/game { ada }
+import ../app { address_of, bo, mood, resume, resume_game, totals, wake, young_ada }
+import ../teaching/game { Event, ada, continued, played }
 import ../ui/link { as_ada, sleepwalking_ada }
 
 with test_tabs
@@ -146,4 +146,32 @@ test "the question counts a newborn's nothing, and a single cheer" {
   tab.visit(bo)
   expect asks(tab, "Here: 0 wriggles and 0 cheers.")
   expect asks(tab, "In the link: 2 wriggles and 1 cheer.")
+}
+
+type Before = nothing | unsaved_play | unheard_save
+
+test "the question gives the totals that the book has after a no, and after a yes" (
+  here: List<Event>,
+  in_the_link: List<Event>,
+  before: Before,
+) {
+  set_time_limit(300s)
+  tab = resume_game(continued(played([]), here), name: "Bo")
+  match before {
+    :nothing => {}
+    :unsaved_play => {
+      tab.set_storage_full(true)
+      wake(tab)
+      tab.press("space")
+      wait(1s)
+    }
+    :unheard_save => tab.store(:local, "baby", older_bo, is_heard: false)
+  }
+
+  for (answer, label) in [("Cancel", "Here"), ("Replace", "In the link")] {
+    tab.visit(address_of(as_ada(continued(played([:lift]), in_the_link))))
+    asked = copy tab.texts(css("dialog[open]"))[0]
+    tab.press_in(answer, "enter")
+    expect asked.contains("{label}: {totals(tab).replace(" so far", ".")}")
+  }
 }
