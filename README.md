@@ -149,6 +149,8 @@ A trick is a pose, and any movement that ends in that pose shows it.
   while you're asked, and a no leaves it as it was. Nothing is asked if it's just the same as the
   link's, or if it's a newborn with no name, wriggle or cheer. A skin alone doesn't count, since
   "New baby" keeps that too. A save that can't be read is set aside as usual.
+- The question gives both babies' totals as they are when it opens, in the book's words: "Here: 45
+  wriggles and 12 cheers." and "In the link: 27 wriggles and 9 cheers."
 - A link that's cut short or damaged, has no wriggle, or tells of what no baby could have done
   brings nobody. A notice says so for ten seconds, or until the next link or cheer, and play goes
   on.
@@ -277,7 +279,8 @@ the next cheer.
   a copy that the page took earlier. A link needs no yes just when this tab's baby is the same as
   the link's, or has no name, wriggle, cheer or choice.
 - Only tested: that the yes is to the right question, that the copy is taken as the question opens,
-  and that the tab first looks for a save that it missed.
+  that the question's totals are those in each baby's book, and that the tab first looks for a save
+  that it missed.
 
 **The page never calls a cheer a mistake, or late, when its latest movement was a step of the way
 that the page was showing.**

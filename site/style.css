@@ -44,6 +44,9 @@ html { scrollbar-gutter: stable; overflow-anchor: none }
 /* A link's question has two names in its title, and either may be wider than a phone. */
 dialog:not(.book) { overflow-wrap: anywhere }
 
+/* It gives each baby's totals a line of their own. */
+dialog:not(.book) p { white-space: pre-line }
+
 @media print {
   html, body { background: none; scrollbar-gutter: auto }
 }

@@ -2,7 +2,7 @@
 import test_tabs { BoundingBox, BrowserTab, css, wait }
 import ../app { address_of, charm, chosen, muted_tab, resume, resume_game, resume_graduate, wake }
 import ../teaching/game { ada, ada_with, moving, rounds, sleepwalk }
-import ../ui/link { Guest }
+import ../ui/link { Guest, grown }
 import ../ui/profile { Profile }
 
 with test_tabs
@@ -262,14 +262,19 @@ test "on every screen, the widest name fits in the cards, the notices and the bo
   }
 }
 
-test "on a phone, the widest name fits in a link's question and its greeting" {
-  set_time_limit(120s)
+test "on a phone, the widest names and long totals fit in a link's question and its greeting" {
+  set_time_limit(300s)
   (name, screen) = ("W".repeat(16), each(phones[0], phones[3]))
-  tab = resume("lift", [], name: name)
+  tab = resume("lift straighten flop ".repeat(3000), [], name: name)
   tab.set_reduced_motion(true)
   tab.resize(screen.width, screen.height)
-  tab.visit(address_of(Guest { profile: Profile { typed_name: name }, game: ada() }))
-  expect screen.holds(tab.bounding_box("Replace"))
+  tab.visit(address_of(Guest { profile: Profile { typed_name: name }, game: grown(9000, 1800, 0) }))
+  expect tab.has_text(css("dialog[open]"), "Here: 9,000 wriggles and 0 cheers.")
+  expect tab.has_text(css("dialog[open]"), "In the link: 9,000 wriggles and 1,800 cheers.")
+  for box in tab.bounding_boxes(css("dialog[open], dialog[open] :is(h2, p, button)")) {
+    expect screen.holds(box)
+  }
+
   expect not tab.overflows_horizontally(css("html, dialog[open]"))
 
   tab.click("Replace")

@@ -2,6 +2,8 @@
 import router
 import widgets/dialog
 import widgets/toasts
+import ../teaching/book { write_up }
+import ./baby_book { tally }
 import ./link { guest_in }
 import ./play
 
@@ -48,7 +50,11 @@ pub view Arrival(on.arrive) {
     play.nap()
     (profile, game) = (play.profile, play.game)
     question = "Replace {play.name} with {guest.profile.name()} from the link?"
-    detail = "{play.name}'s skills and baby book in this browser will be gone for good."
+    detail = """
+      Here: {tally(write_up(game))}.
+      In the link: {tally(write_up(guest.game))}.
+      {play.name}'s skills and baby book in this browser will be gone for good.
+      """
     if await dialog.confirm(question, detail: detail, accept: "Replace", is_destructive: true) {
       play.catch_up()
       play.replace_with(guest, profile, game)

@@ -3,7 +3,7 @@ import fields
 import icons { Icon }
 import extra/data_table
 import widgets/dialog
-import ../teaching/book { HabitPage, MoveCount, write_up }
+import ../teaching/book { Book, HabitPage, MoveCount, write_up }
 import ./copy_link { CopyLink }
 import ./growth_chart { GrowthChart }
 import ./play
@@ -31,10 +31,7 @@ pub view BabyBook(on.close) {
     </button>
     <hgroup>
       <h2>"The Book of {play.name}"</h2>
-      <p id="totals">
-        "{@book.movements.with_noun("wriggle", "wriggles")} and "
-        "{@book.cheers.with_noun("cheer", "cheers")} so far"
-      </p>
+      <p id="totals">"{tally(@book)} so far"</p>
     </hgroup>
 
     <h3>"Things I can do"</h3>
@@ -146,6 +143,10 @@ view MoveTable(counts: List<MoveCount>) {
   <p class="blank">
     "Skills and habits are counted here too. A kick, for one, is a kind of stretch."
   </p>
+}
+
+pub fn tally(of: Book) -> Text {
+  "{of.movements.with_noun("wriggle", "wriggles")} and {of.cheers.with_noun("cheer", "cheers")}"
 }
 
 fn times(count: Int) -> Text { count.with_noun("time", "times") }
