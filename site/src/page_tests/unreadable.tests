@@ -1,19 +1,21 @@
 // What the page says about a save that it can't read.
 import test_tabs { BrowserTab, css, open_tab, wait }
-import ../app { muted_tab, resume }
+import ../app { bo, muted_tab, resume }
 
 with test_tabs
 
 const words = "Your saved baby couldn't be read, so this is a new one. "
   + "The old save is still kept in this browser."
 
+const notice = "Your saved baby couldn't be read. The old save is still kept in this browser."
+
 const cut_off = `{"profile":{"typed_name":"Ada"},"diary":{"moves":["lift","stra`
 const impossible = `{"profile":{"typed_name":"Ada"},"diary":{"moves":["lift","lift"],"cheers":[]}}`
 
-fn open_on(save: Str) -> BrowserTab {
+fn open_on(save: Str, address: Str = "/") -> BrowserTab {
   tab = muted_tab()
   tab.store(:local, "baby", save)
-  tab.visit("/")
+  tab.visit(address)
   tab
 }
 
@@ -79,4 +81,38 @@ test "whatever comes next, the words stay just until some tab plays or this one 
     // What the words promise is true, even if there's no room to set the save aside.
     expect ["baby", "baby.unread"].any(key => tab.stored(:local, key) == cut_off)
   }
+}
+
+fn has_the_notice(tab: BrowserTab) -> Bool {
+  tab.texts(css(".toast")).any(text => text.starts_with(notice))
+}
+
+type Ending = cheer | dismiss | reload
+
+test "a link's baby who takes the place of an unreadable save comes with a notice, which waits" {
+  tab = open_on(cut_off, address: bo)
+  expect tab.is_visible("Bo has come to play.") and has_the_notice(tab)
+  expect tab.count(css("dialog[open]")) == 0 and tab.stored(:local, "baby.unread") == cut_off
+
+  // The second press comes too soon to be a cheer.
+  wait(1m)
+  for _ in 0..2 { tab.press("space") }
+
+  wait(500ms)
+  expect has_the_notice(tab)
+  match each(Ending.all) {
+    :cheer => tab.press("space")
+    :dismiss => tab.press_in("OK", "enter")
+    :reload => tab.reload()
+  }
+
+  expect not has_the_notice(tab)
+  tab.reload()
+  expect tab.is_visible("Bo's likeliest way there") and tab.count(css(".toast")) == 0
+}
+
+test "a link that's cut short leaves the welcome card to tell of an unreadable save" {
+  tab = open_on(cut_off, address: bo[..bo.size - 1])
+  expect tab.is_visible("That link doesn't hold a whole baby.") and tab.is_visible(words)
+  expect tab.count(css(".toast")) == 1
 }
