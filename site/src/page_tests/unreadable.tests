@@ -116,3 +116,36 @@ test "a link that's cut short leaves the welcome card to tell of an unreadable s
   expect tab.is_visible("That link doesn't hold a whole baby.") and tab.is_visible(words)
   expect tab.count(css(".toast")) == 1
 }
+
+type Route = opened | pasted | pasted_after_naming | pasted_after_damage | pasted_while_full
+
+test "however a link comes, the page tells of the save that it replaces just if that's unreadable" {
+  set_time_limit(120s)
+  good = `{"profile":{"typed_name":"Ada"},"diary":{"moves":["lift"]}}`
+  (save, route) = (each<Text?>(cut_off, impossible, "", good, none), each(Route.all))
+  tab = muted_tab()
+  tab.store(:local, "baby", if route == :pasted_after_damage { good } else { save })
+  if route != :opened { tab.visit("/") }
+  match route {
+    :opened | :pasted => {}
+    :pasted_after_naming => if save != good { tab.type("Baby's name", "Cy") }
+    :pasted_after_damage => tab.store(:local, "baby", save, is_heard: each(true, false))
+    :pasted_while_full => {
+      tab.set_storage_full(true)
+      tab.press("space")
+      wait(2s)
+      tab.set_storage_full(each(true, false))
+    }
+  }
+
+  tab.visit(bo)
+  if tab.count(css("dialog[open]")) == 1 { tab.press_in("Replace", "enter") }
+  expect tab.is_visible("Bo has come to play.")
+
+  is_unreadable = save is not none and save != good
+  expect has_the_notice(tab) == is_unreadable
+  expect tab.count(css(".toast")) == if is_unreadable { 2 } else { 1 }
+  if is_unreadable {
+    expect ["baby", "baby.unread"].any(key => tab.stored(:local, key) == save)
+  }
+}
