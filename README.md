@@ -245,8 +245,8 @@ A save holds the name, the skin and a *diary* of every movement, cheer and choic
 A save that can't be read or played back gives a newborn, and is set aside in the browser's storage
 as "baby.unread" at the next save that fits. The welcome card says so until play starts, or until
 "New baby". Naming the newborn is a save, so a reload after that finds a good one and says nothing.
-All of that is only tested. If the page is opened at a link, nothing is said, which is a bug (see
-REVIEWS.md).
+If a link's baby takes the place of such a save, or of the newborn whose card tells of one, a notice
+says so until it's dismissed or the next cheer. All of that is only tested.
 
 **A link brings the baby who was copied, or nobody.**
 

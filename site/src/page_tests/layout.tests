@@ -1,6 +1,6 @@
 // Where things are on the screen during play, whatever the page is saying.
 import test_tabs { BoundingBox, BrowserTab, css, wait }
-import ../app { address_of, charm, chosen, muted_tab, resume, resume_game, resume_graduate, wake }
+import ../app { address_of, bo, charm, chosen, muted_tab, resume, resume_game, resume_graduate, wake }
 import ../teaching/game { ada, ada_with, moving, rounds, sleepwalk }
 import ../ui/link { Guest, grown }
 import ../ui/profile { Profile }
@@ -218,6 +218,17 @@ test "on every screen, there's room to say that a link is bad, until a cheer nee
   presses = each(0, 2)
   expect_a_steady_page(tab, presses)
   expect tab.is_visible("That link doesn't hold a whole baby.") == (presses == 0)
+}
+
+test "on every screen, there's room to greet a link's baby and tell of an unreadable save" {
+  set_time_limit(600s)
+  tab = muted_tab()
+  tab.add_touch_screen()
+  tab.store(:local, "baby", `{"diary":`)
+  tab.set_storage_full(each(false, true))
+  tab.visit(bo)
+  expect_a_steady_page(tab, 0)
+  expect tab.is_visible("Bo has come to play.") and tab.has_text(css(".toast"), "couldn't be read")
 }
 
 test "play begins with everything in view, however far down the welcome card's button was" {

@@ -65,6 +65,9 @@ pub var beat = first_beat()
 // This lasts until play starts, whereas the slot forgets as soon as the newborn is given a name.
 pub var was_save_unreadable = @saved.is_unreadable
 
+// A link's baby has no welcome card to say that on, so it gets a notice until the player is back.
+var has_replaced_unreadable = false
+
 // The latest cheer, for as long as it hangs in the air.
 pub var echo: Cheer? = none
 pub var verdict: Verdict? = none
@@ -172,6 +175,7 @@ fn cheer() {
 
   // The player is back, and this cheer's notices may need the room.
   @has_dropped_play = false
+  @has_replaced_unreadable = false
   known_habits = @game.accidents.size
   (heard, judged) = cheer_and_judge(edit @game, @beat.swing)
   for accident in @game.accidents[known_habits..] {
@@ -291,11 +295,22 @@ fn settle_in(guest: Guest) {
     @profile == guest.profile and identical(@game, guest.game) and @phase is not :awake(_)
   }
 
+  // A save can also be damaged after the page has loaded, or outlast play that couldn't be saved.
+  is_unreadable = Storage.get(:local, save_key) is some(text) and read_saved(text) is none
+  if is_unreadable or @was_save_unreadable { @has_replaced_unreadable = true }
   @profile = guest.profile
   @was_save_unreadable = false
   take_up(guest.game)
   save()
   toasts.show("{@name} has come to play.")
+}
+
+task tell_of_unreadable_save {
+  run while @has_replaced_unreadable
+
+  words = "Your saved baby couldn't be read. The old save is still kept in this browser."
+  _ = await toasts.show_with_button(words, "OK", kind: :warning, duration: 0s)
+  @has_replaced_unreadable = false
 }
 
 fn is_on_the_page(baby: SavedBaby) -> Bool {
