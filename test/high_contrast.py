@@ -1,0 +1,84 @@
+#!/usr/bin/env python3
+"""Reads the page's pixels with forced colors, light and dark, which a page test can't turn on."""
+import sys
+
+sys.dont_write_bytecode = True
+from support.chromium import Chromium
+
+SLEEPWALKING_ADA = "/#deep-416461-usuYbuoYosYfusuYbuoYosYfusuYbuoYosYfSoos-3515204509"
+SKINS = ["fbdcc6", "f3c6a0", "dba677", "b57a50", "8a5636"]
+
+# This is how far round a control its marks may be drawn.
+MARGIN = 6
+
+
+def luminance(color):
+    parts = [part / 255 for part in color]
+    red, green, blue = [p / 12.92 if p <= 0.04045 else ((p + 0.055) / 1.055) ** 2.4 for p in parts]
+    return 0.2126 * red + 0.7152 * green + 0.0722 * blue
+
+
+def stands_out(color, ground):
+    """Whether they have the contrast that WCAG asks of a control, which is 3 to 1."""
+    darker, lighter = sorted([luminance(color), luminance(ground)])
+    return lighter + 0.05 >= 3 * (darker + 0.05)
+
+
+def has_an_edge(picture):
+    """Whether the top and the bottom of a picture that has a margin stand out from that."""
+    column = [row[len(row) // 2] for row in picture]
+    ends = [column[MARGIN - 2 : MARGIN + 2], column[::-1][MARGIN - 2 : MARGIN + 2]]
+    return all(any(stands_out(color, end[0]) for color in end) for end in ends)
+
+
+def differ_plainly(one, other):
+    changed = [stands_out(a, b) for rows in zip(one, other) for a, b in zip(*rows)]
+    return sum(changed) >= len(changed) / 20
+
+
+def welcome_card(browser, media):
+    browser.open("/", media)
+    sound = "[aria-label=Sound]"
+    on = browser.picture(sound, MARGIN)
+    browser.click(sound)
+    off = browser.picture(sound, MARGIN)
+    yield "the Sound button can be seen, on and off", has_an_edge(on) and has_an_edge(off)
+    yield "it looks different on and off", differ_plainly(on, off)
+    yield "the big button has an edge", has_an_edge(browser.picture("#cheer", MARGIN))
+
+    for number, color in enumerate(SKINS, 1):
+        skin = f".skins input:nth-child({number})"
+        before = browser.picture(skin, MARGIN)
+        browser.click(skin)
+        after = browser.picture(skin, MARGIN)
+        middles = [bytes(it[len(it) // 2][len(it[0]) // 2]).hex() for it in (before, after)]
+        yield f"skin {number} has its own color", middles == [color, color]
+        yield f"skin {number} is marked once it's chosen", differ_plainly(before, after)
+
+
+def knack_bar(browser, media):
+    browser.open(SLEEPWALKING_ADA, media)
+    picture = browser.picture(".bar", MARGIN)
+    yield "the knack's bar has an edge", has_an_edge(picture)
+
+    ground, row = picture[0][0], picture[len(picture) // 2][MARGIN:-MARGIN]
+    inked = [at for at in range(2, 99) if stands_out(row[len(row) * at // 100 - 1], ground)]
+    yield "it's filled to 7%", inked == [2, 3, 4, 5, 6, 7]
+    mark = len(row) * 60 // 100
+    yield "its mark is at 60%", any(stands_out(color, ground) for color in row[mark : mark + 3])
+
+
+def main():
+    failures = 0
+    with Chromium() as browser:
+        for scheme in ["light", "dark"]:
+            media = {"forced-colors": "active", "prefers-color-scheme": scheme}
+            for checks in [welcome_card, knack_bar]:
+                for words, is_true in checks(browser, media):
+                    if not is_true:
+                        print(f"In {scheme}, this isn't so: {words}.")
+                        failures += 1
+    sys.exit(1 if failures else 0)
+
+
+main()
