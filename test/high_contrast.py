@@ -68,17 +68,97 @@ def knack_bar(browser, media):
     yield "its mark is at 60%", any(stands_out(color, ground) for color in row[mark : mark + 3])
 
 
+def has_a_face(picture):
+    """Whether there are words or a drawing to be seen, inside a control's edge."""
+    inset = MARGIN + 5
+    colors = {color for row in picture[inset:-inset] for color in row[inset:-inset]}
+    return stands_out(min(colors, key=luminance), max(colors, key=luminance))
+
+
+# Numbers the controls that can be used, and gives each one's name and kind.
+FIND_CONTROLS = """() => {
+  const within = [...document.querySelectorAll("dialog[open]")].at(-1) ?? document
+  for (const it of document.querySelectorAll("[data-control]")) delete it.dataset.control
+  return [...within.querySelectorAll("button, input, textarea, select, a[href]")]
+    .filter(it => it.checkVisibility())
+    .map((it, number) => {
+      it.dataset.control = number
+      const name = it.ariaLabel ?? it.labels?.[0]?.textContent ?? it.textContent
+      return {
+        name,
+        is_input: it.matches("input"),
+        is_heading: it.matches("th *"),
+        has_state: it.matches("[aria-pressed], [type=radio], [type=checkbox]"),
+      }
+    })
+}"""
+
+IS_ON = "it => document.querySelector(it).matches('[aria-pressed=true], :checked')"
+
+
+def controls_in_view(browser):
+    controls = browser.run(FIND_CONTROLS)
+    yield "there are controls", len(controls) >= 2
+
+    # Clicking each in turn, twice over, shows every toggle and every choice both on and off.
+    looks = {number: {} for number, it in enumerate(controls) if it["has_state"]}
+    for number in [*range(len(controls)), *looks]:
+        control, selector = controls[number], f"[data-control='{number}']"
+        for is_clicked in [False, True] if control["has_state"] else [False]:
+            if is_clicked:
+                browser.click(selector)
+            picture = browser.picture(selector, MARGIN)
+
+            # A column's heading has no edge in any colors, and an input may have no words.
+            yield f"“{control['name']}” has an edge", control["is_heading"] or has_an_edge(picture)
+            yield f"“{control['name']}” can be read", control["is_input"] or has_a_face(picture)
+            if control["has_state"]:
+                looks[number][browser.run(IS_ON, selector)] = picture
+
+    for number, look in looks.items():
+        name = controls[number]["name"]
+        yield f"“{name}” shows when it's on", differ_plainly(look[True], look[False])
+
+
+def every_control(browser, media):
+    """Controls are found afresh on each screen, so new ones are tried too."""
+    browser.open("/", media)
+    browser.wait_for(".welcome")
+    yield from controls_in_view(browser)
+
+    # Her greeting would go by itself halfway through, so the page is loaded again without it.
+    browser.open(SLEEPWALKING_ADA, media)
+    browser.wait_for("#choices")
+    browser.visit("/")
+    browser.wait_for("#choices")
+    yield from controls_in_view(browser)
+
+    browser.click("[aria-label='Baby book']")
+    browser.wait_for("dialog[open]")
+    yield from controls_in_view(browser)
+
+    browser.click("dialog footer button")
+    browser.wait_for("[role=alertdialog]")
+    yield from controls_in_view(browser)
+
+    # The notice about an unreadable save has a button, and outlasts the greeting.
+    browser.run("() => localStorage.setItem('baby', '{')")
+    browser.visit("/?again#fair-426f-usY-1424189974")
+    browser.wait_for(".toast")
+    browser.wait_for("body:not(:has(.toast + .toast))")
+    yield from controls_in_view(browser)
+
+
 def main():
-    failures = 0
+    failures = set()
     with Chromium() as browser:
         for scheme in ["light", "dark"]:
             media = {"forced-colors": "active", "prefers-color-scheme": scheme}
-            for checks in [welcome_card, knack_bar]:
+            for checks in [welcome_card, knack_bar, every_control]:
                 for words, is_true in checks(browser, media):
                     if not is_true:
-                        print(f"In {scheme}, this isn't so: {words}.")
-                        failures += 1
-    sys.exit(1 if failures else 0)
+                        failures.add(f"In {scheme}, this isn't so: {words}.")
+    sys.exit("\n".join(sorted(failures)) or 0)
 
 
 main()
