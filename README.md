@@ -12,6 +12,7 @@ only been tried in Chromium.
     stet run --watch    # serves it at http://127.0.0.1:8080, and needs Node 22.15 or later
     stet prove          # proves the claims
     stet test           # runs the tests, a few of them in Chromium
+    stet test --scripts # also runs test/high_contrast.py, which needs Python 3.10 or later
     stet release        # writes the site to site/dist
 
 ## How to play
@@ -310,6 +311,11 @@ seconds that it shares the corner with the notices of several new habits.
 No waking, cheer, movement, lesson or choice scrolls the page, though starting a newborn and opening
 a link bring the baby into view. A card that shrinks leaves a gap below it, until the page is
 scrolled back up or changes its width. This is only tested too, with random play on four screens.
+
+**In high contrast, every control can be seen, and so can whether it's on or chosen.**
+The skins keep their own colors, and the knack's bar shows how full it is, and its mark. This is
+only tested, by a script that reads the page's pixels at 1280 by 800 with Chromium's emulated forced
+colors, light and dark.
 
 These are only tested too:
 

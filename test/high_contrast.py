@@ -62,10 +62,13 @@ def knack_bar(browser, media):
     yield "the knack's bar has an edge", has_an_edge(picture)
 
     ground, row = picture[0][0], picture[len(picture) // 2][MARGIN:-MARGIN]
-    inked = [at for at in range(2, 99) if stands_out(row[len(row) * at // 100 - 1], ground)]
-    yield "it's filled to 7%", inked == [2, 3, 4, 5, 6, 7]
-    mark = len(row) * 60 // 100
-    yield "its mark is at 60%", any(stands_out(color, ground) for color in row[mark : mark + 3])
+    inked = [stands_out(color, ground) for color in row]
+    filled = inked.index(False)
+    yield "it's filled to 7%", round(100 * filled / len(row)) == 7
+
+    # The last pixels are the bar's own edge.
+    rest = {round(100 * at / len(row)) for at in range(filled, len(row) - 2) if inked[at]}
+    yield "its mark is at 60%", rest == {60}
 
 
 def has_a_face(picture):

@@ -27,3 +27,7 @@
   .cheer { width: 100% }
   .charm svg { width: 1.25rem }
 }
+
+@media (forced-colors: active) {
+  .cheer { border: 3px solid }
+}

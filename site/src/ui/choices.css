@@ -33,3 +33,7 @@ button[aria-pressed="true"] { border-color: var(--ink); background: #ffeeb3 }
   background: var(--teal);
   color: white;
 }
+
+@media (forced-colors: active) {
+  button[aria-pressed="true"] { border-color: Highlight; background: Highlight; color: HighlightText }
+}

@@ -106,3 +106,10 @@ h3 {
 #chain .wobbly { border: 2px dashed var(--coral) }
 #chain .unsteady { color: var(--coral) }
 #chain .now { background: #ffeeb3 }
+
+/* The mark has a rim, to show where the bar is filled past it. */
+@media (forced-colors: active) {
+  .bar { outline: 1px solid }
+  .filled { background: Highlight }
+  .mark { background: CanvasText; outline: 1px solid Canvas }
+}

@@ -28,3 +28,8 @@ button { justify-self: stretch; height: 2.9rem; font-size: 1.05rem }
 }
 
 .skins input:checked { box-shadow: 0 0 0 3px var(--paper), 0 0 0 5px var(--ink) }
+
+@media (forced-colors: active) {
+  .skins input { forced-color-adjust: none; border: 2px solid CanvasText; outline-color: Highlight }
+  .skins input:checked { box-shadow: 0 0 0 2px Canvas, 0 0 0 5px CanvasText }
+}
