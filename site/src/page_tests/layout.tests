@@ -1,6 +1,8 @@
 // Where things are on the screen during play, whatever the page is saying.
 import test_tabs { BoundingBox, BrowserTab, css, wait }
-import ../app { address_of, bo, charm, chosen, muted_tab, resume, resume_game, resume_graduate, wake }
+import ../app {
+  address_of, bo, charm, chosen, muted_tab, resume, resume_game, resume_graduate, wake,
+}
 import ../teaching/game { ada, ada_with, moving, rounds, sleepwalk }
 import ../ui/link { Guest, grown }
 import ../ui/profile { Profile }

@@ -203,12 +203,14 @@ pub fn wake() {
     last Clock.monotonic returned now and @phase == :awake(now) and identical(@beat, old @beat)
   }
 
-  // A newborn's button may be hidden until play starts, and has to be brought into view.
-  if @phase == :newborn { Window.focus("cheer") } else { focus_the_big_button() }
+  was_newborn = @phase == :newborn
   @phase = :awake(Clock.monotonic())
   @was_save_unreadable = false
   @unattended_movements = 0
   save()
+
+  // A newborn's button may be hidden until play starts, and has to be brought into view.
+  if was_newborn { Window.focus("cheer") } else { focus_the_big_button() }
 }
 
 pub fn nap() {
