@@ -109,7 +109,7 @@ test "the gap that a shorter way leaves goes once it isn't holding the button in
 
   wait(200ms)
   expect gap(tab) < 25.0
-  if departure == :link { expect scrolled(tab) == 0.0 }
+  if departure is :new_baby | :link { expect scrolled(tab) == 0.0 }
 }
 
 type Step = scroll | press | move | choose
