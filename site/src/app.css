@@ -7,8 +7,8 @@ main {
   color: var(--ink);
 }
 
-/* A card that shrinks leaves a gap until the page is scrolled back up (see ui/steady.stet). A new
-   baby's page is let go, or the gap might be all that showed of it. */
+/* A card that shrinks leaves a gap until the page is scrolled back up (see ui/steady.stet). If
+   another tab starts a new baby, the gap might be all that showed, so a newborn's page has none. */
 @media screen {
   main:not(:has(.newborn)) { min-height: var(--reach) }
 }

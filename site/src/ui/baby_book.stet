@@ -9,7 +9,7 @@ import ./growth_chart { GrowthChart }
 import ./play
 import ./snapshot { Portrait, Snapshot }
 
-pub view BabyBook(on.close) {
+pub view BabyBook(on.close, on.new_baby) {
   live book = write_up(play.game)
 
   action start_over() {
@@ -21,7 +21,7 @@ pub view BabyBook(on.close) {
     if await dialog.confirm(question, detail: detail, accept: "Start again", is_destructive: true) {
       play.catch_up()
       play.start_over(profile, game)
-      await on.close()
+      await on.new_baby()
     }
   }
 
