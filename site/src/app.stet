@@ -105,7 +105,9 @@ view Page() {
       </div>
       if play.phase == :newborn { <Welcome/> } else { <Lesson on.open_book={open_book()}/> }
     </div>
-    if @is_book_open { <BabyBook on.close={close_book()} on.new_baby={show_the_baby()}/> }
+    if @is_book_open {
+      <BabyBook on.close={close_book()} on.new_baby={show_the_baby()}/>
+    }
     <Arrival on.arrive={show_the_baby()}/>
     <dialog.ConfirmDialog/>
     // A notice's button keeps the space bar. The list, where a click leaves the focus, doesn't.
