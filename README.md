@@ -331,6 +331,21 @@ These are only tested too:
 
 No test splits a printout into sheets.
 
+## Known limits
+
+- If a link that needs no question is pasted over "Start again with a new baby?", the space bar does
+  nothing until "Wake up" is clicked.
+- "Replace" erases nothing if another window plays on meanwhile, and the link has to be opened
+  again.
+- "Link copied.", or a link that's shown to be copied by hand, stays when another window changes the
+  baby.
+- With storage full, a link's baby doesn't outlast a reload. Once the warning is dismissed, nothing
+  shows that saving still fails.
+- A hand-made link can bring a name whose greeting covers the button on a phone. A hand-edited save
+  can pass for a newborn.
+- A swipe that starts on the button cheers, and so does a second finger.
+- In high contrast, passed and unpassed lessons look alike on the ladder.
+
 ## The code
 
 | In site/src/ | What's there |
