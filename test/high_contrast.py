@@ -5,7 +5,7 @@ import sys
 sys.dont_write_bytecode = True
 from support.chromium import Chromium
 
-SLEEPWALKING_ADA = "/#deep-416461-usuYbuoYosYfusuYbuoYosYfusuYbuoYosYfSoos-3515204509"
+LONG_WAY_ADA = "/#deep-416461-usuYbuoYosYfusuYbuoYosYfusuYbuoYosYfSoos-3515204509"
 SKINS = ["fbdcc6", "f3c6a0", "dba677", "b57a50", "8a5636"]
 
 # This is how far round a control its marks may be drawn.
@@ -57,7 +57,7 @@ def welcome_card(browser, media):
 
 
 def knack_bar(browser, media):
-    browser.open(SLEEPWALKING_ADA, media)
+    browser.open(LONG_WAY_ADA, media)
     picture = browser.picture(".bar", MARGIN)
     yield "the knack's bar has an edge", has_an_edge(picture)
 
@@ -130,7 +130,7 @@ def every_control(browser, media):
     yield from controls_in_view(browser)
 
     # Her greeting would go by itself halfway through, so the page is loaded again without it.
-    browser.open(SLEEPWALKING_ADA, media)
+    browser.open(LONG_WAY_ADA, media)
     browser.wait_for("#choices")
     browser.visit("/")
     browser.wait_for("#choices")

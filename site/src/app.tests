@@ -1,6 +1,6 @@
 // Ways to open the page and to read what it shows, for the tests in page_tests/.
 import json { Json }
-import test_tabs { BrowserTab, css, open_blank_tab, wait }
+import test_tabs { BoundingBox, BrowserTab, css, open_blank_tab, wait }
 import ./baby/body { Move }
 import ./teaching/diary { Diary, diary_of }
 import ./teaching/game { Game, played, raised_by }
@@ -13,10 +13,33 @@ pub fn muted_tab() -> BrowserTab {
   tab
 }
 
-pub fn start() -> BrowserTab {
+pub data Screen { width: Int, height: Int }
+
+pub fn Screen.holds(self, box: BoundingBox) -> Bool {
+  box.x >= 0.0
+    and box.y >= 0.0
+    and box.x + box.width <= F64(@width)
+    and box.y + box.height <= F64(@height)
+}
+
+// Opens the page in a browser whose saved baby is this text, or that has none.
+pub fn open_at(
+  address: Str,
+  save: Str? = none,
+  screen: Screen? = none,
+  has_touch: Bool = false,
+) -> BrowserTab {
   tab = muted_tab()
-  tab.visit("/")
+  if has_touch { tab.add_touch_screen() }
+  if screen is some(size) { tab.resize(size.width, size.height) }
+  if save is not none { tab.store(:local, "baby", save) }
+  tab.visit(address)
   tab.set_frame_rate(20)
+  tab
+}
+
+pub fn start() -> BrowserTab {
+  tab = open_at("/")
   tab.click("Start with a kick")
   tab
 }
@@ -61,12 +84,7 @@ fn open_diary(diary: Str, name: Str, has_touch: Bool) -> BrowserTab {
 }
 
 fn open_save(profile: Str, diary: Str, has_touch: Bool) -> BrowserTab {
-  tab = muted_tab()
-  if has_touch { tab.add_touch_screen() }
-  tab.store(:local, "baby", `{"profile":` + profile + `,"diary":` + diary + "}")
-  tab.visit("/")
-  tab.set_frame_rate(20)
-  tab
+  open_at("/", save: `{"profile":` + profile + `,"diary":` + diary + "}", has_touch: has_touch)
 }
 
 pub fn resume_game(game: Game, name: Str = "", has_touch: Bool = false) -> BrowserTab {

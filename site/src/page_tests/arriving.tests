@@ -1,6 +1,6 @@
 // Opening a link in a browser that has no baby to lose.
-import test_tabs { BrowserTab, css, open_tab, wait }
-import ../app { address_of, charm, chosen, mood, muted_tab, resume }
+import test_tabs { css, open_tab, wait }
+import ../app { address_of, charm, chosen, mood, muted_tab, open_at, resume }
 import ../teaching/game { Event, ada_with, sleepwalk }
 import ../ui/link { as_ada, grown, sleepwalking_ada }
 
@@ -9,15 +9,8 @@ with test_tabs
 const greeting = "Ada has come to play."
 const refusal = "That link doesn't hold a whole baby."
 
-fn opened_at(address: Str) -> BrowserTab {
-  tab = muted_tab()
-  tab.visit(address)
-  tab.set_frame_rate(20)
-  tab
-}
-
 test "a link goes straight to its baby, who's saved, and play goes on" {
-  tab = opened_at(address_of(sleepwalking_ada()))
+  tab = open_at(address_of(sleepwalking_ada()))
   expect tab.is_visible(greeting) and not tab.is_visible("Start with a kick")
   expect tab.address() == "/" and mood(tab) == "asleep" and charm(tab) == "10"
   expect (tab.attribute(css("main"), "style") else "").contains("#8a5636")
@@ -46,7 +39,7 @@ test "a link keeps the order of two cheers and the choice between them" {
   if is_cheered_again { events.push(:cheer) }
   events.push(:choose(:sleepwalker))
 
-  tab = opened_at(address_of(as_ada(ada_with(:sleepwalker, events: events))))
+  tab = open_at(address_of(as_ada(ada_with(:sleepwalker, events: events))))
   expect tab.texts(css("#knack")) == [if is_cheered_again { "65%" } else { "35%" }]
   tab.press_in("Baby book", "enter")
   expect tab.texts(css("#habits h4")).join(", ")
@@ -57,7 +50,7 @@ test "a link that's cut anywhere brings nobody and saves nothing, and the whole 
   set_time_limit(300s)
   whole = address_of(sleepwalking_ada())
   end = each(3..=whole.size)
-  tab = opened_at(if end == whole.size { "/#hello" } else { whole[..end] })
+  tab = open_at(if end == whole.size { "/#hello" } else { whole[..end] })
   expect tab.is_visible(refusal) and tab.is_visible("Start with a kick")
   expect tab.stored_keys(:local) == ["settings"] and tab.address() == "/"
 
@@ -82,12 +75,12 @@ test "a bad link doesn't disturb a baby who's playing, and is answered each time
 }
 
 test "a # with nothing after it is no link" {
-  tab = opened_at("/#")
+  tab = open_at("/#")
   expect tab.is_visible("Start with a kick") and tab.count(css(".toast")) == 0
 }
 
 test "a pasted link closes the book, and Back doesn't open it again" {
-  tab = opened_at("/")
+  tab = open_at("/")
   tab.click("Deep")
   tab.click("Baby book")
   tab.visit(address_of(sleepwalking_ada()))
@@ -100,9 +93,7 @@ test "a pasted link closes the book, and Back doesn't open it again" {
 }
 
 test "a link's baby reaches this browser's other tabs, and a save that can't be read is set aside" {
-  other = muted_tab()
-  other.store(:local, "baby", `{"diary":`)
-  other.visit("/")
+  other = open_at("/", save: `{"diary":`)
   tab = open_tab(address_of(sleepwalking_ada()))
   expect tab.is_visible(greeting) and tab.stored(:local, "baby.unread") == `{"diary":`
   expect other.is_visible("Ada's likeliest way there") and not other.is_visible(greeting)
@@ -121,7 +112,7 @@ test "a baby who arrives when nothing can be saved is saved once there's room" {
 
 test "three hours of play arrive with the whole book" {
   set_time_limit(300s)
-  tab = opened_at(address_of(as_ada(grown(9000, 1800, 90))))
+  tab = open_at(address_of(as_ada(grown(9000, 1800, 90))))
   tab.press_in("Baby book", "enter")
   expect tab.texts(css("#totals")) == ["9,000 wriggles and 1,800 cheers so far"]
 }

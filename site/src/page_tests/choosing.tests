@@ -1,7 +1,7 @@
 // What a choice of trick leaves alone, and how other tabs hear of it.
 import clock { FakeRandom }
 import random
-import test_tabs { BrowserTab, css, open_tab, wait }
+import test_tabs { css, open_tab, wait }
 import ../app { charm, choose, chosen, mood, points, resume_game, saved_diary }
 import ../teaching/diary { Diary }
 import ../teaching/game { ada, ada_with, rounds }

@@ -1,6 +1,6 @@
 // Starting, napping, the pace and the sound.
 import test_tabs { css, open_tab, wait }
-import ../app { charm, limbs, mood, muted_tab, points, start }
+import ../app { Screen, charm, limbs, mood, open_at, points, start }
 
 with test_tabs
 
@@ -87,10 +87,7 @@ test "the game plays with its sound on, which can be turned off and stays off" {
 }
 
 test "on a phone, the page fits and a tap is one cheer" {
-  tab = muted_tab()
-  tab.add_touch_screen()
-  tab.resize(each(320, 390), 700)
-  tab.visit("/")
+  tab = open_at("/", screen: Screen { width: each(320, 390), height: 700 }, has_touch: true)
   expect not tab.overflows_horizontally(css("html"))
 
   tab.tap("Start with a kick")

@@ -1,6 +1,6 @@
 // Copying a link to the baby, and opening it in another browser.
-import test_tabs { BrowserTab, css, open_blank_tab, open_tab, wait }
-import ../app { address_of, mood, resume, resume_guest, start, wake }
+import test_tabs { BrowserTab, css, open_tab, wait }
+import ../app { mood, resume, resume_guest, start, wake }
 import ../ui/copy_link { Copier }
 import ../ui/link { sleepwalking_ada }
 

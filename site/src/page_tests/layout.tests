@@ -1,15 +1,14 @@
 // Where things are on the screen during play, whatever the page is saying.
-import test_tabs { BoundingBox, BrowserTab, css, wait }
+import test_tabs { BrowserTab, css, wait }
 import ../app {
-  address_of, bo, charm, chosen, muted_tab, resume, resume_game, resume_graduate, wake,
+  Screen, address_of, bo, charm, chosen, muted_tab, open_at, resume, resume_game, resume_graduate,
+  wake,
 }
 import ../teaching/game { ada, ada_with, moving, rounds, sleepwalk }
 import ../ui/link { Guest, grown }
 import ../ui/profile { Profile }
 
 with test_tabs
-
-data Screen { width: Int, height: Int }
 
 const phones: List<Screen> = [
   Screen { width: 667, height: 375 },
@@ -33,13 +32,6 @@ fn screens() -> List<Screen> {
 
 // The height of three lines of the verdict, in pixels.
 const three_lines = 62.0
-
-fn Screen.holds(self, box: BoundingBox) -> Bool {
-  box.x >= 0.0
-    and box.y >= 0.0
-    and box.x + box.width <= F64(@width)
-    and box.y + box.height <= F64(@height)
-}
 
 fn are_apart(tab: BrowserTab, these: Str, those: Str) -> Bool {
   others = tab.bounding_boxes(css(those))
@@ -236,9 +228,7 @@ test "on every screen, there's room to greet a link's baby and tell of an unread
 test "play begins with everything in view, however far down the welcome card's button was" {
   set_time_limit(120s)
   screen = each(phones)
-  tab = muted_tab()
-  tab.resize(screen.width, screen.height)
-  tab.visit("/")
+  tab = open_at("/", screen: screen)
   tab.click("Start with a kick")
   wait(300ms)
   expect_all_in_view(tab, screen)

@@ -1,7 +1,7 @@
 // The big button keeps its place on the screen, however the page is scrolled.
 import random
 import test_tabs { BoundingBox, BrowserTab, css, wait }
-import ../app { address_of, muted_tab, totals, young_ada }
+import ../app { Screen, address_of, open_at, totals, young_ada }
 import ../teaching/game { ada }
 import ../ui/link { as_ada }
 
@@ -9,21 +9,14 @@ with test_tabs
 
 const big_button = css("#cheer")
 
-// Her way to the sleepwalker has 11 steps, and a cheer makes it 3.
-const sleepwalking_ada = "/#deep-416461-usuYbuoYosYfusuYbuoYosYfusuYbuoYosYfSoos-3515204509"
+// Ada with 30 wriggles. Her way to the sleepwalker has 11 steps, and a cheer makes it 3.
+const long_way_ada = "/#deep-416461-usuYbuoYosYfusuYbuoYosYfusuYbuoYosYfSoos-3515204509"
 
 const to_the_bottom = 5000.0
 
-fn open_at(address: Str, width: Int, height: Int) -> BrowserTab {
-  tab = muted_tab()
-  tab.resize(width, height)
-  tab.set_reduced_motion(true)
-  tab.visit(address)
-  tab.set_frame_rate(10)
-  tab
-}
-
+// With reduced motion, nothing is still on its way when the page is measured.
 fn scroll(tab: BrowserTab, pixels: F64) {
+  tab.set_reduced_motion(true)
   tab.scroll_by(css("main"), 0.0, pixels)
   wait(100ms)
 }
@@ -41,7 +34,7 @@ fn place(tab: BrowserTab) -> BoundingBox { tab.bounding_box(big_button) }
 test "a cheer that shortens the way leaves the button under the mouse" {
   set_time_limit(120s)
   (width, height, pixels) = each((1280, 800, 80.0), (1536, 730, to_the_bottom), (390, 800, 100.0))
-  tab = open_at(sleepwalking_ada, width, height)
+  tab = open_at(long_way_ada, screen: Screen { width, height })
   scroll(tab, pixels)
   expect scrolled(tab) >= 80.0 and tab.count(css("#chain li")) == 11
 
@@ -64,7 +57,7 @@ test "a cheer that shortens the way leaves the button under the mouse" {
 
 test "so does choosing a trick with a shorter way" {
   set_time_limit(120s)
-  tab = open_at(sleepwalking_ada, 1280, 800)
+  tab = open_at(long_way_ada, screen: Screen { width: 1280, height: 800 })
   scroll(tab, 80.0)
   button = place(tab)
   tab.click("Goalpost")
@@ -74,7 +67,7 @@ test "so does choosing a trick with a shorter way" {
 
 test "waking her doesn't move a button that's partly off the screen" {
   set_time_limit(120s)
-  tab = open_at(sleepwalking_ada, 667, 375)
+  tab = open_at(long_way_ada, screen: Screen { width: 667, height: 375 })
   tab.reload()
   scroll(tab, place(tab).y + 20.0)
   button = place(tab)
@@ -87,7 +80,7 @@ type Departure = scroll_up | turn_the_phone | new_baby | link
 
 test "the gap that a shorter way leaves goes once it isn't holding the button in place" {
   set_time_limit(120s)
-  tab = open_at(sleepwalking_ada, 390, 800)
+  tab = open_at(long_way_ada, screen: Screen { width: 390, height: 800 })
   scroll(tab, to_the_bottom)
   tab.fire_event(css("#choices button", showing: "Goalpost"), "click")
   expect gap(tab) > 100.0
@@ -119,8 +112,9 @@ test "wherever the page is scrolled to, nothing in play moves the button" {
   set_time_limit(300s)
   (seed, width, height) = each((1, 1280, 800), (2, 1536, 730), (3, 667, 375), (4, 360, 640))
   is_pupil = each(false, true)
-  address = if is_pupil { address_of(as_ada(ada(wriggles: 25))) } else { sleepwalking_ada }
-  tab = open_at(address, width, height)
+  address = if is_pupil { address_of(as_ada(ada(wriggles: 25))) } else { long_way_ada }
+  tab = open_at(address, screen: Screen { width, height })
+  tab.set_frame_rate(10)
   tab.reload()
   scroll(tab, to_the_bottom)
 

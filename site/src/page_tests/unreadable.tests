@@ -1,6 +1,6 @@
 // What the page says about a save that it can't read.
 import test_tabs { BrowserTab, css, open_tab, wait }
-import ../app { bo, muted_tab, resume }
+import ../app { bo, muted_tab, open_at, resume }
 
 with test_tabs
 
@@ -12,17 +12,10 @@ const notice = "Your saved baby couldn't be read. The old save is still kept in 
 const cut_off = `{"profile":{"typed_name":"Ada"},"diary":{"moves":["lift","stra`
 const impossible = `{"profile":{"typed_name":"Ada"},"diary":{"moves":["lift","lift"],"cheers":[]}}`
 
-fn open_on(save: Str, address: Str = "/") -> BrowserTab {
-  tab = muted_tab()
-  tab.store(:local, "baby", save)
-  tab.visit(address)
-  tab
-}
-
 test "an unreadable save is explained, in view, until play starts" {
   set_time_limit(120s)
   (save, (width, height)) = (each(cut_off, impossible), each((360, 640), (1280, 800)))
-  tab = open_on(save)
+  tab = open_at("/", save: save)
   tab.resize(width, height)
   wait(1m)
   expect tab.is_visible("Start with a kick") and tab.count(css("#recent li")) == 0
@@ -36,8 +29,7 @@ test "an unreadable save is explained, in view, until play starts" {
 }
 
 test "a first visit, a good save and a new baby say nothing of an unreadable one" {
-  tab = muted_tab()
-  tab.visit("/")
+  tab = open_at("/")
   expect tab.is_visible("Start with a kick") and not tab.is_visible(words)
   tab.close()
 
@@ -52,7 +44,7 @@ type Step = rename | choose_skin | fill_storage | start | new_baby | play_elsewh
 
 test "whatever comes next, the words stay just until some tab plays or this one starts again" {
   set_time_limit(300s)
-  tab = open_on(cut_off)
+  tab = open_at("/", save: cut_off)
   var is_owed = true, is_full = false
   for step in [each(Step.all), each(Step.all), Step.new_baby] {
     is_newborn = tab.is_visible("Start with a kick")
@@ -90,7 +82,7 @@ fn has_the_notice(tab: BrowserTab) -> Bool {
 type Ending = cheer | dismiss | reload
 
 test "a link's baby who takes the place of an unreadable save comes with a notice, which waits" {
-  tab = open_on(cut_off, address: bo)
+  tab = open_at(bo, save: cut_off)
   expect tab.is_visible("Bo has come to play.") and has_the_notice(tab)
   expect tab.count(css("dialog[open]")) == 0 and tab.stored(:local, "baby.unread") == cut_off
 
@@ -112,7 +104,7 @@ test "a link's baby who takes the place of an unreadable save comes with a notic
 }
 
 test "a link that's cut short leaves the welcome card to tell of an unreadable save" {
-  tab = open_on(cut_off, address: bo[..bo.size - 1])
+  tab = open_at(bo[..bo.size - 1], save: cut_off)
   expect tab.is_visible("That link doesn't hold a whole baby.") and tab.is_visible(words)
   expect tab.count(css(".toast")) == 1
 }

@@ -1,18 +1,11 @@
 // Waking the baby, which teaches it nothing.
 import random
 import test_tabs { BrowserTab, css, open_tab, wait }
-import ../app { charm, muted_tab, saved_diary, totals, young_ada }
+import ../app { charm, open_at, saved_diary, totals, young_ada }
 
 with test_tabs
 
 const big_button = css("#cheer")
-
-fn open_young_ada() -> BrowserTab {
-  tab = muted_tab()
-  tab.visit(young_ada)
-  tab.set_frame_rate(20)
-  tab
-}
 
 fn has_a_verdict(tab: BrowserTab) -> Bool { not tab.is_visible("Or press the space bar.") }
 
@@ -20,7 +13,7 @@ type Slip = double_click | two_taps | two_spaces | held_enter
 
 test "a slip of the hand on Wake up wakes her, and does no more" {
   set_time_limit(120s)
-  tab = open_young_ada()
+  tab = open_at(young_ada)
   match each(Slip.all) {
     :double_click => tab.double_click("Wake up")
     :two_taps => for _ in 0..2 { tab.tap(big_button) }
@@ -46,7 +39,7 @@ type Rest = nap | book | doze
 
 test "a double click cheers nobody after a nap, the book or dozing off" {
   set_time_limit(300s)
-  tab = open_young_ada()
+  tab = open_at(young_ada)
   tab.set_frame_rate(10)
   tab.press("space")
   wait(2s)
@@ -62,7 +55,7 @@ test "a double click cheers nobody after a nap, the book or dozing off" {
 }
 
 test "a press in the first half second doesn't start it again, and the next one cheers" {
-  tab = open_young_ada()
+  tab = open_at(young_ada)
   tab.press("space")
   wait(400ms)
   tab.press("space")
@@ -78,7 +71,7 @@ test "a press in the first half second doesn't start it again, and the next one 
 }
 
 test "later in play, two quick presses are two cheers" {
-  tab = open_young_ada()
+  tab = open_at(young_ada)
   tab.press("space")
   wait(2s)
   for _ in 0..2 {
@@ -109,7 +102,7 @@ type Sleep = nap | book | reload | other_tab | new_baby
 // A plain model of the rule, which knows only how long the baby has been awake.
 test "however a baby is woken, no press cheers for half a second, and each one after that does" {
   set_time_limit(300s)
-  (tab, sleep) = (open_young_ada(), each(Sleep.all))
+  (tab, sleep) = (open_at(young_ada), each(Sleep.all))
   var dice = random.new(u64(Int(sleep))), tried = Set<Bool>()
   for _ in 0..4 {
     match sleep {
