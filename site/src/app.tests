@@ -45,9 +45,34 @@ pub fn start() -> BrowserTab {
 }
 
 // Wakes the baby, and waits until a press would cheer it. It hasn't begun to move by then.
-pub fn wake(tab: BrowserTab) {
+pub fn wake(tab: BrowserTab) -> ignorable BrowserTab {
   tab.press_in("Wake up", "enter")
   wait(500ms)
+  tab
+}
+
+// Returns the verdict.
+pub fn cheer(tab: BrowserTab) -> ignorable Text {
+  tab.press_in("Cheer!", "enter")
+  tab.texts(css("#verdict"))[0]
+}
+
+pub const big_button = css("#cheer")
+
+pub type Hand = mouse | finger | space | enter
+
+// A key that's held repeats before it comes up.
+pub fn press_by(tab: BrowserTab, hand: Hand, button: Str, is_held: Bool = false) {
+  match hand {
+    :mouse => tab.click(button)
+    :finger => tab.tap(button)
+    :space | :enter => {
+      tab.focus(button)
+      tab.key_down(hand.name)
+      if is_held { tab.key_repeat(hand.name) }
+      tab.key_up(hand.name)
+    }
+  }
 }
 
 // Where the near arm and leg are drawn.
@@ -103,6 +128,8 @@ pub fn resume_guest(guest: Guest, has_touch: Bool = false) -> BrowserTab {
   open_save(json.encode(guest.profile), json.encode(diary_of(guest.game)), has_touch)
 }
 
+pub fn resume_ada(game: Game) -> BrowserTab { resume_game(game, name: "Ada") }
+
 pub fn address_of(guest: Guest) -> Text { "/#{fragment_for(guest)}" }
 
 // Ada with 27 wriggles, the last of them a flop, and 9 cheers.
@@ -111,12 +138,19 @@ pub const young_ada = "/#deep-416461-usuYbuoYosYfusuYbuoYosYfusuYbuoYosYf-191738
 // Bo with 2 wriggles and 1 cheer.
 pub const bo = "/#fair-426f-usY-1424189974"
 
-// Reads the book's first line, which puts the baby down for a nap.
+// Reads the book's first line. A closed book is opened for that and closed again, which puts the
+// baby down for a nap.
 pub fn totals(tab: BrowserTab) -> Text {
-  tab.press_in("Baby book", "enter")
-  text = copy tab.texts(css("#totals"))[0]
-  tab.press_in("Close", "enter")
+  was_closed = tab.count(css("dialog.book")) == 0
+  if was_closed { tab.press_in("Baby book", "enter") }
+  [text] = tab.texts(css("#totals")) else panic("the book has one line of totals")
+  if was_closed { tab.press_in("Close", "enter") }
   text
+}
+
+// The wriggles and the cheers in that line, while they're too few to have commas.
+pub fn totals_as_numbers(tab: BrowserTab) -> List<Int> {
+  totals(tab).words().list().filter_map(word => word.to_int())
 }
 
 data Save { diary: Diary }

@@ -1,6 +1,6 @@
 // Opening a link in a browser that has no baby to lose.
 import test_tabs { css, open_tab, wait }
-import ../app { address_of, charm, chosen, mood, muted_tab, open_at, resume }
+import ../app { address_of, charm, chosen, mood, muted_tab, open_at, resume, totals }
 import ../teaching/game { Event, ada_with, sleepwalk }
 import ../ui/link { as_ada, grown, sleepwalking_ada }
 
@@ -18,7 +18,7 @@ test "a link goes straight to its baby, who's saved, and play goes on" {
   expect tab.texts(css("#choices button:has(.learned) .name")) == ["Sleepwalker"]
 
   tab.press_in("Baby book", "enter")
-  expect tab.texts(css("#totals")) == ["45 wriggles and 12 cheers so far"]
+  expect totals(tab) == "45 wriggles and 12 cheers so far"
   expect tab.texts(css("#tricks li:first-child p"))
     == ["3 times", "First on wriggle 30", "Learned on wriggle 42"]
   expect tab.texts(css("#habits h4")) == ["The dramatic flop"]
@@ -29,8 +29,7 @@ test "a link goes straight to its baby, who's saved, and play goes on" {
   wait(2700ms)
   tab.reload()
   expect tab.count(css(".toast")) == 0
-  tab.press_in("Baby book", "enter")
-  expect tab.texts(css("#totals")) == ["47 wriggles and 12 cheers so far"]
+  expect totals(tab) == "47 wriggles and 12 cheers so far"
 }
 
 test "a link keeps the order of two cheers and the choice between them" {
@@ -113,6 +112,5 @@ test "a baby who arrives when nothing can be saved is saved once there's room" {
 test "three hours of play arrive with the whole book" {
   set_time_limit(300s)
   tab = open_at(address_of(as_ada(grown(9000, 1800, 90))))
-  tab.press_in("Baby book", "enter")
-  expect tab.texts(css("#totals")) == ["9,000 wriggles and 1,800 cheers so far"]
+  expect totals(tab) == "9,000 wriggles and 1,800 cheers so far"
 }

@@ -1,6 +1,6 @@
 // The baby book.
 import test_tabs { css, open_tab, wait }
-import ../app { limbs, resume, start }
+import ../app { limbs, resume, start, totals }
 
 with test_tabs
 
@@ -11,7 +11,7 @@ const afternoon =
 test "every count in the baby book matches what happened" {
   tab = resume(afternoon, [2, 6, 13, 13])
   tab.click("Baby book")
-  expect tab.texts(css("#totals")) == ["13 wriggles and 4 cheers so far"]
+  expect totals(tab) == "13 wriggles and 4 cheers so far"
   expect tab.texts(css("#skills li:nth-child(1) p"))
     == ["3 times", "First on wriggle 2", "Learned on wriggle 5"]
   expect tab.texts(css("#skills li:nth-child(2) p"))
@@ -48,7 +48,7 @@ test "the baby naps while the book is open, and space doesn't reach it" {
   tab.click("Baby book")
   tab.press_in("Print", "space")
   wait(5s)
-  expect tab.texts(css("#totals")) == ["0 wriggles and 0 cheers so far"]
+  expect totals(tab) == "0 wriggles and 0 cheers so far"
   expect tab.is_visible("Nothing yet. There's still time.")
   tab.press("escape")
   tab.press("space")
@@ -112,14 +112,13 @@ test "whatever another tab does meanwhile, a yes erases the baby just if it's as
 
   asking.press_in("Start again", "enter")
   other.reload()
-  other.press_in("Baby book", "enter")
   left = match meanwhile {
     :move => "14 wriggles and 1 cheer so far"
     :cheer => "13 wriggles and 2 cheers so far"
     else => "0 wriggles and 0 cheers so far"
   }
 
-  expect other.texts(css("#totals")) == [left]
+  expect totals(other) == left
 }
 
 test "a new baby doesn't finish the old one's movement" {

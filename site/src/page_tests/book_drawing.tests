@@ -1,6 +1,6 @@
 // The book's figures are proved, but no claim says what a view draws. So these read it all back.
 import test_tabs { BrowserTab, css }
-import ../app { resume_game }
+import ../app { resume_game, totals_as_numbers }
 import ../baby/body { Move, Movement }
 import ../teaching/book { Book, write_up }
 import ../teaching/game { Game, Parent, ada, played, raised_by, taught }
@@ -92,8 +92,7 @@ fn expect_whole_book(game: Game) {
   book = write_up(game)
   tab = resume_game(game)
   tab.press_in("Baby book", "enter")
-  expect tab.texts(css("#totals"))[0].words().list().filter_map(word => word.to_int())
-    == [book.movements, book.cheers]
+  expect totals_as_numbers(tab) == [book.movements, book.cheers]
   expect_skills(tab, book, game.baby.movements)
   expect_tricks(tab, book, game.baby.movements)
   expect_habits(tab, book)

@@ -2,7 +2,7 @@
 import clock { FakeRandom }
 import random
 import test_tabs { css, open_tab, wait }
-import ../app { charm, choose, chosen, mood, points, resume_game, saved_diary }
+import ../app { charm, cheer, choose, chosen, mood, points, resume_game, saved_diary }
 import ../teaching/diary { Diary }
 import ../teaching/game { ada, ada_with, rounds }
 
@@ -27,7 +27,7 @@ fn sixty_wriggles(luck: u64, is_switching: Bool) -> (Diary, List<(List<Text>, Te
       wait(100ms)
     }
 
-    if wriggle % 3 == 0 { tab.press_in("Cheer!", "enter") }
+    if wriggle % 3 == 0 { cheer(tab) }
     shown.push((points(tab), charm(tab)))
   }
 

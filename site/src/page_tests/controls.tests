@@ -1,6 +1,6 @@
 // Starting, napping, the pace and the sound.
 import test_tabs { css, open_tab, wait }
-import ../app { Screen, charm, limbs, mood, open_at, points, start }
+import ../app { Screen, charm, limbs, mood, open_at, points, start, totals }
 
 with test_tabs
 
@@ -68,7 +68,7 @@ test "a baby tries everything, and dozes off a hundred movements after the last 
   expect tab.is_visible("Wake up") and mood(tab) == "asleep"
 
   tab.click("Baby book")
-  expect tab.texts(css("#totals")) == ["110 wriggles and 1 cheer so far"]
+  expect totals(tab) == "110 wriggles and 1 cheer so far"
   counts = tab.texts(css("tbody td:nth-child(2)"))
   expect counts.size == 7 and not counts.has("0")
 }

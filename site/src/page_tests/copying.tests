@@ -1,6 +1,6 @@
 // Copying a link to the baby, and opening it in another browser.
 import test_tabs { BrowserTab, css, open_tab, wait }
-import ../app { mood, resume, resume_guest, start, wake }
+import ../app { Hand, mood, press_by, resume, resume_guest, start, totals, wake }
 import ../ui/copy_link { Copier }
 import ../ui/link { sleepwalking_ada }
 
@@ -20,22 +20,16 @@ fn copy_link(tab: BrowserTab) -> Text {
   tab.copied() else panic("nothing was copied")
 }
 
-type Hand = touch | mouse | enter | space
-
 test "any hand can copy a link that brings the same book, and the save is untouched" {
   set_time_limit(120s)
   hand = each(Hand.all)
-  tab = resume_guest(sleepwalking_ada(), has_touch: hand == :touch)
+  tab = resume_guest(sleepwalking_ada(), has_touch: hand == :finger)
   tab.resize(360, 640)
   tab.press_in("Baby book", "enter")
   save = tab.stored(:local, "baby")
   expect not tab.is_visible("Link copied.")
   expect tab.bounding_box("Copy link").y == tab.bounding_box("Print").y
-  match hand {
-    :touch => tab.tap("Copy link")
-    :mouse => tab.click("Copy link")
-    :enter | :space => tab.press_in("Copy link", hand.name)
-  }
+  press_by(tab, hand, "Copy link")
 
   expect tab.is_visible("Link copied.") and tab.count(css("textarea")) == 0
   expect tab.stored(:local, "baby") == save and mood(tab) == "asleep"
@@ -88,9 +82,7 @@ test "a link holds the baby as it is at that moment, and later play doesn't reac
   tab.press("escape")
   tab.press("space")
   wait(3s)
-  laptop.press_in("Baby book", "enter")
-  expect laptop.texts(css("#totals"))
-    == ["2 wriggles and {if is_first { "1 cheer" } else { "2 cheers" }} so far"]
+  expect totals(laptop) == "2 wriggles and {if is_first { "1 cheer" } else { "2 cheers" }} so far"
 }
 
 test "the book has no link to copy until the baby has made a wriggle" {

@@ -1,7 +1,7 @@
 // Play that can't be saved, and what becomes of it once another tab has saved.
 import random
 import test_tabs { BrowserTab, css, open_tab, wait }
-import ../app { choose, mood, resume, resume_game, saved_diary, totals, wake }
+import ../app { cheer, choose, mood, resume, resume_game, saved_diary, totals, wake }
 import ../teaching/game { ada }
 
 with test_tabs
@@ -21,7 +21,7 @@ fn tab_with_unsaved_play() -> BrowserTab {
   tab.set_storage_full(true)
   press(tab, "Wake up")
   wait(2700ms)
-  press(tab, "Cheer!")
+  cheer(tab)
   press(tab, "Nap")
   expect totals(tab) == "4 wriggles and 2 cheers so far"
   tab.set_storage_full(false)
@@ -35,7 +35,7 @@ fn carry_on_elsewhere() -> BrowserTab {
   press(tab, "Wild")
   press(tab, "Wake up")
   while saved_diary(tab).moves.size < 50 { wait(800ms) }
-  while saved_diary(tab).cheers.size < 3 { press(tab, "Cheer!") }
+  while saved_diary(tab).cheers.size < 3 { cheer(tab) }
 
   press(tab, "Nap")
   tab
@@ -88,7 +88,7 @@ fn ready_for(deed: Deed, is_storage_full: Bool) -> BrowserTab {
     tab.type("Baby's name", "A")
   } else {
     wake(tab)
-    press(tab, "Cheer!")
+    cheer(tab)
   }
 
   if deed == :wake { press(tab, "Nap") }
@@ -107,7 +107,7 @@ fn carry_out(tab: BrowserTab, deed: Deed) {
     :choose_skin => tab.click("Deep")
     :wake => press(tab, "Wake up")
     :move => wait(2s)
-    :cheer => press(tab, "Cheer!")
+    :cheer => cheer(tab)
     :choose_trick => choose(tab, "Pretzel")
     :new_baby => press(tab, "Start again")
   }
@@ -165,7 +165,7 @@ test "of two tabs that play on while neither can save, the first to save wins" {
   expect tabs.all(tab => tab.is_visible("Cheer!"))
   tabs[0].set_storage_full(false)
   winner = each(0, 1)
-  press(tabs[winner], "Cheer!")
+  cheer(tabs[winner])
   wait(3s)
 
   expect tabs[winner].is_visible("Cheer!") and times_told(tabs[winner]) == 0
@@ -187,7 +187,7 @@ test "however storage fills and empties, saved play is never lost, and other pla
     tab.set_storage_full(is_full)
     wake(tab)
     wait(100ms * dice.below(20))
-    press(tab, "Cheer!")
+    cheer(tab)
     now = totals(tab)
 
     is_dropping = not is_full and unsaved[1 - player] is not none

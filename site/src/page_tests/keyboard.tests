@@ -1,6 +1,6 @@
 // Using the page with only a keyboard, where the space bar is also the big button.
 import test_tabs { BrowserTab, css, open_tab }
-import ../app { charm, resume, resume_graduate, wake }
+import ../app { big_button, charm, resume, resume_graduate, wake }
 
 with test_tabs
 
@@ -44,7 +44,7 @@ fn open_on(scene: Scene) -> BrowserTab {
     :graduate => resume_graduate()
   }
 
-  tab.focus(css("#cheer"))
+  tab.focus(big_button)
   if scene != :newborn {
     wake(tab)
     tab.press("space")

@@ -1,8 +1,8 @@
 // Where things are on the screen during play, whatever the page is saying.
 import test_tabs { BrowserTab, css, wait }
 import ../app {
-  Screen, address_of, bo, charm, chosen, muted_tab, open_at, resume, resume_game, resume_graduate,
-  wake,
+  Hand, Screen, address_of, big_button, bo, charm, chosen, muted_tab, open_at, press_by, resume,
+  resume_game, resume_graduate, wake,
 }
 import ../teaching/game { ada, ada_with, moving, rounds, sleepwalk }
 import ../ui/link { Guest, grown }
@@ -118,23 +118,20 @@ test "and they do for the longest verdict about a trick" {
     == ["Oops. “Tuck, reach” got the most, and it gets no closer to the sleepwalker."]
 }
 
-type Hand = touch | mouse | keyboard
-
 test "every trick can be read and chosen by any hand, and none moves the button" {
   set_time_limit(300s)
   screen = each(phones[0], phones[3], Screen { width: 1280, height: 800 })
   hand = each(Hand.all)
-  tab = resume_game(ada(), has_touch: hand == :touch)
+  tab = resume_game(ada(), has_touch: hand == :finger)
   tab.resize(screen.width, screen.height)
-  tab.focus(css("#cheer"))
+  tab.focus(big_button)
 
   // A phone has to scroll to reach the card, so this is measured from the top of the page.
   var places = List<(F64, F64)>()
   for name in tab.texts(css("#choices .name")) {
     match hand {
-      :touch => tab.tap(name)
-      :mouse => tab.click(name)
-      :keyboard => for key in ["tab", "space"] { tab.press(key) }
+      :mouse | :finger => press_by(tab, hand, name)
+      :space | :enter => for key in ["tab", hand.name] { tab.press(key) }
     }
 
     expect chosen(tab) == [name]

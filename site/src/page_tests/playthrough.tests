@@ -1,6 +1,6 @@
 // A player who sees only the page, and plays for real.
 import test_tabs { BrowserTab, css, wait }
-import ../app { choose, resume_game, start }
+import ../app { choose, resume_ada, start, totals }
 import ../teaching/game { ada }
 
 with test_tabs
@@ -54,7 +54,7 @@ test "a player who follows the page's advice teaches the toe grab, and the book 
   expect tab.texts(css("#latest")) == ["★ Toe grab! ★"]
 
   tab.click("Read the Book of Pip")
-  expect tab.texts(css("#totals"))[0].starts_with("{seen.size} wriggles and ")
+  expect totals(tab).starts_with("{seen.size} wriggles and ")
   flagpoles = seen.count(name => name == "Flagpole")
   grabs = seen.count(name => name == "Toe grab")
   expect tab.texts(css("#skills li:nth-child(2) b")) == [flagpoles.with_noun("time", "times")]
@@ -64,7 +64,7 @@ test "a player who follows the page's advice teaches the toe grab, and the book 
 
 test "the same advice teaches a graduate a party trick" {
   set_time_limit(300s)
-  tab = resume_game(ada(), name: "Ada")
+  tab = resume_ada(ada())
   choose(tab, "Goalpost")
   seen = teach(tab, 6)
   expect tab.is_visible("Ada learned the goalpost!") and seen.last() == "Goalpost"

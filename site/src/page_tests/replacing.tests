@@ -77,8 +77,7 @@ test "a baby who was playing naps while you think, so a yes still counts" {
   // She doesn't finish the movement that Bo had begun.
   tab.press("space")
   wait(1s)
-  tab.press_in("Baby book", "enter")
-  expect tab.texts(css("#totals")) == ["45 wriggles and 12 cheers so far"]
+  expect totals(tab) == "45 wriggles and 12 cheers so far"
 }
 
 const older_bo = `{"profile":{"typed_name":"Bo"},"diary":{"moves":["lift","straighten","flop"]}}`
@@ -104,8 +103,7 @@ test "of two tabs that both ask, only the first yes erases anything" {
   for tab in [second, first] { tab.click("Replace") }
 
   expect second.is_visible(greeting) and not first.is_visible(greeting)
-  first.press_in("Baby book", "enter")
-  expect first.texts(css("#totals")) == ["27 wriggles and 9 cheers so far"]
+  expect totals(first) == "27 wriggles and 9 cheers so far"
 }
 
 test "a link takes the place of any question that's open" {
@@ -121,8 +119,7 @@ test "a link takes the place of any question that's open" {
   tab.visit(address_of(as_ada(ada())))
   tab.click("Replace")
   expect tab.is_visible(greeting) and tab.count(css("dialog[open]")) == 0
-  tab.press_in("Baby book", "enter")
-  expect tab.texts(css("#totals")) == ["27 wriggles and 9 cheers so far"]
+  expect totals(tab) == "27 wriggles and 9 cheers so far"
 }
 
 fn asks(tab: BrowserTab, words: Str) -> Bool { tab.has_text(css("dialog[open]"), words) }

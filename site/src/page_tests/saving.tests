@@ -1,7 +1,7 @@
 // Keeping the baby between visits.
 import random
 import test_tabs { BrowserTab, css, open_tab, wait }
-import ../app { charm, mood, points, resume, start }
+import ../app { big_button, charm, mood, points, resume, start, totals, totals_as_numbers }
 import ../baby/body { Move }
 import ../teaching/diary { diary_of }
 import ../teaching/game { played }
@@ -69,7 +69,7 @@ test "whatever two tabs do by turns, they show one baby, and no cheer is lost or
       :press => {
         if not is_awake { awake_for = 0s } else if awake_for >= 500ms { cheers += 1 }
 
-        tab.press_in(css("#cheer"), "enter")
+        tab.press_in(big_button, "enter")
       }
       :nap => if is_awake { tab.press_in("Nap", "enter") }
       :reload => tab.reload()
@@ -82,10 +82,7 @@ test "whatever two tabs do by turns, they show one baby, and no cheer is lost or
   }
 
   expect cheers > 3
-  for tab in tabs {
-    tab.press_in("Baby book", "enter")
-    expect tab.texts(css("#totals"))[0].contains(" and {cheers} cheer")
-  }
+  for tab in tabs { expect totals(tab).contains(" and {cheers} cheer") }
 }
 
 test "a save that can't be true gives a new baby" {
@@ -117,12 +114,11 @@ test "any diary, damaged or not, either comes back whole, or is set aside with a
   was_told = tab.has_text(css("main"), "Your saved baby couldn't be read")
   tab.press_in("Wake up", "enter")
   tab.reload()
-  tab.press_in("Baby book", "enter")
-  totals = tab.texts(css("#totals"))[0].words().list().filter_map(word => word.to_int())
-  if totals == [moves.size, cheers.size] {
+  counted = totals_as_numbers(tab)
+  if counted == [moves.size, cheers.size] {
     expect tab.stored(:local, "baby.unread") is none and not was_told
   } else {
-    expect totals == [0, 0] and tab.stored(:local, "baby.unread") == text and was_told
+    expect counted == [0, 0] and tab.stored(:local, "baby.unread") == text and was_told
   }
 }
 
@@ -140,6 +136,6 @@ test "three hours of play still load, add up and go on" {
   tab.press("space")
   wait(2s)
   tab.click("Baby book")
-  expect tab.texts(css("#totals")) == ["9,001 wriggles and 1,000 cheers so far"]
+  expect totals(tab) == "9,001 wriggles and 1,000 cheers so far"
   expect tab.texts(css("#skills li:first-child b")) == ["3,000 times"]
 }

@@ -1,13 +1,11 @@
 // The big button keeps its place on the screen, however the page is scrolled.
 import random
 import test_tabs { BoundingBox, BrowserTab, css, wait }
-import ../app { Screen, address_of, open_at, totals, young_ada }
+import ../app { Screen, address_of, big_button, open_at, totals, young_ada }
 import ../teaching/game { ada }
 import ../ui/link { as_ada }
 
 with test_tabs
-
-const big_button = css("#cheer")
 
 // Ada with 30 wriggles. Her way to the sleepwalker has 11 steps, and a cheer makes it 3.
 const long_way_ada = "/#deep-416461-usuYbuoYosYfusuYbuoYosYfusuYbuoYosYfSoos-3515204509"

@@ -1,5 +1,6 @@
 // What can be heard, and when.
 import test_tabs { BrowserTab, css, open_blank_tab, wait }
+import ../app { Hand, big_button, press_by }
 import ../ui/sound { Speaker }
 
 // As in a browser, the notes that are played while it's suspended wait to be heard.
@@ -91,23 +92,16 @@ test "a cheer brings back sound that the browser has suspended" {
   expect Speaker.notes == heard + 1
 }
 
-type Press = mouse | finger | space | enter
-
 test "every press of the big button brings the sound back if it's on, without the missed notes" {
   set_time_limit(120s)
-  (press, is_napping, has_sound) = (each(Press.all), each(false, true), each(true, false))
+  (hand, is_napping, has_sound) = (each(Hand.all), each(false, true), each(true, false))
   tab = play_one_note()
   Speaker.is_running = false
   wait(3600ms)
   if is_napping { tab.click("Nap") }
   if not has_sound { tab.click("Sound") }
 
-  match press {
-    :mouse => tab.click(css("#cheer"))
-    :finger => tab.tap(css("#cheer"))
-    :space => tab.press("space")
-    :enter => tab.press_in(css("#cheer"), "enter")
-  }
+  press_by(tab, hand, big_button)
 
   // A cheer with full charm is four notes.
   expect Speaker.is_running == has_sound

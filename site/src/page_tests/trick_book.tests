@@ -1,6 +1,6 @@
 // What the baby book says about party tricks, and about the habits on the way to them.
 import test_tabs { BrowserTab, css }
-import ../app { choose, resume_game, wake }
+import ../app { cheer, choose, resume_game, wake }
 import ../teaching/game { Event, Game, ada, ada_with, continued, moving, rounds, sleepwalk }
 
 with test_tabs
@@ -50,12 +50,12 @@ test "one movement can count as both a trick and a skill" {
 test "a reload keeps the order of two cheers and the choice between them" {
   tab = resume_game(ada_with(:sleepwalker, events: sleepwalk()))
   wake(tab)
-  tab.press_in("Cheer!", "enter")
+  cheer(tab)
 
   choose(tab, "Just the toes")
   is_cheered_again = each(false, true)
   if is_cheered_again {
-    tab.press_in("Cheer!", "enter")
+    cheer(tab)
     choose(tab, "Sleepwalker")
   }
 

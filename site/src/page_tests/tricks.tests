@@ -1,23 +1,12 @@
 // Choosing a party trick, and teaching it.
 import test_tabs { BrowserTab, css, wait }
-import ../app { charm, choose, chosen, limbs, mood, resume, resume_game, wake }
+import ../app { charm, cheer, choose, chosen, limbs, mood, resume, resume_ada, resume_game, wake }
 import ../teaching/game { Game, ada, ada_with, moving, rounds, sleepwalk }
 
 with test_tabs
 
 fn knack(tab: BrowserTab) -> Text { tab.texts(css("#knack"))[0] }
 fn learned(tab: BrowserTab) -> List<Text> { tab.texts(css("#choices button:has(.learned) .name")) }
-
-fn cheer(tab: BrowserTab) -> Text {
-  tab.press_in("Cheer!", "enter")
-  tab.texts(css("#verdict"))[0]
-}
-
-fn awake(game: Game) -> BrowserTab {
-  tab = resume_game(game, name: "Ada")
-  wake(tab)
-  tab
-}
 
 test "a save from before there were tricks offers them all, each with its own knack" {
   moves = "lift straighten lift bend lift arm_out arm_out straighten flop ".repeat(3)
@@ -47,14 +36,14 @@ test "a save from before there were tricks offers them all, each with its own kn
 }
 
 test "the card has no tricks until the toe grab lands" {
-  tab = awake(ada(wriggles: 25))
+  tab = wake(resume_ada(ada(wriggles: 25)))
   expect tab.count(css("#choices")) == 0
   wait(1s)
   expect tab.is_visible("Ada learned the toe grab!") and chosen(tab) == ["Just the toes"]
 }
 
 test "the caption, the strip, the shadow and the verdict go by the chosen trick" {
-  tab = awake(ada_with(:sleepwalker, events: sleepwalk()))
+  tab = wake(resume_ada(ada_with(:sleepwalker, events: sleepwalk())))
   expect tab.texts(css("#latest.wanted")) == ["★ Sleepwalker! ★"]
   expect tab.texts(css("#recent .name")).last() == "Sleepwalker"
   expect tab.attribute(css("#baby .ghost polyline:nth-child(1)"), "points") == limbs(tab)[0]
@@ -76,7 +65,7 @@ test "the caption, the strip, the shadow and the verdict go by the chosen trick"
 
 test "the shadow's hand is in front of her mouth for the thinker and the pretzel, clear of her eyes" {
   set_time_limit(120s)
-  tab = awake(ada())
+  tab = wake(resume_ada(ada()))
   (width, height) = each((1280, 800), (360, 640))
   tab.resize(width, height)
   for trick in ["Thinker", "Pretzel"] {
@@ -92,7 +81,7 @@ test "the shadow's hand is in front of her mouth for the thinker and the pretzel
 
 test "the shadow is in front of her only while she's awake and her hand has that way to go" {
   in_front = css("#baby .ghost-arm")
-  tab = awake(ada())
+  tab = wake(resume_ada(ada()))
   for trick in tab.texts(css("#choices .name")) {
     choose(tab, trick)
     expect tab.is_visible(in_front) == (trick is "Thinker" | "Pretzel")
@@ -101,18 +90,18 @@ test "the shadow is in front of her only while she's awake and her hand has that
   tab.press_in("Nap", "enter")
   expect not tab.is_visible(in_front)
   tab.close()
-  expect not awake(ada_with(:pretzel, events: moving([:arm_in]))).is_visible(in_front)
+  expect not wake(resume_ada(ada_with(:pretzel, events: moving([:arm_in])))).is_visible(in_front)
 }
 
 test "an unsteady step toward the trick gets a dashed caption" {
-  tab = awake(ada_with(:sleepwalker, events: rounds(1) + moving([:arm_out])))
+  tab = wake(resume_ada(ada_with(:sleepwalker, events: rounds(1) + moving([:arm_out]))))
   expect tab.texts(css("#latest.step")) == ["☆ Step 1: Arm out"]
 }
 
 // Wakes her with fresh luck each time, until her first movement is the one that's wanted.
 fn just_after(game: Game, wanted: Str) -> BrowserTab {
   for _ in 0..60 {
-    tab = awake(game)
+    tab = wake(resume_ada(game))
     wait(1s)
     if tab.texts(css("#recent .name")).last() == wanted { return tab }
     tab.close()
@@ -147,7 +136,7 @@ test "a trick may crowd out the toe grab, but lessons stay passed" {
 
 test "a trick that's ready is learned only if it's chosen as its movement lands" {
   game = ada_with(none, events: rounds(3) + moving([:arm_out, :arm_out]))
-  tab = resume_game(game, name: "Ada")
+  tab = resume_ada(game)
   choose(tab, "Sleepwalker")
   tab.reload()
   expect tab.has_text(css("#knack-note"), "Ready! One more sleepwalker") and learned(tab) == []
@@ -173,7 +162,7 @@ test "a trick that's ready is learned only if it's chosen as its movement lands"
 }
 
 test "the movement that learned a trick keeps its gold caption after a switch" {
-  tab = awake(ada_with(:sleepwalker, events: rounds(2) + sleepwalk()))
+  tab = wake(resume_ada(ada_with(:sleepwalker, events: rounds(2) + sleepwalk())))
   choose(tab, "Thinker")
   expect tab.texts(css("#latest.wanted")) == ["★ Sleepwalker! ★"]
   expect cheer(tab) == "Right on time! That sleepwalker got the most."

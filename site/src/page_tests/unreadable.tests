@@ -1,6 +1,6 @@
 // What the page says about a save that it can't read.
 import test_tabs { BrowserTab, css, open_tab, wait }
-import ../app { bo, muted_tab, open_at, resume }
+import ../app { big_button, bo, muted_tab, open_at, resume }
 
 with test_tabs
 
@@ -55,7 +55,7 @@ test "whatever comes next, the words stay just until some tab plays or this one 
         is_full = true
         tab.set_storage_full(true)
       }
-      :start => tab.press_in(css("#cheer"), "enter")
+      :start => tab.press_in(big_button, "enter")
       :new_baby => for button in ["Baby book", "New baby", "Start again"] {
         tab.press_in(button, "enter")
       }

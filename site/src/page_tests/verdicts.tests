@@ -1,26 +1,15 @@
 // The verdict on a cheer, and whether it agrees with the advice that the page was giving.
 import random
 import test_tabs { BrowserTab, css, wait }
-import ../app { resume, resume_after, wake }
+import ../app { cheer, resume, resume_after, wake }
 import ../baby/body { Move }
 
 with test_tabs
 
 const detour = "“Arm in” got the most. It's a detour, but it's on Pip's way there."
 
-fn awake(moves: Str, cheers: [Int]) -> BrowserTab {
-  tab = resume(moves, cheers)
-  wake(tab)
-  tab
-}
-
-fn cheer(tab: BrowserTab) -> Text {
-  tab.press("space")
-  tab.texts(css("#verdict"))[0]
-}
-
 test "a cheer for a detour that the page shows isn't a mistake, whether or not it's steady" {
-  tab = awake("arm_in lift straighten flop arm_in", [3])
+  tab = wake(resume("arm_in lift straighten flop arm_in", [3]))
   expect tab.texts(css("#latest")) == ["☆ Step 1: Arm in"]
   expect cheer(tab) == detour and tab.texts(css("#knack")) == ["73%"]
 
@@ -29,20 +18,20 @@ test "a cheer for a detour that the page shows isn't a mistake, whether or not i
 }
 
 test "a cheer for a detour isn't late, even straight after a kick" {
-  tab = awake("lift straighten arm_in flop lift straighten arm_in", [2, 3, 6])
+  tab = wake(resume("lift straighten arm_in flop lift straighten arm_in", [2, 3, 6]))
   expect tab.texts(css("#latest")) == ["☆ Step 3: Arm in"]
   expect cheer(tab) == detour
 }
 
 test "a movement that only this cheer puts on the way is still a mistake" {
-  tab = awake("arm_in", [])
+  tab = wake(resume("arm_in", []))
   expect tab.texts(css("#chain .name")) == ["Legs up", "Kick"]
   expect cheer(tab) == "Oops. “Arm in” got the most, and it leads away from the toes."
   expect tab.texts(css("#chain .name")).first() == "Arm in"
 }
 
 test "a step that leads toward the toes isn't called a detour" {
-  expect cheer(awake("lift", [])) == "“Legs up” got the most. It's a step toward the toes."
+  expect cheer(wake(resume("lift", []))) == "“Legs up” got the most. It's a step toward the toes."
 }
 
 fn is_scolding(verdict: Str) -> Bool {
@@ -69,7 +58,7 @@ test "every verdict agrees with the way that was showing before the press" (even
 // Between these cheers, likings wear off and lessons are passed, and both can change the way.
 test "so does every verdict for a careless parent, whose baby moves between cheers" {
   set_time_limit(300s)
-  tab = awake("arm_in lift straighten flop", [3])
+  tab = wake(resume("arm_in lift straighten flop", [3]))
   tab.set_frame_rate(10)
   tab.click("Wild")
   var dice = random.new(each(0..3)), verdicts = List<Text>(), changes_of_way = 0

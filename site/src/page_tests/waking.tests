@@ -1,11 +1,9 @@
 // Waking the baby, which teaches it nothing.
 import random
 import test_tabs { BrowserTab, css, open_tab, wait }
-import ../app { charm, open_at, saved_diary, totals, young_ada }
+import ../app { Hand, big_button, charm, open_at, press_by, saved_diary, totals, young_ada }
 
 with test_tabs
-
-const big_button = css("#cheer")
 
 fn has_a_verdict(tab: BrowserTab) -> Bool { not tab.is_visible("Or press the space bar.") }
 
@@ -32,7 +30,7 @@ test "a slip of the hand on Wake up wakes her, and does no more" {
   expect tab.is_visible("Cheer!") and charm(tab) == "6" and not has_a_verdict(tab)
   expect tab.texts(css(".toast")).all(text => not text.contains("New habit"))
   tab.press_in("Baby book", "enter")
-  expect tab.is_visible("27 wriggles and 9 cheers so far") and tab.count(css("#habits li")) == 0
+  expect totals(tab) == "27 wriggles and 9 cheers so far" and tab.count(css("#habits li")) == 0
 }
 
 type Rest = nap | book | doze
@@ -66,7 +64,7 @@ test "a press in the first half second doesn't start it again, and the next one 
   expect tab.texts(css("#verdict")) == ["A beat late. “Flop” got more than the toe grab."]
   expect charm(tab) == "3" and tab.is_visible("New habit: The dramatic flop")
   tab.press_in("Baby book", "enter")
-  expect tab.is_visible("27 wriggles and 10 cheers so far")
+  expect totals(tab) == "27 wriggles and 10 cheers so far"
   expect tab.texts(css("#habits h4")) == ["The dramatic flop"]
 }
 
@@ -80,21 +78,6 @@ test "later in play, two quick presses are two cheers" {
   }
 
   expect totals(tab) == "28 wriggles and 11 cheers so far"
-}
-
-type Hand = mouse | finger | space | enter
-
-fn press_by(tab: BrowserTab, hand: Hand) {
-  match hand {
-    :mouse => tab.click(big_button)
-    :finger => tab.tap(big_button)
-    :space | :enter => {
-      tab.focus(big_button)
-      tab.key_down(hand.name)
-      tab.key_repeat(hand.name)
-      tab.key_up(hand.name)
-    }
-  }
 }
 
 type Sleep = nap | book | reload | other_tab | new_baby
@@ -124,14 +107,14 @@ test "however a baby is woken, no press cheers for half a second, and each one a
     if sleep == :new_baby {
       tab.press_in("Start with a kick", "enter")
     } else {
-      press_by(tab, Hand.all[dice.below(4)])
+      press_by(tab, Hand.all[dice.below(4)], big_button, is_held: true)
     }
 
     while awake_for < 700ms {
       pause = [0ms, 100ms, 250ms, 499ms, 500ms][dice.below(5)]
       wait(pause)
       awake_for += pause
-      press_by(tab, Hand.all[dice.below(4)])
+      press_by(tab, Hand.all[dice.below(4)], big_button, is_held: true)
       if awake_for >= 500ms { cheers += 1 }
       expect (awake_for, saved_diary(tab).cheers.size) == (awake_for, cheers)
       tried.add(awake_for >= 500ms)
