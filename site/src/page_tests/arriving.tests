@@ -73,6 +73,11 @@ test "a bad link doesn't disturb a baby who's playing, and is answered each time
   expect not tab.is_visible(refusal)
 }
 
+test "a link that has picked up a query still brings its baby, and the query goes too" {
+  tab = open_at("/?from=chat#fair-426f-usY-1424189974")
+  expect tab.is_visible("Bo has come to play.") and tab.address() == "/"
+}
+
 test "a # with nothing after it is no link" {
   tab = open_at("/#")
   expect tab.is_visible("Start with a kick") and tab.count(css(".toast")) == 0

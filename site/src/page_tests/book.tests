@@ -1,6 +1,6 @@
 // The baby book.
 import test_tabs { css, open_tab, wait }
-import ../app { limbs, resume, start, totals }
+import ../app { limbs, resume, start, totals, young_ada }
 
 with test_tabs
 
@@ -67,6 +67,15 @@ test "a new baby replaces the old one only after a yes" {
   expect tab.is_visible("Start with a kick") and not tab.is_visible("The Book of Pip")
   tab.reload()
   expect tab.is_visible("Start with a kick") and tab.count(css("#recent li")) == 0
+}
+
+test "a new baby has no name, but keeps the skin, the pace and the sound" {
+  tab = open_tab(young_ada)
+  for button in ["Drowsy", "Sound", "Baby book", "New baby", "Start again"] { tab.click(button) }
+
+  expect tab.value("Baby's name") == "" and tab.is_checked("Deep")
+  expect tab.attribute("Drowsy", "aria-pressed") == "true"
+  expect tab.attribute("Sound", "aria-pressed") == "false"
 }
 
 test "a yes to erasing one baby doesn't erase another, who was born in another tab meanwhile" {

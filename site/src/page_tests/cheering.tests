@@ -1,6 +1,6 @@
 // The cheer button, and what it credits.
 import test_tabs { css, wait }
-import ../app { charm, limbs, mood, points, resume, start, wake }
+import ../app { charm, cheer, limbs, mood, open_at, points, resume, start, wake, young_ada }
 
 with test_tabs
 
@@ -47,6 +47,20 @@ test "the baby loves the first cheer, and is unimpressed by the fifth" {
   expect moods == ["delighted", "delighted", "pleased", "unimpressed", "unimpressed"]
   expect hearts == [7, 4, 1, 0, 0]
   expect points(tab) == ["+220"]
+}
+
+test "each cheer has its own words in the bubble, which goes about a second after the latest" {
+  (tab, bubble) = (open_at(young_ada), css(".bubble"))
+  wake(tab)
+  wait(100ms)
+  cheer(tab)
+  expect tab.texts(bubble) == ["Wow!"]
+  cheer(tab)
+  expect tab.texts(bubble) == ["Look at you!"]
+  wait(900ms)
+  expect tab.texts(bubble) == ["Look at you!"]
+  wait(400ms)
+  expect tab.count(bubble) == 0
 }
 
 test "a late cheer is called late, and the flop gets the most" {

@@ -1,6 +1,8 @@
 // Starting, napping, the pace and the sound.
 import test_tabs { css, open_tab, wait }
-import ../app { Screen, charm, limbs, mood, open_at, points, start, totals }
+import ../app {
+  Screen, charm, choose, limbs, mood, open_at, points, saved_diary, start, totals, wake, young_ada,
+}
 
 with test_tabs
 
@@ -71,6 +73,32 @@ test "a baby tries everything, and dozes off a hundred movements after the last 
   expect totals(tab) == "110 wriggles and 1 cheer so far"
   counts = tab.texts(css("tbody td:nth-child(2)"))
   expect counts.size == 7 and not counts.has("0")
+}
+
+test "a baby who's never cheered dozes off a hundred movements after each waking" {
+  set_time_limit(120s)
+  tab = open_at(young_ada)
+  tab.set_frame_rate(10)
+  for wriggles in [127, 227] {
+    wake(tab)
+    wait(3m)
+    expect mood(tab) == "asleep" and totals(tab) == "{wriggles} wriggles and 9 cheers so far"
+  }
+}
+
+test "waking starts the count toward dozing again, and choosing a trick doesn't" {
+  set_time_limit(120s)
+  tab = open_at(young_ada)
+  tab.set_frame_rate(10)
+  wake(tab)
+  while saved_diary(tab).moves.size < 27 + 60 { wait(600ms) }
+
+  expect totals(tab) == "87 wriggles and 9 cheers so far"
+  wake(tab)
+  wait(1m)
+  choose(tab, "Just the toes")
+  wait(3m)
+  expect mood(tab) == "asleep" and totals(tab) == "187 wriggles and 9 cheers so far"
 }
 
 test "the game plays with its sound on, which can be turned off and stays off" {

@@ -1,6 +1,6 @@
 // What the page says about the lesson.
 import test_tabs { css }
-import ../app { limbs, points, resume, resume_game, start, wake }
+import ../app { limbs, open_at, points, resume, resume_game, start, wake, young_ada }
 import ../teaching/game { Game, raised_by }
 import ../teaching/knack { knack, percent }
 
@@ -29,6 +29,15 @@ test "the strip and the chain show what a cheer did" {
   expect tab.has_text(css("#advice"), "Step 1 is the wobbliest.")
   expect tab.texts(css("#knack-note"))
     == ["Ready! One more kick while the knack is 60% or more, and it's learned."]
+}
+
+test "a well-taught graduate's way is steady at every step" {
+  tab = open_at(young_ada)
+  expect tab.texts(css("#chain .name"))
+    == ["Legs up", "Kick", "Flagpole", "Bend", "Tuck", "Arm out", "Reach", "Toe grab"]
+  expect tab.texts(css("#chain .chance"))
+    == ["88%", "95%", "98%", "85%", "97%", "99%", "94%", "98%"]
+  expect tab.texts(css("#advice")) == ["Every step is steady."]
 }
 
 test "the caption stars the skill and an unsteady step toward it, and nothing else" {

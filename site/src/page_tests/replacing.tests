@@ -1,6 +1,6 @@
 // Opening a link in a browser that already has a baby.
 import test_tabs { BrowserTab, css, open_tab, wait }
-import ../app { address_of, bo, mood, resume, resume_game, totals, wake, young_ada }
+import ../app { address_of, bo, mood, open_at, resume, resume_game, totals, wake, young_ada }
 import ../teaching/game { Event, ada, continued, played }
 import ../ui/link { as_ada, sleepwalking_ada }
 
@@ -50,6 +50,26 @@ test "a name, a wriggle or a cheer is each enough to be asked about" {
 
   tab.visit(address_of(sleepwalking_ada()))
   expect tab.is_visible("Replace Pip with Ada from the link?")
+}
+
+test "a newborn whose name is only spaces isn't asked about" {
+  tab = open_at(bo, save: `{"profile":{"typed_name":"   "}}`)
+  expect tab.is_visible("Bo has come to play.") and tab.count(css("dialog[open]")) == 0
+}
+
+test "a baby who's just like the link's is asked about only if his skin is different" {
+  skin = each("deep", "fair")
+  diary = `{"moves":["lift","straighten"],"cheers":[2]}`
+  tab = open_at(
+    bo,
+    save: `{"profile":{"typed_name":"Bo","skin":"` + skin + `"},"diary":` + diary + "}",
+  )
+  expect tab.is_visible("Bo has come to play.") == (skin == "fair")
+  if skin == "deep" {
+    expect tab.is_visible("Replace Bo with Bo from the link?")
+    expect asks(tab, "Here: 2 wriggles and 1 cheer.")
+    expect asks(tab, "In the link: 2 wriggles and 1 cheer.")
+  }
 }
 
 test "the same link twice asks nothing, but it does once she has played on" {

@@ -74,6 +74,18 @@ test "waking her doesn't move a button that's partly off the screen" {
   expect button.y < 0.0 and tab.is_focused("Cheer!") and place(tab) == button
 }
 
+test "closing the book brings the button back into view, with the focus" {
+  set_time_limit(120s)
+  phone = Screen { width: 390, height: 800 }
+  tab = open_at(young_ada, screen: phone)
+  scroll(tab, to_the_bottom)
+  expect place(tab).y + place(tab).height < 0.0
+
+  for button in ["Read the Book of Ada", "Close"] { tab.click(button) }
+
+  expect phone.holds(place(tab)) and tab.is_focused(big_button)
+}
+
 type Departure = scroll_up | turn_the_phone | new_baby | link
 
 test "the gap that a shorter way leaves goes once it isn't holding the button in place" {

@@ -1,6 +1,6 @@
 // What the page says about a save that it can't read.
 import test_tabs { BrowserTab, css, open_tab, wait }
-import ../app { big_button, bo, muted_tab, open_at, resume }
+import ../app { big_button, bo, cheer, muted_tab, open_at, resume }
 
 with test_tabs
 
@@ -140,4 +140,40 @@ test "however a link comes, the page tells of the save that it replaces just if 
   if is_unreadable {
     expect ["baby", "baby.unread"].any(key => tab.stored(:local, key) == save)
   }
+}
+
+fn dismiss(tab: BrowserTab, text: Str) {
+  at = tab.texts(css(".toast")).find_where(it => it.starts_with(text)) else panic("it's showing")
+  tab.press_in(css(".toast:nth-child({at + 1}) button", text: "OK"), "enter")
+}
+
+type Answer = dismiss_dropped_play | dismiss_unreadable_save | cheer
+
+test "notices of dropped play and of an unreadable save go one at a time, or both at a cheer" {
+  tab = muted_tab()
+  tab.store(:local, "baby", `{"diary":`)
+  tab.set_storage_full(true)
+  tab.visit(bo)
+  tab.store(:local, "baby", `{"profile":{"typed_name":"Cy"},"diary":{"moves":["lift"]}}`)
+  wait(1m)
+  dropped = "Cy carried on in another tab, so the play that couldn't be saved here was dropped."
+  expect tab.is_visible(dropped) and tab.is_visible(notice) and tab.count(css(".toast")) == 2
+
+  answer = each(Answer.all)
+  match answer {
+    :dismiss_dropped_play => dismiss(tab, dropped)
+    :dismiss_unreadable_save => dismiss(tab, notice)
+    :cheer => {
+      for pause in [300ms, 300ms] {
+        tab.press("space")
+        wait(pause)
+        expect tab.is_visible("Cheer!") and tab.is_visible(dropped) and tab.is_visible(notice)
+      }
+
+      cheer(tab)
+    }
+  }
+
+  expect tab.is_visible(dropped) == (answer == :dismiss_unreadable_save)
+  expect tab.is_visible(notice) == (answer == :dismiss_dropped_play)
 }
