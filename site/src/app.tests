@@ -1,9 +1,8 @@
 // Ways to open the page and to read what it shows, for the tests in page_tests/.
 import json { Json }
 import test_tabs { BoundingBox, BrowserTab, css, open_blank_tab, wait }
-import ./baby/body { Move }
 import ./teaching/diary { Diary, diary_of }
-import ./teaching/game { Game, played, raised_by }
+import ./teaching/game { Game, raised_by }
 import ./ui/link { Guest, fragment_for }
 
 // Only Chromium has sound, so tests that aren't about it run much faster with it off.
@@ -115,9 +114,6 @@ fn open_save(profile: Str, diary: Str, has_touch: Bool) -> BrowserTab {
 pub fn resume_game(game: Game, name: Str = "", has_touch: Bool = false) -> BrowserTab {
   open_diary(json.encode(diary_of(game)), name, has_touch)
 }
-
-// Opens it on a baby who has made whichever of these moves it could. Each `none` is a cheer.
-pub fn resume_after(events: [Move?]) -> BrowserTab { resume_game(played(events)) }
 
 // Opens it on a baby who has learned all five skills.
 pub fn resume_graduate(name: Str = "") -> BrowserTab {

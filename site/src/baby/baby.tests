@@ -1,54 +1,55 @@
 import ./body { Move, all_poses }
 
-// A baby who has made these moves. Each `none` is a cheer.
-pub fn raised(events: [Move?]) -> Baby {
-  var baby = Baby()
-  for event in events {
-    move = event else {
-      baby.cheer()
-      continue
-    }
-
-    if baby.pose().allows(move) { baby.make(Movement { from: baby.pose(), move }) }
+// Leaves out any move that the body doesn't allow.
+fn Baby.after(take self, moves: [Move]) -> Baby {
+  for move in moves {
+    if @pose().allows(move) { @make(Movement { from: @pose(), move }) }
   }
 
-  baby
+  self
+}
+
+fn Baby.cheered(take self) -> Baby {
+  @cheer()
+  self
 }
 
 fn likings(baby: Baby) -> List<Int> { baby.movements.map(it => baby.preferences.liking(it)) }
 
 test "a cheer is shared among the last four movements, and the latest gets the most" {
-  baby = raised([:lift, :straighten, :lift, :bend, :lift, none])
+  baby = Baby().after([:lift, :straighten, :lift, :bend, :lift]).cheered()
   expect likings(baby) == [0, 20, 40, 70, 100]
 }
 
 test "a cheer gives nothing to what comes after it" {
-  expect likings(raised([:lift, none, :straighten, :lift])) == [100, 0, 0]
-  expect likings(raised([none, :lift])) == [0]
+  expect likings(Baby().after([:lift]).cheered().after([:straighten, :lift])) == [100, 0, 0]
+  expect likings(Baby().cheered().after([:lift])) == [0]
 }
 
 test "a late cheer teaches the flop more than the kick" {
-  expect likings(raised([:lift, :straighten, :flop, none])) == [40, 70, 100]
+  expect likings(Baby().after([:lift, :straighten, :flop]).cheered()) == [40, 70, 100]
 }
 
 test "a cheer teaches a move only in the pose where it happened" {
-  baby = raised([:arm_out, none])
+  baby = Baby().after([:arm_out]).cheered()
   expect baby.preferences.liking(Movement { from: baby.pose(), move: :arm_out }) == 0
 }
 
 test "of two choices in one pose, only the later is credited" {
-  expect likings(raised([:arm_in, :arm_out, :lift, none])) == [0, 70, 100]
+  expect likings(Baby().after([:arm_in, :arm_out, :lift]).cheered()) == [0, 70, 100]
 }
 
 test "practicing from lying flat isn't going in circles" {
-  kick = [some(Move.lift), :straighten, none]
-  expect likings(raised(kick + [:flop, :lift, :straighten]))[..2] == [69, 98]
-  expect likings(raised(kick + [:bend, :arm_in, :arm_out, :straighten]))[..2] == [70, 67]
-  expect likings(raised([:arm_in, none, :arm_out, :arm_in]))[0] == 67
+  kicker = Baby().after([:lift, :straighten]).cheered()
+  expect likings(kicker.after([:flop, :lift, :straighten]))[..2] == [69, 98]
+  expect likings(kicker.after([:bend, :arm_in, :arm_out, :straighten]))[..2] == [70, 67]
+  expect likings(Baby().after([:arm_in]).cheered().after([:arm_out, :arm_in]))[0] == 67
 }
 
 test "cheering every movement uses up the charm, and quiet brings it back" {
-  var baby = raised([:lift, none, :straighten, none, :lift, none, :bend, none, :lift, none])
+  var baby = Baby()
+  for move in [Move.lift, :straighten, :lift, :bend, :lift] { baby = baby.after([move]).cheered() }
+
   expect baby.cheers.map(it => it.points.first()) == [100, 70, 40, 10, none]
 
   var charms = List<Int>()
@@ -61,9 +62,13 @@ test "cheering every movement uses up the charm, and quiet brings it back" {
 }
 
 test "whatever a cheer credits gets likelier, and other poses are left alone" (
-  events: List<Move?>,
+  cheered_runs: List<List<Move>>,
+  last_run: List<Move>,
 ) {
-  before = raised(events)
+  var before = Baby()
+  for run in cheered_runs { before = before.after(run).cheered() }
+
+  before = before.after(last_run)
   var after = copy before
   cheer = after.cheer()
   credited = before.movements[cheer.after - cheer.points.size..]
@@ -91,7 +96,7 @@ test "one favorite, cheered for hours, never outgrows its number" {
 
 test "the dice pick each movement about as often as its chance says" {
   // Legs up has 16 of the 19 shares, and the other three moves have one each.
-  baby = raised([:lift, none, :flop])
+  baby = Baby().after([:lift]).cheered().after([:flop])
   picks = List.filled_by(19_000, _ => baby.pick().move)
   for (move, expected) in [
     (Move.lift, 16_000),

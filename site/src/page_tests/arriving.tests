@@ -1,7 +1,8 @@
 // Opening a link in a browser that has no baby to lose.
 import test_tabs { css, open_tab, wait }
 import ../app { address_of, charm, chosen, mood, muted_tab, open_at, resume, totals }
-import ../teaching/game { Event, ada_with, sleepwalk }
+import ../teaching/entries { Entry }
+import ../teaching/game { ada_with, sleepwalk }
 import ../ui/link { as_ada, grown, sleepwalking_ada }
 
 with test_tabs
@@ -34,11 +35,11 @@ test "a link goes straight to its baby, who's saved, and play goes on" {
 
 test "a link keeps the order of two cheers and the choice between them" {
   is_cheered_again = each(true, false)
-  var events = sleepwalk() + [Event.cheer, :choose(none)]
-  if is_cheered_again { events.push(:cheer) }
-  events.push(:choose(:sleepwalker))
+  var history = sleepwalk + [Entry.cheer, :choice(none)]
+  if is_cheered_again { history.push(:cheer) }
+  history.push(:choice(:sleepwalker))
 
-  tab = open_at(address_of(as_ada(ada_with(:sleepwalker, events: events))))
+  tab = open_at(address_of(as_ada(ada_with(:sleepwalker, then: history))))
   expect tab.texts(css("#knack")) == [if is_cheered_again { "65%" } else { "35%" }]
   tab.press_in("Baby book", "enter")
   expect tab.texts(css("#habits h4")).join(", ")

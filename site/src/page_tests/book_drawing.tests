@@ -3,6 +3,7 @@ import test_tabs { BrowserTab, css }
 import ../app { resume_game, totals_as_numbers }
 import ../baby/body { Move, Movement }
 import ../teaching/book { Book, write_up }
+import ../teaching/entries { Entry }
 import ../teaching/game { Game, Parent, ada, played, raised_by, taught }
 import ../teaching/tricks { Trick }
 import ../ui/rig { stance_of, through }
@@ -101,9 +102,9 @@ fn expect_whole_book(game: Game) {
     == book.moves.flat_map(row => ["{row.move.label}", "{row.times}", "{row.cheers}"])
 }
 
-test "the page draws any short game's book as it was written up" (events: List<Move?>) {
+test "the page draws any short game's book as it was written up" (history: List<Entry>) {
   set_time_limit(120s)
-  expect_whole_book(played(events))
+  expect_whole_book(played(history))
 }
 
 test "and a whole childhood's, with skills learned and habits outgrown" {

@@ -46,7 +46,7 @@ test "with the same luck and cheers, the baby does the same however often the tr
 }
 
 test "a second tab shows each choice as it's made, and a new baby has no tricks" {
-  first = resume_game(ada_with(:sleepwalker, events: rounds(3)))
+  first = resume_game(ada_with(:sleepwalker, then: rounds(3)))
   second = open_tab("/")
   first.press_in("Wake up", "enter")
   for trick in choices.reversed() {

@@ -1,9 +1,6 @@
 // Where things are on the screen during play, whatever the page is saying.
 import test_tabs { BrowserTab, css, wait }
-import ../app {
-  Hand, Screen, address_of, big_button, bo, charm, chosen, muted_tab, open_at, press_by, resume,
-  resume_game, resume_graduate, wake,
-}
+import ../app { Hand, Screen, address_of, big_button, bo, charm, chosen, muted_tab, open_at, press_by, resume, resume_game, resume_graduate, wake }
 import ../teaching/game { ada, ada_with, moving, rounds, sleepwalk }
 import ../ui/link { Guest, grown }
 import ../ui/profile { Profile }
@@ -111,8 +108,8 @@ test "on every screen, the baby, the button and the verdict stay in view and in 
 
 test "and they do for the longest verdict about a trick" {
   set_time_limit(600s)
-  events = moving([:arm_out, :arm_out, :lift, :straighten, :lift, :bend, :lift])
-  tab = resume_game(ada_with(:sleepwalker, events: events), has_touch: true)
+  history = moving([:arm_out, :arm_out, :lift, :straighten, :lift, :bend, :lift])
+  tab = resume_game(ada_with(:sleepwalker, then: history), has_touch: true)
   expect_a_steady_page(tab, 1)
   expect tab.texts(css("#verdict"))
     == ["Oops. “Tuck, reach” got the most, and it gets no closer to the sleepwalker."]
@@ -160,7 +157,7 @@ test "after a click on a trick, the space bar cheers" {
 
 test "on every screen, the longest trick's name fits on one line of the strip and the way" {
   set_time_limit(300s)
-  tab = resume_game(ada_with(:sleepwalker, events: rounds(2) + sleepwalk()))
+  tab = resume_game(ada_with(:sleepwalker, then: rounds(2) + sleepwalk))
   names = css("#recent li:last-child .name, #chain li:last-child .name")
   expect tab.texts(names) == ["Sleepwalker", "Sleepwalker"]
   for screen in screens() {

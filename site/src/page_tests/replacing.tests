@@ -1,7 +1,8 @@
 // Opening a link in a browser that already has a baby.
 import test_tabs { BrowserTab, css, open_tab, wait }
 import ../app { address_of, bo, mood, open_at, resume, resume_game, totals, wake, young_ada }
-import ../teaching/game { Event, ada, continued, played }
+import ../teaching/entries { Entry }
+import ../teaching/game { ada, moving, played }
 import ../ui/link { as_ada, sleepwalking_ada }
 
 with test_tabs
@@ -168,12 +169,12 @@ test "the question counts a newborn's nothing, and a single cheer" {
 type Before = nothing | unsaved_play | unheard_save
 
 test "the question gives the totals that the book has after a no, and after a yes" (
-  here: List<Event>,
-  in_the_link: List<Event>,
+  here: List<Entry>,
+  in_the_link: List<Entry>,
   before: Before,
 ) {
   set_time_limit(300s)
-  tab = resume_game(continued(played([]), here), name: "Bo")
+  tab = resume_game(played(here), name: "Bo")
   match before {
     :nothing => {}
     :unsaved_play => {
@@ -186,7 +187,7 @@ test "the question gives the totals that the book has after a no, and after a ye
   }
 
   for (answer, label) in [("Cancel", "Here"), ("Replace", "In the link")] {
-    tab.visit(address_of(as_ada(continued(played([:lift]), in_the_link))))
+    tab.visit(address_of(as_ada(played(moving([:lift]) + in_the_link))))
     asked = copy tab.texts(css("dialog[open]"))[0]
     tab.press_in(answer, "enter")
     expect asked.contains("{label}: {totals(tab).replace(" so far", ".")}")

@@ -4,6 +4,7 @@ import test_tabs { BrowserTab, css, open_tab, wait }
 import ../app { big_button, charm, mood, points, resume, start, totals, totals_as_numbers }
 import ../baby/body { Move }
 import ../teaching/diary { diary_of }
+import ../teaching/entries { Entry }
 import ../teaching/game { played }
 
 with test_tabs
@@ -98,13 +99,13 @@ test "a save that can't be true is set aside, and isn't overwritten" {
 }
 
 test "any diary, damaged or not, either comes back whole, or is set aside with a word" (
-  events: List<Move?>,
+  history: List<Entry>,
   stray_move: Move?,
   stray_cheer: i8?,
   at: u8,
 ) {
   set_time_limit(120s)
-  diary = diary_of(played(events))
+  diary = diary_of(played(history))
   var moves = copy diary.moves, cheers = copy diary.cheers
   if stray_move is some(move) { moves.insert(Int(at) % (moves.size + 1), move) }
   if stray_cheer is some(after) { cheers.insert(Int(at) % (cheers.size + 1), after) }

@@ -43,7 +43,7 @@ test "the card has no tricks until the toe grab lands" {
 }
 
 test "the caption, the strip, the shadow and the verdict go by the chosen trick" {
-  tab = wake(resume_ada(ada_with(:sleepwalker, events: sleepwalk())))
+  tab = wake(resume_ada(ada_with(:sleepwalker, then: sleepwalk)))
   expect tab.texts(css("#latest.wanted")) == ["★ Sleepwalker! ★"]
   expect tab.texts(css("#recent .name")).last() == "Sleepwalker"
   expect tab.attribute(css("#baby .ghost polyline:nth-child(1)"), "points") == limbs(tab)[0]
@@ -90,11 +90,11 @@ test "the shadow is in front of her only while she's awake and her hand has that
   tab.press_in("Nap", "enter")
   expect not tab.is_visible(in_front)
   tab.close()
-  expect not wake(resume_ada(ada_with(:pretzel, events: moving([:arm_in])))).is_visible(in_front)
+  expect not wake(resume_ada(ada_with(:pretzel, then: moving([:arm_in])))).is_visible(in_front)
 }
 
 test "an unsteady step toward the trick gets a dashed caption" {
-  tab = wake(resume_ada(ada_with(:sleepwalker, events: rounds(1) + moving([:arm_out]))))
+  tab = wake(resume_ada(ada_with(:sleepwalker, then: rounds(1) + moving([:arm_out]))))
   expect tab.texts(css("#latest.step")) == ["☆ Step 1: Arm out"]
 }
 
@@ -113,7 +113,7 @@ fn just_after(game: Game, wanted: Str) -> BrowserTab {
 test "a trick is celebrated just as it's learned, and stays learned and chosen" {
   set_time_limit(120s)
   round = each(1..=4)
-  game = ada_with(:sleepwalker, events: rounds(round - 1) + moving([:arm_out, :arm_out]))
+  game = ada_with(:sleepwalker, then: rounds(round - 1) + moving([:arm_out, :arm_out]))
   tab = just_after(game, "Sleepwalker")
   expect tab.is_visible("Ada learned the sleepwalker!") == (round == 3)
   expect tab.is_visible(css(".confetti")) == (round == 3)
@@ -125,7 +125,7 @@ test "a trick is celebrated just as it's learned, and stays learned and chosen" 
 }
 
 test "a trick may crowd out the toe grab, but lessons stay passed" {
-  tab = resume_game(ada_with(:sleepwalker, events: rounds(3)))
+  tab = resume_game(ada_with(:sleepwalker, then: rounds(3)))
   choose(tab, "Just the toes")
   for _ in 0..2 {
     expect knack(tab) == "23%" and tab.count(css(".ladder .learned")) == 5
@@ -135,7 +135,7 @@ test "a trick may crowd out the toe grab, but lessons stay passed" {
 }
 
 test "a trick that's ready is learned only if it's chosen as its movement lands" {
-  game = ada_with(none, events: rounds(3) + moving([:arm_out, :arm_out]))
+  game = ada_with(none, then: rounds(3) + moving([:arm_out, :arm_out]))
   tab = resume_ada(game)
   choose(tab, "Sleepwalker")
   tab.reload()
@@ -162,7 +162,7 @@ test "a trick that's ready is learned only if it's chosen as its movement lands"
 }
 
 test "the movement that learned a trick keeps its gold caption after a switch" {
-  tab = wake(resume_ada(ada_with(:sleepwalker, events: rounds(2) + sleepwalk())))
+  tab = wake(resume_ada(ada_with(:sleepwalker, then: rounds(2) + sleepwalk)))
   choose(tab, "Thinker")
   expect tab.texts(css("#latest.wanted")) == ["★ Sleepwalker! ★"]
   expect cheer(tab) == "Right on time! That sleepwalker got the most."

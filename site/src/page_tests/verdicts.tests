@@ -1,8 +1,10 @@
 // The verdict on a cheer, and whether it agrees with the advice that the page was giving.
 import random
 import test_tabs { BrowserTab, css, wait }
-import ../app { cheer, resume, resume_after, wake }
+import ../app { cheer, resume, resume_game, wake }
 import ../baby/body { Move }
+import ../teaching/entries { Entry }
+import ../teaching/game { played }
 
 with test_tabs
 
@@ -48,9 +50,9 @@ fn checked_cheer(tab: BrowserTab) -> Text {
 }
 
 // A cheer can put its movement on the way, so the later presses often meet a different way.
-test "every verdict agrees with the way that was showing before the press" (events: List<Move?>) {
+test "every verdict agrees with the way that was showing before the press" (history: List<Entry>) {
   set_time_limit(120s)
-  tab = resume_after(events)
+  tab = resume_game(played(history))
   wake(tab)
   for _ in 0..3 { _ = checked_cheer(tab) }
 }

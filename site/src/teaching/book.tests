@@ -1,4 +1,5 @@
-import ./game { played }
+import ./entries { Entry }
+import ./game { cheered_kick, moving, played }
 
 test "a newborn's book is blank" {
   book = write_up(Game())
@@ -7,10 +8,8 @@ test "a newborn's book is blank" {
 }
 
 test "a short afternoon is written up as it happened" {
-  book = write_up(played([
-    none, :lift, :straighten, none, :flop, :lift, :straighten, :lift, :flop, :straighten, :bend,
-    :arm_in, none, none,
-  ]))
+  unwatched = moving([:flop, :lift, :straighten, :lift, :flop, :straighten, :bend, :arm_in])
+  book = write_up(played([Entry.cheer] + cheered_kick + unwatched + [:cheer, :cheer]))
 
   expect (book.movements, book.cheers) == (10, 4)
   expect book.skills[0]

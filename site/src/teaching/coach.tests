@@ -1,74 +1,69 @@
 import ../baby/body { Move, from_flat }
-import ./game { Event, ada, ada_with, continued, moving, played, rounds, sleepwalk }
+import ./entries { Entry }
+import ./game { ada, ada_with, cheered_kick, kick, moving, played, rounds, sleepwalk }
 
-fn verdict_after(events: [Move?], coming: Move? = none) -> Text {
-  var game = played(events)
+fn verdict_on(take game: Game, coming: Move? = none) -> Text {
   swing = coming.map(move => Movement { from: game.baby.pose(), move })
   cheer_and_judge(edit game, swing).1.words("Pip")
 }
 
 test "each kind of timing gets its own verdict" {
-  expect verdict_after([]) == "Lovely, but Pip hasn't done anything yet."
-  expect verdict_after([:lift, :straighten]) == "Right on time! That kick got the most."
-  expect verdict_after([:lift], coming: :straighten) == "Too soon! The kick hadn't landed yet."
-  expect verdict_after([:lift, :straighten, :flop]) == "A beat late. “Flop” got more than the kick."
-  expect verdict_after([:lift]) == "“Legs up” got the most. It's a step toward the toes."
-  expect verdict_after([:arm_in]).starts_with("Oops. “Arm in” got the most")
+  expect verdict_on(Game()) == "Lovely, but Pip hasn't done anything yet."
+  expect verdict_on(played(kick)) == "Right on time! That kick got the most."
+  expect verdict_on(played([:move(:lift)]), coming: :straighten)
+    == "Too soon! The kick hadn't landed yet."
+  expect verdict_on(played(kick + [:move(:flop)])) == "A beat late. “Flop” got more than the kick."
+  expect verdict_on(played([:move(:lift)]))
+    == "“Legs up” got the most. It's a step toward the toes."
+  expect verdict_on(played([:move(:arm_in)])).starts_with("Oops. “Arm in” got the most")
 }
 
 test "a detour is one movement from one pose, and doesn't excuse a cheer that's early or worn out" {
   // This baby's way is Arm in, Legs up, Kick.
-  taught: List<Move?> = [:arm_in, :lift, :straighten, none, :flop]
-  expect verdict_after(taught + [:arm_in]).contains("It's a detour")
-  expect verdict_after(taught + [:arm_out, :arm_in]).starts_with("Oops.")
-  expect verdict_after(taught + [:arm_in, none, none, none]).starts_with("Pip has heard")
+  taught = moving([:arm_in]) + cheered_kick + [:move(:flop)]
+  expect verdict_on(played(taught + [:move(:arm_in)])).contains("It's a detour")
+  expect verdict_on(played(taught + moving([:arm_out, :arm_in]))).starts_with("Oops.")
+  expect verdict_on(played(taught + [:move(:arm_in), :cheer, :cheer, :cheer]))
+    .starts_with("Pip has heard")
 
   // This one's is Legs up, Arm in, Kick.
-  midway: List<Move?> = [:lift, :arm_in, :straighten, none, :flop, :lift, :arm_in]
-  expect verdict_after(midway).contains("It's a detour")
-  expect verdict_after(midway, coming: :straighten).starts_with("Too soon!")
+  midway = moving([:lift, :arm_in, :straighten]) + [:cheer] + moving([:flop, :lift, :arm_in])
+  expect verdict_on(played(midway)).contains("It's a detour")
+  expect verdict_on(played(midway), coming: :straighten).starts_with("Too soon!")
 }
 
 expect Verdict.detour(from_flat([:straighten])[0]).words("Ada")
   == "“Stretch” got the most. It's a detour, but it's on Ada's way there."
 
 test "a perfect cheer with no charm isn't praised" {
-  expect verdict_after([:lift, :straighten, none, none, none, none]).starts_with("Pip has heard")
+  expect verdict_on(played(kick + [:cheer, :cheer, :cheer, :cheer])).starts_with("Pip has heard")
 }
 
 test "the kick that passes its lesson is still worth cheering" {
-  events: List<Move?> = [:lift, :straighten, none, :flop, :lift, :straighten]
-  expect verdict_after(events) == "Right on time! That kick got the most."
-}
-
-fn verdict_on(take game: Game, coming: Move? = none) -> Text {
-  swing = coming.map(move => Movement { from: game.baby.pose(), move })
-  cheer_and_judge(edit game, swing).1.words("Ada")
+  history = cheered_kick + [:move(:flop)] + kick
+  expect verdict_on(played(history)) == "Right on time! That kick got the most."
 }
 
 test "verdicts go by the chosen trick" {
-  expect verdict_on(ada_with(:thinker, events: moving([:arm_in])))
+  expect verdict_on(ada_with(:thinker, then: moving([:arm_in])))
     == "“Arm in” got the most. It's a step toward the thinker."
-  expect verdict_on(ada_with(:thinker, events: moving([:arm_out])))
+  expect verdict_on(ada_with(:thinker, then: moving([:arm_out])))
     == "Oops. “Arm out” got the most, and it gets no closer to the thinker."
-  expect verdict_on(ada_with(:sleepwalker, events: moving([:lift])))
-    == "“Legs up” got the most. It's a detour, but it's on Ada's way there."
-  expect verdict_on(ada_with(:sleepwalker, events: sleepwalk() + moving([:bend])))
+  expect verdict_on(ada_with(:sleepwalker, then: moving([:lift])))
+    == "“Legs up” got the most. It's a detour, but it's on Pip's way there."
+  expect verdict_on(ada_with(:sleepwalker, then: sleepwalk + moving([:bend])))
     == "A beat late. “Bend” got more than the sleepwalker."
-  expect verdict_on(
-    ada_with(:sleepwalker, events: moving([:arm_out, :arm_out])),
-    coming: :straighten,
-  ) == "Too soon! The sleepwalker hadn't landed yet."
-  expect verdict_on(ada_with(:water_skier, events: moving([
-    :arm_out, :arm_out, :lift, :straighten,
-  ]))) == "Right on time! That water-skier got the most."
+  expect verdict_on(ada_with(:sleepwalker, then: moving([:arm_out, :arm_out])), coming: :straighten)
+    == "Too soon! The sleepwalker hadn't landed yet."
+  expect verdict_on(ada_with(:water_skier, then: moving([:arm_out, :arm_out, :lift, :straighten])))
+    == "Right on time! That water-skier got the most."
 }
 
 test "a movement that learned a trick is still right on time for that after a switch" {
-  switch = [Event.choose(each(none, some(:thinker)))]
-  learned = ada_with(:sleepwalker, events: rounds(2) + sleepwalk() + switch)
+  switch = [Entry.choice(each(none, some(:thinker)))]
+  learned = ada_with(:sleepwalker, then: rounds(2) + sleepwalk + switch)
   expect verdict_on(learned) == "Right on time! That sleepwalker got the most."
-  expect verdict_on(continued(learned, moving([:arm_in]))).starts_with(
+  expect verdict_on(played(moving([:arm_in]), from: learned)).starts_with(
     if learned.trick is none {
       "A beat late. “Arm in” got more than the sleepwalker."
     } else {
@@ -77,14 +72,13 @@ test "a movement that learned a trick is still right on time for that after a sw
   )
 
   // One that only showed it isn't.
-  expect verdict_on(ada_with(:sleepwalker, events: sleepwalk() + switch))
-    .starts_with("Oops. “Stretch”")
+  expect verdict_on(ada_with(:sleepwalker, then: sleepwalk + switch)).starts_with("Oops. “Stretch”")
 }
 
 test "so is the toe grab that passed its lesson, but not a later one" {
-  expect verdict_on(continued(ada(wriggles: 26), [:choose(:pretzel)]))
+  expect verdict_on(played([:choice(:pretzel)], from: ada(wriggles: 26)))
     == "Right on time! That toe grab got the most."
-  expect verdict_on(continued(ada(wriggles: 35), [:choose(:sleepwalker)]))
+  expect verdict_on(played([:choice(:sleepwalker)], from: ada(wriggles: 35)))
     == "“Toe grab” got the most. It's a step toward the sleepwalker."
 }
 

@@ -1,7 +1,8 @@
-import ./game { Event, ada, ada_with, played, raised_by, rounds }
+import ./entries { Entry }
+import ./game { ada, ada_with, played, raised_by, rounds }
 
-test "any game comes back from its diary as it was" (events: List<Move?>) {
-  game = played(events)
+test "any game comes back from its diary as it was" (history: List<Entry>) {
+  game = played(history)
   expect diary_of(game).replay() == game
 }
 
@@ -10,16 +11,16 @@ test "so does a whole childhood" {
   expect json.try_decode<Diary>(json.encode(diary_of(game)))?.replay() == game
 }
 
-test "so does a game with tricks, whenever they were chosen" (events: List<Event>, at: u8) {
+test "so does a game with tricks, whenever they were chosen" (history: List<Entry>, at: u8) {
   teaching = rounds(4)
   cut = Int(at) % teaching.size
-  game = ada_with(:sleepwalker, events: teaching[..cut] + events + teaching[cut..])
+  game = ada_with(:sleepwalker, then: teaching[..cut] + history + teaching[cut..])
   expect json.try_decode<Diary>(json.encode(diary_of(game)))?.replay() == game
 }
 
 test "a diary from before there were tricks has none chosen" {
   expect json.try_decode<Diary>(`{"moves":["lift"],"cheers":[1]}`)?.replay()
-    == played([:lift, none])
+    == played([:move(:lift), :cheer])
 }
 
 test "a choice that's edited in before the toe grab counts for nothing" {

@@ -1,55 +1,46 @@
 import random
 import ../baby/body { Move, to_the_toes }
+import ./entries { Entry }
 import ./knack { likeliest_chain }
 
-// A game in which the baby has made these moves. Each `none` is a cheer.
-pub fn played(events: [Move?]) -> Game {
-  var game = Game()
-  for event in events {
+// The game after this history, less any move that the body doesn't allow.
+pub fn played(history: [Entry], take from: Game = Game()) -> Game {
+  var game = from
+  for entry in history {
     pose = game.baby.pose()
-    match event {
-      none => game.cheer()
-      some(move) => if pose.allows(move) { game.make(Movement { from: pose, move }) }
+    match entry {
+      :move(move) => if pose.allows(move) { game.make(Movement { from: pose, move }) }
+      :cheer => game.cheer()
+      :choice(trick) => game.choose(trick)
     }
   }
 
   game
 }
 
-test "a lucky kick isn't learned, but one that follows good cheers is" {
-  expect played([:lift, :straighten]).lesson() == :kick
-  expect played([:lift, :straighten, none]).lesson() == :kick
+pub fn moving(moves: [Move]) -> List<Entry> { moves.map(move => Entry.move(move)) }
 
-  game = played([:lift, :straighten, none, :flop, :lift, :straighten])
+pub const kick = moving([:lift, :straighten])
+pub const cheered_kick = kick + [Entry.cheer]
+pub const sleepwalk = moving([:arm_out, :arm_out, :straighten])
+
+test "a lucky kick isn't learned, but one that follows good cheers is" {
+  expect played(kick).lesson() == :kick
+  expect played(cheered_kick).lesson() == :kick
+
+  game = played(cheered_kick + [:move(:flop)] + kick)
   expect game.milestones == [Milestone { skill: :kick, at: 4 }]
   expect game.lesson() == :flagpole
 }
 
 test "a late cheer is noted as a habit, once" {
-  game = played([:lift, :straighten, :flop, none, :lift, :straighten, :flop, none])
+  late = kick + [:move(:flop), :cheer]
+  game = played(late + late)
   expect game.accidents == [Accident { habit: :flop, at: 2 }]
 }
 
 test "a little stray credit isn't a habit" {
-  expect played([:arm_in, :lift, :straighten, :lift, none]).accidents == []
-}
-
-pub type Event = move(Move) | cheer | choose(Trick?)
-
-pub fn moving(moves: [Move]) -> List<Event> { moves.map(move => Event.move(move)) }
-
-// Leaves out any move that the body doesn't allow.
-pub fn continued(take game: Game, events: [Event]) -> Game {
-  for event in events {
-    pose = game.baby.pose()
-    match event {
-      :move(move) => if pose.allows(move) { game.make(Movement { from: pose, move }) }
-      :cheer => game.cheer()
-      :choose(trick) => game.choose(trick)
-    }
-  }
-
-  game
+  expect played(moving([:arm_in, :lift, :straighten, :lift]) + [:cheer]).accidents == []
 }
 
 // Ada goes to the toes and flops, three times over, and learns the toe grab on wriggle 26.
@@ -63,19 +54,17 @@ pub fn ada(wriggles: Int = 27) -> Game {
   game
 }
 
-pub fn ada_with(trick: Trick?, events: [Event] = []) -> Game {
-  continued(continued(ada(), [:choose(trick)]), events)
+pub fn ada_with(trick: Trick?, then: [Entry] = []) -> Game {
+  played([Entry.choice(trick)] + then, from: ada())
 }
 
-pub fn sleepwalk() -> List<Event> { moving([:arm_out, :arm_out, :straighten]) }
-
-pub fn rounds(count: Int) -> List<Event> {
-  var events = List<Event>()
+pub fn rounds(count: Int) -> List<Entry> {
+  var history = List<Entry>()
   for _ in 0..count {
-    events += sleepwalk() + [Event.cheer] + moving([:bend, :lift, :flop])
+    history += sleepwalk + [Entry.cheer] + moving([:bend, :lift, :flop])
   }
 
-  events
+  history
 }
 
 fn knack_now(game: Game) -> Int { percent(knack(game.baby.preferences, game.goal())) }
@@ -84,40 +73,41 @@ test "each trick has its own knack, and none can be chosen before the toe grab" 
   expect ada().milestones.last() == Milestone { skill: :grab, at: 25 }
   expect Trick.all.map(trick => knack_now(ada_with(trick))) == [7, 9, 18, 3, 1]
   expect knack_now(ada_with(none)) == 94
-  expect continued(ada(wriggles: 25), [:choose(:thinker), :move(:straighten)]).goal()
+  expect played([:choice(:thinker), :move(:straighten)], from: ada(wriggles: 25)).goal()
     == :skill(:grab)
 }
 
 test "a trick is learned once, by the first movement that shows it with the knack" {
-  expect [0, 1, 2].map(count => knack_now(ada_with(:sleepwalker, events: rounds(count))))
+  expect [0, 1, 2].map(count => knack_now(ada_with(:sleepwalker, then: rounds(count))))
     == [7, 35, 75]
-  expect ada_with(:sleepwalker, events: rounds(2)).feats == []
+  expect ada_with(:sleepwalker, then: rounds(2)).feats == []
 
-  game = ada_with(:sleepwalker, events: rounds(each(3, 5)))
+  game = ada_with(:sleepwalker, then: rounds(each(3, 5)))
   expect game.feats == [Feat { trick: :sleepwalker, at: 41 }] and game.trick == :sleepwalker
 }
 
 test "a trick is learned only if it's chosen as the movement lands" {
-  (toes, trick) = ([Event.choose(none)], [Event.choose(:sleepwalker)])
-  ready = ada_with(none, events: rounds(3) + moving([:arm_out, :arm_out]))
-  expect continued(ready, moving([:straighten]) + trick).feats == []
-  expect continued(ready, trick[..] + toes + moving([:straighten])).feats == []
-  expect continued(ready, trick + moving([:straighten]) + toes).feats
+  (toes, trick) = ([Entry.choice(none)], [Entry.choice(:sleepwalker)])
+  ready = ada_with(none, then: rounds(3) + moving([:arm_out, :arm_out]))
+  expect played(moving([:straighten]) + trick, from: ready).feats == []
+  expect played(trick[..] + toes + moving([:straighten]), from: ready).feats == []
+  expect played(trick + moving([:straighten]) + toes, from: ready).feats
     == [Feat { trick: :sleepwalker, at: 47 }]
 }
 
 test "a cheer notes no habit for a movement that's closer to the trick chosen at that cheer" {
   (flop, plank) = (Accident { habit: :flop, at: 26 }, Accident { habit: :plank, at: 29 })
-  game = ada_with(:sleepwalker, events: sleepwalk() + [Event.cheer])
+  game = ada_with(:sleepwalker, then: sleepwalk + [Entry.cheer])
   expect game.accidents == [flop]
-  expect continued(game, [:choose(none)]).accidents == [flop]
-  expect continued(game, [:choose(none), :cheer, :choose(:sleepwalker)]).accidents == [flop, plank]
-  expect continued(game, [:choose(:thinker), :cheer]).accidents == [flop, plank]
+  expect played([:choice(none)], from: game).accidents == [flop]
+  expect played([:choice(none), :cheer, :choice(:sleepwalker)], from: game).accidents
+    == [flop, plank]
+  expect played([:choice(:thinker), :cheer], from: game).accidents == [flop, plank]
 }
 
-test "the baby is the same whatever is chosen, and whenever" (events: List<Event>) {
-  unchosen = events.filter(event => event is not :choose(_))
-  expect continued(ada(), events).baby == continued(ada(), unchosen).baby
+test "the baby is the same whatever is chosen, and whenever" (history: List<Entry>) {
+  unchosen = history.filter(entry => entry is not :choice(_))
+  expect played(history, from: ada()).baby == played(unchosen, from: ada()).baby
 }
 
 pub type Parent = attentive | late | constant | silent
@@ -134,7 +124,7 @@ fn deserves_cheer(game: Game, goal: Goal) -> Bool {
 pub fn raised_by(parent: Parent, seed: Int) -> Game { carry_on(Game(), parent, seed, 500) }
 
 pub fn taught(game: Game, trick: Trick, seed: Int) -> Game {
-  carry_on(continued(game, [:choose(trick)]), :attentive, seed, 600)
+  carry_on(played([:choice(trick)], from: game), :attentive, seed, 600)
 }
 
 // Plays until the toe grab is learned, or the trick if one is chosen, or the movements run out.
@@ -206,10 +196,10 @@ test "the same cheering goes on to teach each trick" {
 }
 
 test "cheering the same circle over and over doesn't trap the baby in it" {
-  var events: List<Move?> = [:arm_out]
-  for _ in 0..100 { events += [:lift, :straighten, none, :lower, :bend] }
+  var history = moving([:arm_out])
+  for _ in 0..100 { history += cheered_kick + moving([:lower, :bend]) }
 
-  baby = played(events).baby
+  baby = played(history).baby
   lower = baby.movements[baby.movements.size - 2]
   expect baby.preferences.chance(lower) < 0.6
 }

@@ -1,5 +1,6 @@
-import ../baby/baby { raised }
 import ../baby/body { Move, Pose, from_flat, to_the_toes }
+import ./entries { Entry }
+import ./game { played }
 
 // Follows every possible run of movements, one at a time.
 fn slow_knack(preferences: Preferences, goal: Goal, pose: Pose, movements_left: Int) -> F64 {
@@ -15,8 +16,8 @@ fn slow_knack(preferences: Preferences, goal: Goal, pose: Pose, movements_left: 
   })
 }
 
-test "the knack is the sum over every way that it could go" (events: List<Move?>) {
-  preferences = raised(events).preferences
+test "the knack is the sum over every way that it could go" (history: List<Entry>) {
+  preferences = played(history).baby.preferences
   expect (
     knack(preferences, :skill(:kick)) - slow_knack(preferences, :skill(:kick), lying_flat, 4)
   ).abs() < 1e-9
@@ -56,11 +57,11 @@ fn odds_going_forward(preferences: Preferences, goal: Goal) -> (F64, F64) {
 
 // Liking some of the way to the toes gives even the later skills odds that are worth comparing.
 test "every goal's knack and likeliest chain agree with working forward" (
-  events: List<Move?>,
+  history: List<Entry>,
   points: [u8; 8],
   goal: Goal,
 ) {
-  var preferences = raised(events).preferences
+  var preferences = played(history).baby.preferences
   for i, movement in from_flat(to_the_toes) { preferences.reward(movement, points[i]) }
 
   (total, best) = odds_going_forward(preferences, goal)
@@ -93,8 +94,8 @@ test "the likeliest chain is the one that was taught, even the long way round" {
   expect likeliest_chain(preferences, :skill(:kick)).map(it => it.movement) == from_flat(long_way)
 }
 
-test "every chain runs unbroken from lying flat to its goal" (events: List<Move?>, goal: Goal) {
-  chain = likeliest_chain(raised(events).preferences, goal).map(it => it.movement)
+test "every chain runs unbroken from lying flat to its goal" (history: List<Entry>, goal: Goal) {
+  chain = likeliest_chain(played(history).baby.preferences, goal).map(it => it.movement)
   expect chain == from_flat(chain.map(it => it.move))
   expect chain.find_where(it => goal.is_shown_by(it)) == chain.size - 1
 }

@@ -1,12 +1,12 @@
 import random
-import ../teaching/game { Event, ada, ada_with, continued, played, rounds, sleepwalk }
+import ../teaching/game { ada, ada_with, played, rounds, sleepwalk }
 import ../teaching/tricks { Trick }
 
 pub fn as_ada(game: Game) -> Guest {
   Guest { profile: Profile { typed_name: "Ada", skin: :deep }, game }
 }
 
-pub fn sleepwalking_ada() -> Guest { as_ada(ada_with(:sleepwalker, events: rounds(3))) }
+pub fn sleepwalking_ada() -> Guest { as_ada(ada_with(:sleepwalker, then: rounds(3))) }
 
 // Ada goes on at random, up to these totals.
 pub fn grown(wriggles: Int, cheers: Int, choices: Int) -> Game {
@@ -21,9 +21,9 @@ pub fn grown(wriggles: Int, cheers: Int, choices: Int) -> Game {
   game
 }
 
-test "any baby comes back from its link as it was" (profile: Profile, events: List<Event>) {
-  for start in [played([none, :lift]), ada()] {
-    guest = Guest { profile, game: continued(start, events) }
+test "any baby comes back from its link as it was" (profile: Profile, history: List<Entry>) {
+  for start in [played([:cheer, :move(:lift)]), ada()] {
+    guest = Guest { profile, game: played(history, from: start) }
     fragment = fragment_for(guest)
     expect guest_in(fragment) == guest
     expect fragment.bytes.all(byte => byte is 'a'..='z' | 'A'..='Z' | '0'..='9' | '-')
@@ -34,10 +34,10 @@ test "any baby comes back from its link as it was" (profile: Profile, events: Li
 test "a link that has been sent goes on meaning what it did" {
   sent = "deep-416461-usuYbuoYosYfusuYbuoYosYfusuYbuoYosYfWGTPSoosYJYibud-2943699113"
   tricks = [Trick.water_skier, :goalpost, :thinker, :pretzel, :sleepwalker]
-  events = tricks.map(trick => Event.choose(trick))
-    + sleepwalk()
-    + [:cheer, :choose(none), :cheer, :move(:arm_in), :move(:bend), :move(:lift), :move(:lower)]
-  expect guest_in(sent) == as_ada(continued(ada(), events))
+  history = tricks.map(trick => Entry.choice(trick))
+    + sleepwalk
+    + [:cheer, :choice(none), :cheer, :move(:arm_in), :move(:bend), :move(:lift), :move(:lower)]
+  expect guest_in(sent) == as_ada(played(history, from: ada()))
 }
 
 test "a link that's cut short, or has lost or changed a letter, holds no baby" {
