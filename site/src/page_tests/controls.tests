@@ -1,6 +1,8 @@
 // Starting, napping, the pace and the sound.
 import test_tabs { css, open_tab, wait }
-import ../app { Screen, charm, choose, limbs, mood, open_at, points, saved_diary, start, totals, wake, young_ada }
+import ../app {
+  Screen, charm, choose, limbs, mood, open_at, points, saved_diary, start, totals, wake, young_ada,
+}
 
 with test_tabs
 

@@ -1,6 +1,9 @@
 // Where things are on the screen during play, whatever the page is saying.
 import test_tabs { BrowserTab, css, wait }
-import ../app { Hand, Screen, address_of, big_button, bo, charm, chosen, muted_tab, open_at, press_by, resume, resume_game, resume_graduate, wake }
+import ../app {
+  Hand, Screen, address_of, big_button, bo, charm, chosen, muted_tab, open_at, press_by, resume,
+  resume_game, resume_graduate, wake,
+}
 import ../teaching/game { ada, ada_with, moving, rounds, sleepwalk }
 import ../ui/link { Guest, grown }
 import ../ui/profile { Profile }

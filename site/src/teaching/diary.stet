@@ -2,6 +2,9 @@
 // is worked out again by playing them back, so a saved book can't disagree with its record.
 import json { Json }
 import ../baby/body { Move, Movement, Pose, lying_flat }
+import ./entries {
+  Entry, entries_of, tell_of, tell_of_one_diary, moves_in, tell_of_their_own_moves,
+}
 import ./game { Choice, Game }
 
 part proofs/round_trip
@@ -97,37 +100,35 @@ pub fn Diary.replay(self) -> Game? {
     moves_of(game) == @moves and cheers_of(game) == @cheers and game.choices == @choices
   }
 
+  if not @can_be_replayed() { return none }
+
+  entries = entries_of(self)
   var game = Game()
-  loop {
-    invariant moves_of(game) == @moves[..game.baby.movements.size]
-      and cheers_of(game) == @cheers[..game.baby.cheers.size]
-      and game.choices == @choices[..game.choices.size]
+  for done, entry in entries {
+    invariant tell_of(entries[..done], moves_of(game), cheers_of(game), game.choices)
 
-    // In a diary that could be true, no cheer or choice is ever passed by.
-    invariant if @could_be_true() and @cheers.get(game.baby.cheers.size) is some(after) {
-      game.baby.movements.size <= after
-    }
+    match entry {
+      :move(move) => {
+        proof next_move_is_allowed(self, entries, done, game)
+        pose = game.baby.pose()
 
-    invariant if @could_be_true() and @choices.get(game.choices.size) is some(next) {
-      game.baby.movements.size <= next.moves and game.baby.cheers.size <= next.cheers
-    }
-
-    proof record_could_be_true(game)
-    (made, heard, pose) = (game.baby.movements.size, game.baby.cheers.size, game.baby.pose())
-    if @choices.get(game.choices.size) is some(choice)
-        and choice.moves == made
-        and choice.cheers == heard {
-      game.choose(choice.trick)
-    } else if @cheers.get(heard) == made {
-      game.cheer()
-    } else if @moves.get(made) is some(move) and pose.allows(move) {
-      game.make(Movement { from: pose, move })
-    } else {
-      break
+        // The first claim rules this out. It would say nothing of a panic here.
+        if not pose.allows(move) { return none }
+        game.make(Movement { from: pose, move })
+      }
+      :cheer => game.cheer()
+      :choice(trick) => game.choose(trick)
     }
   }
 
-  // Whatever is left over was impossible, or out of order.
-  proof record_could_be_true(game)
-  if diary_of(game) == self { game } else { none }
+  proof tell_of_one_diary(
+    entries,
+    @moves,
+    @cheers,
+    @choices,
+    moves_of(game),
+    cheers_of(game),
+    game.choices,
+  )
+  game
 }

@@ -9,7 +9,7 @@ part proofs/one_diary
 pub type Entry = move(Move) | cheer | choice(Trick?)
 
 // Whether the entries are just these moves, cheers and choices, each at its moment.
-spec fn tell_of(entries: [Entry], moves: [Move], cheers: [Int], choices: [Choice]) -> Bool {
+pub spec fn tell_of(entries: [Entry], moves: [Move], cheers: [Int], choices: [Choice]) -> Bool {
   entry = entries.last() else return moves.is_empty() and cheers.is_empty() and choices.is_empty()
   earlier = entries[..entries.size - 1]
   match entry {

@@ -1,6 +1,7 @@
+// The working for the proofs that a list of entries is just one diary. None of this runs.
 part of entries
 
-proof fn tell_of_one_diary(
+pub proof fn tell_of_one_diary(
   entries: [Entry],
   moves: [Move],
   cheers: [Int],
@@ -29,4 +30,26 @@ proof fn tell_of_one_diary(
     other_cheers[..other_cheers.size - heard],
     other_choices[..other_choices.size - chosen],
   )
+}
+
+pub spec fn moves_in(entries: [Entry]) -> [Move] {
+  entries.filter_map(entry => if entry is :move(move) { move } else { none })
+}
+
+pub proof fn tell_of_their_own_moves(
+  entries: [Entry],
+  moves: [Move],
+  cheers: [Int],
+  choices: [Choice],
+) {
+  require tell_of(entries, moves, cheers, choices)
+  claim moves == moves_in(entries)
+
+  entry = entries.last() else return
+  earlier = entries[..entries.size - 1]
+  match entry {
+    :move(_) => tell_of_their_own_moves(earlier, moves[..moves.size - 1], cheers, choices)
+    :cheer => tell_of_their_own_moves(earlier, moves, cheers[..cheers.size - 1], choices)
+    :choice(_) => tell_of_their_own_moves(earlier, moves, cheers, choices[..choices.size - 1])
+  }
 }
