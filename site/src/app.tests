@@ -2,7 +2,8 @@
 import json { Json }
 import test_tabs { BoundingBox, BrowserTab, css, open_blank_tab, wait }
 import ./teaching/diary { Diary, diary_of }
-import ./teaching/game { Game, raised_by }
+import ./teaching/game { Game }
+import ./teaching/parents { raised_by }
 import ./ui/link { Guest, fragment_for }
 
 // Only Chromium has sound, so tests that aren't about it run much faster with it off.

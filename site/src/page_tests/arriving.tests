@@ -2,8 +2,8 @@
 import test_tabs { css, open_tab, wait }
 import ../app { address_of, charm, chosen, mood, muted_tab, open_at, resume, totals }
 import ../teaching/entries { Entry }
-import ../teaching/game { ada_with, sleepwalk }
-import ../ui/link { as_ada, grown, sleepwalking_ada }
+import ../teaching/histories { ada_with, grown, sleepwalk }
+import ../ui/link { as_ada, sleepwalking_ada }
 
 with test_tabs
 

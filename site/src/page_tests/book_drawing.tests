@@ -4,7 +4,9 @@ import ../app { resume_game, totals_as_numbers }
 import ../baby/body { Move, Movement }
 import ../teaching/book { Book, write_up }
 import ../teaching/entries { Entry }
-import ../teaching/game { Game, Parent, ada, played, raised_by, taught }
+import ../teaching/game { Game }
+import ../teaching/histories { ada, played }
+import ../teaching/parents { Parent, raised_by, taught }
 import ../teaching/tricks { Trick }
 import ../ui/rig { stance_of, through }
 

@@ -4,7 +4,7 @@ import random
 import test_tabs { css, open_tab, wait }
 import ../app { charm, cheer, choose, chosen, mood, points, resume_game, saved_diary }
 import ../teaching/diary { Diary }
-import ../teaching/game { ada, ada_with, rounds }
+import ../teaching/histories { ada, ada_with, rounds }
 
 with test_tabs, Random = FakeRandom()
 

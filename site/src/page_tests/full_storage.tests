@@ -2,7 +2,7 @@
 import random
 import test_tabs { BrowserTab, css, open_tab, wait }
 import ../app { cheer, choose, mood, resume, resume_game, saved_diary, totals, wake }
-import ../teaching/game { ada }
+import ../teaching/histories { ada }
 
 with test_tabs
 

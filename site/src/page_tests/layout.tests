@@ -4,8 +4,8 @@ import ../app {
   Hand, Screen, address_of, big_button, bo, charm, chosen, muted_tab, open_at, press_by, resume,
   resume_game, resume_graduate, wake,
 }
-import ../teaching/game { ada, ada_with, moving, rounds, sleepwalk }
-import ../ui/link { Guest, grown }
+import ../teaching/histories { ada, ada_with, grown, moving, rounds, sleepwalk }
+import ../ui/link { Guest }
 import ../ui/profile { Profile }
 
 with test_tabs

@@ -1,8 +1,9 @@
 // What the page says about the lesson.
 import test_tabs { css }
 import ../app { limbs, open_at, points, resume, resume_game, start, wake, young_ada }
-import ../teaching/game { Game, raised_by }
+import ../teaching/game { Game }
 import ../teaching/knack { knack, percent }
+import ../teaching/parents { raised_by }
 
 with test_tabs
 

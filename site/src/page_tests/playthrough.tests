@@ -1,7 +1,7 @@
 // A player who sees only the page, and plays for real.
 import test_tabs { BrowserTab, css, wait }
 import ../app { choose, resume_ada, start, totals }
-import ../teaching/game { ada }
+import ../teaching/histories { ada }
 
 with test_tabs
 

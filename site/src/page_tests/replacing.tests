@@ -2,7 +2,7 @@
 import test_tabs { BrowserTab, css, open_tab, wait }
 import ../app { address_of, bo, mood, open_at, resume, resume_game, totals, wake, young_ada }
 import ../teaching/entries { Entry }
-import ../teaching/game { ada, moving, played }
+import ../teaching/histories { ada, moving, played }
 import ../ui/link { as_ada, sleepwalking_ada }
 
 with test_tabs

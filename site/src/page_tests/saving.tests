@@ -5,7 +5,7 @@ import ../app { big_button, charm, mood, points, resume, start, totals, totals_a
 import ../baby/body { Move }
 import ../teaching/diary { diary_of }
 import ../teaching/entries { Entry }
-import ../teaching/game { played }
+import ../teaching/histories { played }
 
 with test_tabs
 

@@ -2,7 +2,7 @@
 import random
 import test_tabs { BoundingBox, BrowserTab, css, wait }
 import ../app { Screen, address_of, big_button, open_at, totals, young_ada }
-import ../teaching/game { ada }
+import ../teaching/histories { ada }
 import ../ui/link { as_ada }
 
 with test_tabs

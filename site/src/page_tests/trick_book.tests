@@ -2,7 +2,8 @@
 import test_tabs { BrowserTab, css }
 import ../app { cheer, choose, resume_game, wake }
 import ../teaching/entries { Entry }
-import ../teaching/game { Game, ada, ada_with, moving, played, rounds, sleepwalk }
+import ../teaching/game { Game }
+import ../teaching/histories { ada, ada_with, moving, played, rounds, sleepwalk }
 
 with test_tabs
 

@@ -1,7 +1,8 @@
 // Choosing a party trick, and teaching it.
 import test_tabs { BrowserTab, css, wait }
 import ../app { charm, cheer, choose, chosen, limbs, mood, resume, resume_ada, resume_game, wake }
-import ../teaching/game { Game, ada, ada_with, moving, rounds, sleepwalk }
+import ../teaching/game { Game }
+import ../teaching/histories { ada, ada_with, moving, rounds, sleepwalk }
 
 with test_tabs
 

@@ -4,7 +4,7 @@ import test_tabs { BrowserTab, css, wait }
 import ../app { cheer, resume, resume_game, wake }
 import ../baby/body { Move }
 import ../teaching/entries { Entry }
-import ../teaching/game { played }
+import ../teaching/histories { played }
 
 with test_tabs
 

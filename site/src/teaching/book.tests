@@ -1,5 +1,5 @@
 import ./entries { Entry }
-import ./game { cheered_kick, moving, played }
+import ./histories { cheered_kick, moving, played }
 
 test "a newborn's book is blank" {
   book = write_up(Game())

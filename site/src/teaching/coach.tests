@@ -1,6 +1,6 @@
 import ../baby/body { Move, from_flat }
 import ./entries { Entry }
-import ./game { ada, ada_with, cheered_kick, kick, moving, played, rounds, sleepwalk }
+import ./histories { ada, ada_with, cheered_kick, kick, moving, played, rounds, sleepwalk }
 
 fn verdict_on(take game: Game, coming: Move? = none) -> Text {
   swing = coming.map(move => Movement { from: game.baby.pose(), move })

@@ -1,5 +1,6 @@
 import ./entries { Entry }
-import ./game { ada, ada_with, played, raised_by, rounds }
+import ./histories { ada, ada_with, played, rounds }
+import ./parents { raised_by }
 
 test "any game comes back from its diary as it was" (history: List<Entry>) {
   game = played(history)

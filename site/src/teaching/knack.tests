@@ -1,6 +1,6 @@
 import ../baby/body { Move, Pose, from_flat, to_the_toes }
 import ./entries { Entry }
-import ./game { played }
+import ./histories { played }
 
 // Follows every possible run of movements, one at a time.
 fn slow_knack(preferences: Preferences, goal: Goal, pose: Pose, movements_left: Int) -> F64 {

@@ -1,5 +1,5 @@
 import ./entries { Entry }
-import ./game { cheered_kick, played }
+import ./histories { cheered_kick, played }
 
 test "a movement shows the points from every cheer that reached it" {
   // The three cheers have 10, 9 and 6 charm.

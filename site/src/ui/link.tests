@@ -1,5 +1,4 @@
-import random
-import ../teaching/game { ada, ada_with, played, rounds, sleepwalk }
+import ../teaching/histories { ada, ada_with, grown, played, rounds, sleepwalk }
 import ../teaching/tricks { Trick }
 
 pub fn as_ada(game: Game) -> Guest {
@@ -7,19 +6,6 @@ pub fn as_ada(game: Game) -> Guest {
 }
 
 pub fn sleepwalking_ada() -> Guest { as_ada(ada_with(:sleepwalker, then: rounds(3))) }
-
-// Ada goes on at random, up to these totals.
-pub fn grown(wriggles: Int, cheers: Int, choices: Int) -> Game {
-  var game = ada(), dice = random.new(1)
-  for made in 28..=wriggles {
-    movements = game.baby.pose().movements()
-    game.make(movements[dice.below(movements.size)])
-    if game.baby.cheers.size < made * cheers / wriggles { game.cheer() }
-    if game.choices.size < made * choices / wriggles { game.choose(Trick.all.get(dice.below(6))) }
-  }
-
-  game
-}
 
 test "any baby comes back from its link as it was" (profile: Profile, history: List<Entry>) {
   for start in [played([:cheer, :move(:lift)]), ada()] {
