@@ -25,7 +25,7 @@ pub spec fn Preferences.are_at_most(self, limit: Int) -> Bool {
   every movement, _ in @likings { @liking(movement) <= limit }
 }
 
-// The fourth power lets two or three cheers make a movement dependable. With less, a chain of eight
+// The fourth power lets two or three cheers make a movement dependable. With less, eight in a row
 // would almost never hold together.
 pub fn weight_of(liking: Points) -> Int {
   claim result > 0

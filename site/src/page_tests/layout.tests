@@ -161,7 +161,7 @@ test "after a click on a trick, the space bar cheers" {
 test "on every screen, the longest trick's name fits on one line of the strip and the way" {
   set_time_limit(300s)
   tab = resume_game(ada_with(:sleepwalker, then: rounds(2) + sleepwalk))
-  names = css("#recent li:last-child .name, #chain li:last-child .name")
+  names = css("#recent li:last-child .name, #way li:last-child .name")
   expect tab.texts(names) == ["Sleepwalker", "Sleepwalker"]
   for screen in screens() {
     tab.resize(screen.width, screen.height)

@@ -10,23 +10,23 @@ with test_tabs
 test "the first lesson shows a newborn's odds of a kick" {
   tab = start()
   expect tab.texts(css(".lesson h2")) == ["Lesson 1 of 5 The kick"]
-  expect tab.texts(css("#chain .name")) == ["Legs up", "Kick"]
-  expect tab.texts(css("#chain .chance")) == ["25%", "20%"]
-  expect tab.texts(css("#chain .wobbly .name")) == ["Kick"]
+  expect tab.texts(css("#way .name")) == ["Legs up", "Kick"]
+  expect tab.texts(css("#way .chance")) == ["25%", "20%"]
+  expect tab.texts(css("#way .wobbly .name")) == ["Kick"]
 
   // Adding up every way to kick within four movements gives 14.4%.
   expect tab.texts(css("#knack")) == ["14%"]
   expect (tab.attribute(css(".filled"), "style") else "").contains("14%")
 }
 
-test "the strip and the chain show what a cheer did" {
+test "the strip and the way show what a cheer did" {
   tab = resume("lift straighten flop", [2])
   expect tab.texts(css("#recent .name")) == ["Legs up", "Kick", "Flop"]
   expect points(tab) == ["+70", "+100"] and tab.texts(css("#recent .cheered .name")) == ["Kick"]
 
   // 1.7⁴ against three other moves is 73.6%, and 2⁴ against four is 80%.
-  expect tab.texts(css("#chain .chance")) == ["73%", "80%"]
-  expect tab.texts(css("#chain .wobbly .name")) == ["Legs up"]
+  expect tab.texts(css("#way .chance")) == ["73%", "80%"]
+  expect tab.texts(css("#way .wobbly .name")) == ["Legs up"]
   expect tab.has_text(css("#advice"), "Step 1 is the wobbliest.")
   expect tab.texts(css("#knack-note"))
     == ["Ready! One more kick while the knack is 60% or more, and it's learned."]
@@ -34,10 +34,9 @@ test "the strip and the chain show what a cheer did" {
 
 test "a well-taught graduate's way is steady at every step" {
   tab = open_at(young_ada)
-  expect tab.texts(css("#chain .name"))
+  expect tab.texts(css("#way .name"))
     == ["Legs up", "Kick", "Flagpole", "Bend", "Tuck", "Arm out", "Reach", "Toe grab"]
-  expect tab.texts(css("#chain .chance"))
-    == ["88%", "95%", "98%", "85%", "97%", "99%", "94%", "98%"]
+  expect tab.texts(css("#way .chance")) == ["88%", "95%", "98%", "85%", "97%", "99%", "94%", "98%"]
   expect tab.texts(css("#advice")) == ["Every step is steady."]
 }
 
@@ -65,8 +64,8 @@ test "an accidental habit is announced" {
 
 test "the second lesson has its own knack, and lights up the step that the baby is on" {
   tab = resume("lift straighten flop lift straighten", [2])
-  expect tab.texts(css("#chain .name")) == ["Legs up", "Kick", "Flagpole"]
-  expect tab.texts(css("#chain .now .name")) == ["Kick"]
+  expect tab.texts(css("#way .name")) == ["Legs up", "Kick", "Flagpole"]
+  expect tab.texts(css("#way .now .name")) == ["Kick"]
 
   // The direct way is 73% × 79% × 17%, or nearly 10%, and the detours that fit add a little more.
   knack = tab.texts(css("#knack"))[0].replace("%", "").to_int() else panic("a knack is a number")

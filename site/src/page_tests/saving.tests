@@ -44,7 +44,7 @@ test "two tabs share one baby, and only one of them plays at a time" {
   expect first.texts(css("#recent li")) == second.texts(css("#recent li"))
 }
 
-type Step = press | nap | reload | wait_a_little | wait_a_beat
+type Turn = press | nap | reload | wait_a_little | wait_a_beat
 
 fn baby_as_shown(tab: BrowserTab) -> (List<Text>, Text?) {
   (tab.texts(css("#recent li, .lesson")), charm(tab))
@@ -61,12 +61,12 @@ test "whatever two tabs do by turns, they show one baby, and no cheer is lost or
   for tab in tabs { tab.set_frame_rate(10) }
 
   // It takes a press, a wait and another press to cheer, so those come up most.
-  steps = Step.all[..] + [Step.press, :press, :press, :wait_a_beat]
+  turns = Turn.all[..] + [Turn.press, :press, :press, :wait_a_beat]
   var dice = random.new(each(0..4)), cheers = 1, awake_for = 0s
   for _ in 0..60 {
     tab = tabs[dice.below(2)]
     is_awake = tab.is_visible("Cheer!")
-    match steps[dice.below(steps.size)] {
+    match turns[dice.below(turns.size)] {
       :press => {
         if not is_awake { awake_for = 0s } else if awake_for >= 500ms { cheers += 1 }
 

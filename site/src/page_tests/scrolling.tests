@@ -34,7 +34,7 @@ test "a cheer that shortens the way leaves the button under the mouse" {
   (width, height, pixels) = each((1280, 800, 80.0), (1536, 730, to_the_bottom), (390, 800, 100.0))
   tab = open_at(long_way_ada, screen: Screen { width, height })
   scroll(tab, pixels)
-  expect scrolled(tab) >= 80.0 and tab.count(css("#chain li")) == 11
+  expect scrolled(tab) >= 80.0 and tab.count(css("#way li")) == 11
 
   button = place(tab)
   tab.hover(big_button)
@@ -43,7 +43,7 @@ test "a cheer that shortens the way leaves the button under the mouse" {
     tab.pointer_up()
     if i == 1 {
       expect tab.texts(css("#verdict")) == ["Right on time! That sleepwalker got the most."]
-      expect tab.count(css("#chain li")) == 3
+      expect tab.count(css("#way li")) == 3
     }
 
     wait(pause)
@@ -60,7 +60,7 @@ test "so does choosing a trick with a shorter way" {
   button = place(tab)
   tab.click("Goalpost")
   wait(100ms)
-  expect tab.count(css("#chain li")) == 4 and place(tab) == button
+  expect tab.count(css("#way li")) == 4 and place(tab) == button
 }
 
 test "waking her doesn't move a button that's partly off the screen" {
@@ -115,7 +115,7 @@ test "the gap that a shorter way leaves goes once it isn't holding the button in
   if departure is :new_baby | :link { expect scrolled(tab) == 0.0 }
 }
 
-type Step = scroll | press | move | choose
+type Turn = scroll | press | move | choose
 
 // The younger Ada passes her last lesson at her next movement, which changes the whole card.
 test "wherever the page is scrolled to, nothing in play moves the button" {
@@ -129,8 +129,8 @@ test "wherever the page is scrolled to, nothing in play moves the button" {
   scroll(tab, to_the_bottom)
 
   var dice = random.new(u64(seed)), button = place(tab), heights = Set<Int>()
-  for step in [Step.press, :move] + List.filled_by(30, _ => Step.all[dice.below(4)]) {
-    match step {
+  for turn in [Turn.press, :move] + List.filled_by(30, _ => Turn.all[dice.below(4)]) {
+    match turn {
       :scroll => {
         scroll(tab, [to_the_bottom, -30.0, -150.0][dice.below(3)])
         button = place(tab)
@@ -143,7 +143,7 @@ test "wherever the page is scrolled to, nothing in play moves the button" {
     }
 
     wait(100ms)
-    expect (step, place(tab)) == (step, button)
+    expect (turn, place(tab)) == (turn, button)
     heights.add(tab.bounding_box(css(".lesson")).height.to_int_clamped(0, 5000))
   }
 

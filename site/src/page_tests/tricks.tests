@@ -26,8 +26,8 @@ test "a save from before there were tricks offers them all, each with its own kn
   }
 
   choose(tab, "Goalpost")
-  expect tab.texts(css("#chain .name")) == ["Legs up", "Kick", "Flagpole", "Goalpost"]
-  expect tab.texts(css("#chain .chance")) == ["88%", "95%", "98%", "3%"]
+  expect tab.texts(css("#way .name")) == ["Legs up", "Kick", "Flagpole", "Goalpost"]
+  expect tab.texts(css("#way .chance")) == ["88%", "95%", "98%", "3%"]
   expect tab.texts(css("#knack-note"))
     == ["The chance of a goalpost within 20 wriggles of lying flat. Get it to 60%."]
 

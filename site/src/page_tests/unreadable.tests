@@ -40,15 +40,15 @@ test "a first visit, a good save and a new baby say nothing of an unreadable one
   expect saved.is_visible("Start with a kick") and not saved.is_visible(words)
 }
 
-type Step = rename | choose_skin | fill_storage | start | new_baby | play_elsewhere
+type Turn = rename | choose_skin | fill_storage | start | new_baby | play_elsewhere
 
 test "whatever comes next, the words stay just until some tab plays or this one starts again" {
   set_time_limit(300s)
   tab = open_at("/", save: cut_off)
   var is_owed = true, is_full = false
-  for step in [each(Step.all), each(Step.all), Step.new_baby] {
+  for turn in [each(Turn.all), each(Turn.all), Turn.new_baby] {
     is_newborn = tab.is_visible("Start with a kick")
-    match step {
+    match turn {
       :rename => if is_newborn { tab.type("Baby's name", "Bo") }
       :choose_skin => if is_newborn { tab.press_in("Deep", "space") }
       :fill_storage => {
@@ -67,7 +67,7 @@ test "whatever comes next, the words stay just until some tab plays or this one 
       }
     }
 
-    if step is :start | :new_baby or (step == :play_elsewhere and not is_full) { is_owed = false }
+    if turn is :start | :new_baby or (turn == :play_elsewhere and not is_full) { is_owed = false }
     expect tab.is_visible(words) == is_owed
 
     // What the words promise is true, even if there's no room to set the save aside.

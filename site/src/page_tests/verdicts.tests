@@ -15,7 +15,7 @@ test "a cheer for a detour that the page shows isn't a mistake, whether or not i
   expect tab.texts(css("#latest")) == ["☆ Step 1: Arm in"]
   expect cheer(tab) == detour and tab.texts(css("#knack")) == ["73%"]
 
-  expect tab.texts(css("#chain .now .chance")) == ["90%"]
+  expect tab.texts(css("#way .now .chance")) == ["90%"]
   expect cheer(tab) == detour and tab.texts(css("#knack")) == ["81%"]
 }
 
@@ -27,9 +27,9 @@ test "a cheer for a detour isn't late, even straight after a kick" {
 
 test "a movement that only this cheer puts on the way is still a mistake" {
   tab = wake(resume("arm_in", []))
-  expect tab.texts(css("#chain .name")) == ["Legs up", "Kick"]
+  expect tab.texts(css("#way .name")) == ["Legs up", "Kick"]
   expect cheer(tab) == "Oops. “Arm in” got the most, and it leads away from the toes."
-  expect tab.texts(css("#chain .name")).first() == "Arm in"
+  expect tab.texts(css("#way .name")).first() == "Arm in"
 }
 
 test "a step that leads toward the toes isn't called a detour" {
@@ -42,7 +42,7 @@ fn is_scolding(verdict: Str) -> Bool {
 
 // Cheers, and checks the verdict against the way that the page was showing just before.
 fn checked_cheer(tab: BrowserTab) -> Text {
-  is_on_the_way = tab.count(css("#chain .now")) > 0
+  is_on_the_way = tab.count(css("#way .now")) > 0
   verdict = cheer(tab)
   if is_scolding(verdict) { expect not is_on_the_way }
   if verdict.contains("detour") { expect is_on_the_way }
@@ -65,9 +65,9 @@ test "so does every verdict for a careless parent, whose baby moves between chee
   tab.click("Wild")
   var dice = random.new(each(0..3)), verdicts = List<Text>(), changes_of_way = 0
   for _ in 0..40 {
-    way = tab.texts(css("#chain .name"))
+    way = tab.texts(css("#way .name"))
     wait(100ms * (8 + dice.below(24)))
-    if tab.texts(css("#chain .name")) != way { changes_of_way += 1 }
+    if tab.texts(css("#way .name")) != way { changes_of_way += 1 }
     verdicts.push(checked_cheer(tab))
   }
 

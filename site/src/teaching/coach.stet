@@ -3,7 +3,7 @@ import ../baby/baby { Cheer }
 import ../baby/body { Movement }
 import ./game { Game }
 import ./goals { Goal }
-import ./knack { Link, likeliest_chain }
+import ./knack { Step, likeliest_way }
 import ./skills { name_of }
 
 pub type Verdict =
@@ -17,12 +17,12 @@ pub type Verdict =
   | unhelpful(Goal, Movement)
 
 // The likeliest way to the goal, which the page shows.
-pub fn way_there(game: Game) -> List<Link> { likeliest_chain(game.baby.preferences, game.goal()) }
+pub fn way_there(game: Game) -> List<Step> { likeliest_way(game.baby.preferences, game.goal()) }
 
 // `swing` is a movement that hasn't landed yet.
 pub fn cheer_and_judge(edit game: Game, swing: Movement?) -> (Cheer, Verdict) {
   spec latest = (old game).baby.movements.last()
-  spec was_on_the_way = any link in way_there(old game) { link.movement == latest }
+  spec was_on_the_way = any step in way_there(old game) { step.movement == latest }
 
   // The verdict goes by the way as it was before the cheer could change it.
   claim if was_on_the_way { result.1 is not :unhelpful(_, _) | :late(_, _) }
@@ -66,8 +66,8 @@ pub fn cheer_and_judge(edit game: Game, swing: Movement?) -> (Cheer, Verdict) {
 }
 
 // Judges the cheer that has just been given. `shown` is the way there as the player saw it.
-fn judge(game: Game, cheer: Cheer, swing: Movement?, shown: [Link]) -> Verdict {
-  spec is_on_the_way = any link in shown { link.movement == game.baby.movements.last() }
+fn judge(game: Game, cheer: Cheer, swing: Movement?, shown: [Step]) -> Verdict {
+  spec is_on_the_way = any step in shown { step.movement == game.baby.movements.last() }
 
   // A player who follows the page's advice is never told that it was a mistake, or late.
   claim if is_on_the_way { result is not :unhelpful(_, _) | :late(_, _) }
@@ -92,7 +92,7 @@ fn judge(game: Game, cheer: Cheer, swing: Movement?, shown: [Link]) -> Verdict {
   goal = game.goal()
   if swing is some(coming) and goal.is_shown_by(coming) { return :early(goal) }
   if goal.is_closer_after(latest) { return :helpful(goal, latest) }
-  if shown.any(link => link.movement == latest) { return :detour(latest) }
+  if shown.any(step => step.movement == latest) { return :detour(latest) }
   if wanted_goal(game, cheer.after - 2) is some(wanted) {
     :late(wanted, latest)
   } else {
@@ -132,13 +132,13 @@ pub fn Verdict.words(self, name: Str) -> Text {
   }
 }
 
-// The movement's position in the chain, if it's a link that still needs cheering.
-pub fn unsteady_step(chain: [Link], movement: Movement) -> Int? {
-  chain.find_where(link => link.movement == movement and not link.is_steady())
+// The movement's position on the way, if that step still needs cheering.
+pub fn unsteady_step(way: [Step], movement: Movement) -> Int? {
+  way.find_where(step => step.movement == movement and not step.is_steady())
 }
 
-// The position of the chain's least likely link, unless they're all steady.
-pub fn wobbliest(chain: [Link]) -> Int? {
-  weakest = try chain.min_by(link => link.chance)
-  if weakest.is_steady() { none } else { chain.find(weakest) }
+// The position of the way's least likely step, unless they're all steady.
+pub fn wobbliest(way: [Step]) -> Int? {
+  weakest = try way.min_by(step => step.chance)
+  if weakest.is_steady() { none } else { way.find(weakest) }
 }

@@ -82,11 +82,11 @@ test "so is the toe grab that passed its lesson, but not a later one" {
     == "“Toe grab” got the most. It's a step toward the sleepwalker."
 }
 
-fn chain_of(chances: [F64]) -> List<Link> {
-  chances.map(chance => Link { movement: from_flat([:lift])[0], chance })
+fn way_of(chances: [F64]) -> List<Step> {
+  chances.map(chance => Step { movement: from_flat([:lift])[0], chance })
 }
 
-expect wobbliest(chain_of([0.7, 0.3, 0.9, 0.3])) == 1
-expect wobbliest(chain_of([0.8, 0.95])) is none
-expect unsteady_step(chain_of([0.9, 0.5]), from_flat([:lift])[0]) == 1
-expect unsteady_step(chain_of([0.5]), from_flat([:arm_in])[0]) is none
+expect wobbliest(way_of([0.7, 0.3, 0.9, 0.3])) == 1
+expect wobbliest(way_of([0.8, 0.95])) is none
+expect unsteady_step(way_of([0.9, 0.5]), from_flat([:lift])[0]) == 1
+expect unsteady_step(way_of([0.5]), from_flat([:arm_in])[0]) is none

@@ -56,7 +56,7 @@ fn odds_going_forward(preferences: Preferences, goal: Goal) -> (F64, F64) {
 }
 
 // Liking some of the way to the toes gives even the later skills odds that are worth comparing.
-test "every goal's knack and likeliest chain agree with working forward" (
+test "every goal's knack and likeliest way agree with working forward" (
   history: List<Entry>,
   points: [u8; 8],
   goal: Goal,
@@ -68,9 +68,9 @@ test "every goal's knack and likeliest chain agree with working forward" (
   expect (knack(preferences, goal) / total - 1.0).abs() < 1e-9
 
   var odds = 1.0
-  for link in likeliest_chain(preferences, goal) {
-    expect link.chance == preferences.chance(link.movement)
-    odds *= link.chance
+  for step in likeliest_way(preferences, goal) {
+    expect step.chance == preferences.chance(step.movement)
+    odds *= step.chance
   }
 
   expect (odds / best - 1.0).abs() < 1e-9
@@ -85,19 +85,19 @@ test "a newborn sometimes kicks, and hardly ever finds its toes" {
   expect 0.0 < knack(Preferences(), :skill(:grab)) < 0.005
 }
 
-test "the likeliest chain is the one that was taught, even the long way round" {
+test "the likeliest way is the one that was taught, even the long way round" {
   long_way: List<Move> = [:arm_in, :lift, :straighten]
   var preferences = Preferences()
-  expect likeliest_chain(preferences, :skill(:kick)).map(it => it.chance) == [0.25, 0.2]
+  expect likeliest_way(preferences, :skill(:kick)).map(it => it.chance) == [0.25, 0.2]
 
   for movement in from_flat(long_way) { preferences.reward(movement, 100) }
-  expect likeliest_chain(preferences, :skill(:kick)).map(it => it.movement) == from_flat(long_way)
+  expect likeliest_way(preferences, :skill(:kick)).map(it => it.movement) == from_flat(long_way)
 }
 
-test "every chain runs unbroken from lying flat to its goal" (history: List<Entry>, goal: Goal) {
-  chain = likeliest_chain(played(history).baby.preferences, goal).map(it => it.movement)
-  expect chain == from_flat(chain.map(it => it.move))
-  expect chain.find_where(it => goal.is_shown_by(it)) == chain.size - 1
+test "every way runs unbroken from lying flat to its goal" (history: List<Entry>, goal: Goal) {
+  way = likeliest_way(played(history).baby.preferences, goal).map(it => it.movement)
+  expect way == from_flat(way.map(it => it.move))
+  expect way.find_where(it => goal.is_shown_by(it)) == way.size - 1
 }
 
 test "a baby that likes all eight movements has the knack of the toe grab" {

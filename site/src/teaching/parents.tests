@@ -4,17 +4,17 @@ import ./game { Game }
 import ./goals { Goal }
 import ./habits { habit_of }
 import ./histories { played }
-import ./knack { likeliest_chain }
+import ./knack { likeliest_way }
 import ./tricks { Trick }
 
 pub type Parent = attentive | late | constant | silent
 
-// Whether the latest movement is the goal, or a weak link on the way to it.
+// Whether the latest movement is the goal, or an unsteady step on the way to it.
 fn deserves_cheer(game: Game, goal: Goal) -> Bool {
   latest = game.baby.movements.last() else return false
   if goal.is_shown_by(latest) { return game.baby.charm >= 4 }
-  game.baby.charm >= 7 and likeliest_chain(game.baby.preferences, goal)
-    .any(link => { link.movement == latest and link.chance < 0.8 })
+  game.baby.charm >= 7 and likeliest_way(game.baby.preferences, goal)
+    .any(step => { step.movement == latest and step.chance < 0.8 })
 }
 
 // A game of ten minutes at most.

@@ -69,14 +69,14 @@ h3 {
   background: var(--ink);
 }
 
-#chain {
+#way {
   display: grid;
   grid-template-columns: repeat(4, minmax(0, 1fr));
   gap: 6px;
   counter-reset: step;
 }
 
-#chain li {
+#way li {
   position: relative;
   margin: 0;
   padding: 0.45rem 0.2rem 0.2rem;
@@ -90,7 +90,7 @@ h3 {
   transition: background-color 150ms;
 }
 
-#chain li::before {
+#way li::before {
   content: counter(step);
   position: absolute;
   top: 1px;
@@ -99,13 +99,13 @@ h3 {
 }
 
 /* A trick's name can be too long for a quarter of a narrow card. */
-#chain.for-a-trick { grid-template-columns: repeat(auto-fill, minmax(4.8rem, 1fr)) }
-#chain.for-a-trick .name { display: block; margin-inline: -0.2rem }
+#way.for-a-trick { grid-template-columns: repeat(auto-fill, minmax(4.8rem, 1fr)) }
+#way.for-a-trick .name { display: block; margin-inline: -0.2rem }
 
-#chain .chance { display: block; color: var(--teal); font-size: 0.95rem }
-#chain .wobbly { border: 2px dashed var(--coral) }
-#chain .unsteady { color: var(--coral) }
-#chain .now { background: #ffeeb3 }
+#way .chance { display: block; color: var(--teal); font-size: 0.95rem }
+#way .wobbly { border: 2px dashed var(--coral) }
+#way .unsteady { color: var(--coral) }
+#way .now { background: #ffeeb3 }
 
 /* The mark has a rim, to show where the bar is filled past it. */
 @media (forced-colors: active) {

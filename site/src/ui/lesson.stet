@@ -48,7 +48,7 @@ pub view Lesson(on.open_book) {
       </button>
     }
     <Knack goal={play.goal}/>
-    <Chain/>
+    <WayThere/>
   </section>
 }
 
@@ -88,20 +88,20 @@ view Knack(goal: Goal) {
   </div>
 }
 
-view Chain() {
-  live weakest = wobbliest(play.chain)
+view WayThere() {
+  live weakest = wobbliest(play.way)
 
   <div>
     <h3>"{play.name}'s likeliest way there"</h3>
-    <ol id="chain" class.for-a-trick={play.game.trick is not none}>
-      for i, link in play.chain key i {
+    <ol id="way" class.for-a-trick={play.game.trick is not none}>
+      for i, step in play.way key i {
         <li
           class.wobbly={@weakest == i}
-          class.now={play.game.baby.movements.last() == link.movement}
+          class.now={play.game.baby.movements.last() == step.movement}
         >
-          <Snapshot movement={link.movement}/>
-          <span class="name">{play.goal.name_of(link.movement)}</span>
-          <b class="chance" class.unsteady={not link.is_steady()}>"{percent(link.chance)}%"</b>
+          <Snapshot movement={step.movement}/>
+          <span class="name">{play.goal.name_of(step.movement)}</span>
+          <b class="chance" class.unsteady={not step.is_steady()}>"{percent(step.chance)}%"</b>
         </li>
       }
     </ol>

@@ -77,7 +77,7 @@ var unattended_movements = 0
 pub live name: Text = @profile.name()
 pub live is_awake = @phase is :awake(_)
 pub live goal = @game.goal()
-pub live chain = way_there(@game)
+pub live way = way_there(@game)
 
 // Whatever an event does to the baby has been handed to the slot by the time that the event is
 // over, or has given way to another tab's save.

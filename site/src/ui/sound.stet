@@ -13,7 +13,7 @@ var output: GainNode? = none
 // The notes of a pentatonic scale, in semitones above middle C.
 const scale = [0, 2, 4, 7, 9, 12, 14, 16]
 
-// The note rises with the limbs, so a chain that's going well plays a rising tune.
+// The note rises with the limbs, so the way to the toes plays a rising tune.
 pub fn land(movement: Movement) {
   pose = movement.to()
   note(scale[Int(pose.hip) + Int(pose.arm) + Int(pose.knee)], 0.05)

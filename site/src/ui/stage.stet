@@ -27,7 +27,7 @@ pub view Stage() {
     <svg viewBox="0 0 800 440" role="img" aria-label="{play.name}, lying on a rug">
       <Room/>
       <g id="baby" transform="translate(432 374) scale(1.32)">
-        if play.is_awake and play.chain.last() is some(last) {
+        if play.is_awake and play.way.last() is some(last) {
           <Ghost stance={stance_of(last.movement.to())}/>
         }
         <Figure stance={play.beat.stance(@pose)} mood={@mood}/>
@@ -63,7 +63,7 @@ view Caption() {
 
   if wanted_goal(play.game, @at) is some(wanted) {
     <p id="latest" class="wanted" key={@at}>"★ {wanted.name_of(movement)}! ★"</p>
-  } else if unsteady_step(play.chain, movement) is some(step) {
+  } else if unsteady_step(play.way, movement) is some(step) {
     <p id="latest" class="step" key={@at}>"☆ Step {step + 1}: {play.goal.name_of(movement)}"</p>
   } else {
     <p id="latest" key={@at}>{play.goal.name_of(movement)}</p>
