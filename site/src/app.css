@@ -7,10 +7,10 @@ main {
   color: var(--ink);
 }
 
-/* A card that shrinks leaves a gap until the page is scrolled back up (see ui/steady.stet). If
-   another tab starts a new baby, the gap might be all that showed, so a newborn's page has none. */
+/* A card that shrinks leaves a gap until the page is scrolled back up (see ui/page_height.stet).
+   If another tab starts a new baby, the gap might be all that showed, so a newborn has none. */
 @media screen {
-  main:not(:has(.newborn)) { min-height: var(--reach) }
+  main:not(:has(.newborn)) { min-height: var(--min-height) }
 }
 
 header {

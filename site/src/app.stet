@@ -9,13 +9,14 @@ import ./ui/arrival { Arrival }
 import ./ui/cheer_button { CharmMeter, CheerButton }
 import ./ui/choices
 import ./ui/copy_link { BrowserCopier, Copier }
+import ./ui/focus
 import ./ui/lesson { Lesson }
+import ./ui/page_height
 import ./ui/play
 import ./ui/rhythm
 import ./ui/settings
 import ./ui/sound { Speaker, WebAudio }
 import ./ui/stage { Stage }
-import ./ui/steady
 import ./ui/strip { Strip }
 import ./ui/toolbar { Toolbar }
 import ./ui/welcome { Welcome }
@@ -71,7 +72,7 @@ view Page() {
 
   fn close_book() {
     @is_book_open = false
-    Window.focus("cheer")
+    focus.big_button_and_scroll_to_it()
   }
 
   fn show_the_baby() {
@@ -83,7 +84,7 @@ view Page() {
     class="light"
     class.reading={@is_book_open}
     style.--skin={play.profile.skin.color}
-    style.--reach="{steady.reach}px"
+    style.--min-height="{page_height.minimum}px"
     on.keydown={press_space(event)}
   >
     <header><h1>"Those Are Your Feet"</h1><Toolbar on.open_book={open_book()}/></header>

@@ -63,7 +63,7 @@ fn expect_all_in_view(tab: BrowserTab, screen: Screen) {
 
 // Cheers this many times, and checks on every screen that what the page says then does no harm.
 // The stage holds both the baby and the caption.
-fn expect_a_steady_page(tab: BrowserTab, presses: Int) {
+fn expect_nothing_moved_or_hidden(tab: BrowserTab, presses: Int) {
   tab.set_reduced_motion(true)
   wake(tab)
   buttons = screens().map(screen => {
@@ -105,7 +105,7 @@ test "on every screen, the baby, the button and the verdict stay in view and in 
     ("W".repeat(16), "arm_in", 2, "It's a detour"),
   )
   tab = resume(moves, [], name: name, has_touch: true)
-  expect_a_steady_page(tab, presses)
+  expect_nothing_moved_or_hidden(tab, presses)
   expect tab.has_text(css("#verdict"), words)
 }
 
@@ -113,7 +113,7 @@ test "and they do for the longest verdict about a trick" {
   set_time_limit(600s)
   history = moving([:arm_out, :arm_out, :lift, :straighten, :lift, :bend, :lift])
   tab = resume_game(ada_with(:sleepwalker, then: history), has_touch: true)
-  expect_a_steady_page(tab, 1)
+  expect_nothing_moved_or_hidden(tab, 1)
   expect tab.texts(css("#verdict"))
     == ["Oops. “Tuck, reach” got the most, and it gets no closer to the sleepwalker."]
 }
@@ -175,7 +175,7 @@ test "on every screen, there's room for as many notices as can show at once" {
   tab = resume("lift straighten lift bend straighten lower bend", [], has_touch: true)
   is_storage_full = each(false, true)
   tab.set_storage_full(is_storage_full)
-  expect_a_steady_page(tab, 2)
+  expect_nothing_moved_or_hidden(tab, 2)
   expect tab.count(css(".toast")) == 3
   expect tab.has_text(css("body"), "couldn't be saved") == is_storage_full
   if is_storage_full { expect are_apart(tab, ".toast", "#notices") }
@@ -193,7 +193,7 @@ test "on every screen, there's room to say that play was dropped, until a cheer 
   tab.press("space")
   wait(2s)
   tab.press_in("Nap", "enter")
-  expect_a_steady_page(tab, 0)
+  expect_nothing_moved_or_hidden(tab, 0)
   expect tab.has_text(css(".toast"), "learned the kick!")
   expect tab.has_text(css(".toast"), "was dropped") and tab.has_text(css("#notices"), "be saved")
 
@@ -207,7 +207,7 @@ test "on every screen, there's room to say that a link is bad, until a cheer nee
   tab.set_storage_full(true)
   tab.visit("/#hello")
   presses = each(0, 2)
-  expect_a_steady_page(tab, presses)
+  expect_nothing_moved_or_hidden(tab, presses)
   expect tab.is_visible("That link doesn't hold a whole baby.") == (presses == 0)
 }
 
@@ -218,7 +218,7 @@ test "on every screen, there's room to greet a link's baby and tell of an unread
   tab.store(:local, "baby", `{"diary":`)
   tab.set_storage_full(each(false, true))
   tab.visit(bo)
-  expect_a_steady_page(tab, 0)
+  expect_nothing_moved_or_hidden(tab, 0)
   expect tab.is_visible("Bo has come to play.") and tab.has_text(css(".toast"), "couldn't be read")
 }
 

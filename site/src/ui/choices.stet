@@ -3,16 +3,16 @@ import icons { Icon }
 import ../baby/body { Pose }
 import ../teaching/skills { holding_toes }
 import ../teaching/tricks { Trick }
+import ./focus
 import ./play
 import ./snapshot { Portrait }
-import ./steady { focus_the_big_button }
 
 pub view Choices() {
   // Space works these buttons for someone who has tabbed to one. After a click, it's for cheering.
   <div
     role="presentation"
     on.keydown={event.stop_propagation()}
-    on.click={if event.click_count > 0 { focus_the_big_button() }}
+    on.click={if event.click_count > 0 { focus.big_button_without_scrolling() }}
   >
     <h3>"Pick a party trick"</h3>
     <div id="choices" role="group" aria-label="Party tricks">

@@ -9,12 +9,12 @@ import ../teaching/diary { Diary, diary_of }
 import ../teaching/game { Game }
 import ../teaching/goals { Goal }
 import ../teaching/tricks { Trick }
+import ./focus
 import ./link { Guest }
 import ./profile { Profile, Skin }
 import ./rhythm { Beat }
 import ./settings
 import ./sound
-import ./steady { focus_the_big_button }
 
 // A baby who hears nothing for this many movements dozes off, so a forgotten tab doesn't wear away
 // what it has learned.
@@ -210,7 +210,7 @@ pub fn wake() {
   save()
 
   // A newborn's button may be hidden until play starts, and has to be brought into view.
-  if was_newborn { Window.focus("cheer") } else { focus_the_big_button() }
+  if was_newborn { focus.big_button_and_scroll_to_it() } else { focus.big_button_without_scrolling() }
 }
 
 pub fn nap() {

@@ -1,5 +1,6 @@
 // The controls that are for the grown-up. The baby takes no notice of them.
 import icons { Icon }
+import ./focus
 import ./play
 import ./rhythm { Pace }
 import ./settings
@@ -7,7 +8,7 @@ import ./settings
 // The big button is the one that ends a nap.
 fn begin_nap() {
   play.nap()
-  Window.focus("cheer")
+  focus.big_button_and_scroll_to_it()
 }
 
 pub view Toolbar(on.open_book) {
@@ -15,7 +16,7 @@ pub view Toolbar(on.open_book) {
   <div
     class="toolbar"
     on.keydown={event.stop_propagation()}
-    on.click={if event.click_count > 0 { Window.focus("cheer") }}
+    on.click={if event.click_count > 0 { focus.big_button_and_scroll_to_it() }}
   >
     <div class="segmented" role="group" aria-label="Pace">
       for pace in Pace.all {
