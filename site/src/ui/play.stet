@@ -15,6 +15,7 @@ import ./profile { Profile, Skin }
 import ./rhythm { Beat }
 import ./settings
 import ./sound
+import ./warnings
 
 // A baby who hears nothing for this many movements dozes off, so a forgotten tab doesn't wear away
 // what it has learned.
@@ -50,9 +51,8 @@ var latest = @saved.value
 // What storage held when this tab last read it or managed to save. Any other save is another tab's.
 var seen_text = Storage.get(:local, save_key)
 
-// Unsaved play is dropped if another tab saves, and stays marked as that until the player is back.
+// Unsaved play is dropped if another tab saves.
 var has_unsaved_play = false
-var has_dropped_play = false
 
 // This is set when a save finds that another tab has got there first.
 var must_give_way = false
@@ -64,9 +64,6 @@ pub var beat = first_beat()
 
 // This lasts until play starts, whereas the slot forgets as soon as the newborn is given a name.
 pub var was_save_unreadable = @saved.is_unreadable
-
-// A link's baby has no welcome card to say that on, so it gets a notice until the player is back.
-var has_replaced_unreadable = false
 
 // The latest cheer, for as long as it hangs in the air.
 pub var echo: Cheer? = none
@@ -174,8 +171,7 @@ fn cheer() {
   @unattended_movements = 0
 
   // The player is back, and this cheer's notices may need the room.
-  @has_dropped_play = false
-  @has_replaced_unreadable = false
+  warnings.dismiss_all()
   known_habits = @game.accidents.size
   (heard, judged) = cheer_and_judge(edit @game, @beat.swing)
   for accident in @game.accidents[known_habits..] {
@@ -299,20 +295,12 @@ fn settle_in(guest: Guest) {
 
   // A save can also be damaged after the page has loaded, or outlast play that couldn't be saved.
   is_unreadable = Storage.get(:local, save_key) is some(text) and read_saved(text) is none
-  if is_unreadable or @was_save_unreadable { @has_replaced_unreadable = true }
+  if is_unreadable or @was_save_unreadable { warnings.raise(:unreadable_save) }
   @profile = guest.profile
   @was_save_unreadable = false
   take_up(guest.game)
   save()
   toasts.show("{@name} has come to play.")
-}
-
-task tell_of_unreadable_save {
-  run while @has_replaced_unreadable
-
-  words = "Your saved baby couldn't be read. The old save is still kept in this browser."
-  _ = await toasts.show_with_button(words, "OK", kind: :warning, duration: 0s)
-  @has_replaced_unreadable = false
 }
 
 fn is_on_the_page(baby: SavedBaby) -> Bool {
@@ -368,24 +356,15 @@ pub fn catch_up() {
 
 fn load(found: SavedBaby) {
   // Play is never dropped without a word, and nothing is said if there was none to drop.
-  claim @has_dropped_play == (old @has_dropped_play or old @has_unsaved_play)
+  claim warnings.raised.has(:dropped_play) == (old warnings.raised.has(:dropped_play) or old @has_unsaved_play)
 
   @latest = found
   @seen_text = Storage.get(:local, save_key)
   @profile = found.profile
   take_up(saved_game())
   if @phase != :newborn { @was_save_unreadable = false }
-  if @has_unsaved_play { @has_dropped_play = true }
+  if @has_unsaved_play { warnings.raise(:dropped_play) }
   @has_unsaved_play = false
-}
-
-// The player is likely to be in the other tab, so this waits for them.
-task tell_of_dropped_play {
-  run while @has_dropped_play
-
-  words = "{@name} carried on in another tab, so the play that couldn't be saved here was dropped."
-  _ = await toasts.show_with_button(words, "OK", kind: :warning, duration: 0s)
-  @has_dropped_play = false
 }
 
 fn saved_game() -> Game {
