@@ -9,6 +9,7 @@ import ./ui/arrival { Arrival }
 import ./ui/cheer_button { CharmMeter, CheerButton }
 import ./ui/choices
 import ./ui/copy_link { BrowserCopier, Copier }
+import ./ui/erasing
 import ./ui/focus
 import ./ui/lesson { Lesson }
 import ./ui/page_height
@@ -32,7 +33,7 @@ claim never uses play.land except [play.pass_time]
 claim never uses game.Game.make except [play.land, diary.Diary.replay]
 
 // A swing is only dropped along with its baby, for a new one, another tab's or a link's.
-claim never uses rhythm.Beat.at_rest except [play.take_up, play.first_beat]
+claim never uses rhythm.Beat.at_rest except [play.swap_baby, play.first_beat]
 
 // Nor can the page teach the baby. Only the big button and the space bar cheer it.
 claim never uses game.Game.cheer except [play.press, diary.Diary.replay]
@@ -43,10 +44,14 @@ claim never uses game.Game.choose except [play.choose, diary.Diary.replay]
 claim never uses play.choose except [choices.Choices]
 
 // A baby is only replaced by a saved one, after a yes, or by a link's when that erases nobody.
-claim never uses play.take_up except [play.load, play.start_over, play.settle_in]
-claim never uses play.settle_in except [play.take_in, play.replace_with]
-claim before play.start_over(_, _) { dialog.confirm returned true }
-claim before play.replace_with(_, _, _) { dialog.confirm returned true }
+claim never uses play.swap_baby except [play.load, erasing.erase_if_unchanged, erasing.admit_guest]
+
+claim never uses erasing.admit_guest except [
+  erasing.erase_if_unchanged,
+  erasing.admit_if_nothing_is_lost,
+]
+
+claim before erasing.erase_if_unchanged(_, _) { dialog.confirm returned true }
 
 // The baby is only written by `save`, which first looks for a save that this tab hasn't seen.
 claim never uses play.write except [play.save]

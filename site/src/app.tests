@@ -4,7 +4,8 @@ import test_tabs { BoundingBox, BrowserTab, css, open_blank_tab, wait }
 import ./teaching/diary { Diary, diary_of }
 import ./teaching/game { Game }
 import ./teaching/parents { raised_by }
-import ./ui/link { Guest, fragment_for }
+import ./ui/link { fragment_for }
+import ./ui/whole_baby { WholeBaby }
 
 // Only Chromium has sound, so tests that aren't about it run much faster with it off.
 pub fn muted_tab() -> BrowserTab {
@@ -121,13 +122,13 @@ pub fn resume_graduate(name: Str = "") -> BrowserTab {
   resume_game(raised_by(:attentive, 2), name: name)
 }
 
-pub fn resume_guest(guest: Guest, has_touch: Bool = false) -> BrowserTab {
+pub fn resume_guest(guest: WholeBaby, has_touch: Bool = false) -> BrowserTab {
   open_save(json.encode(guest.profile), json.encode(diary_of(guest.game)), has_touch)
 }
 
 pub fn resume_ada(game: Game) -> BrowserTab { resume_game(game, name: "Ada") }
 
-pub fn address_of(guest: Guest) -> Text { "/#{fragment_for(guest)}" }
+pub fn address_of(guest: WholeBaby) -> Text { "/#{fragment_for(guest)}" }
 
 // Ada with 27 wriggles, the last of them a flop, and 9 cheers.
 pub const young_ada = "/#deep-416461-usuYbuoYosYfusuYbuoYosYfusuYbuoYosYf-1917381231"

@@ -5,8 +5,8 @@ import ../app {
   resume_game, resume_graduate, wake,
 }
 import ../teaching/histories { ada, ada_with, grown, moving, rounds, sleepwalk }
-import ../ui/link { Guest }
 import ../ui/profile { Profile }
+import ../ui/whole_baby { WholeBaby }
 
 with test_tabs
 
@@ -268,7 +268,11 @@ test "on a phone, the widest names and long totals fit in a link's question and 
   tab = resume("lift straighten flop ".repeat(3000), [], name: name)
   tab.set_reduced_motion(true)
   tab.resize(screen.width, screen.height)
-  tab.visit(address_of(Guest { profile: Profile { typed_name: name }, game: grown(9000, 1800, 0) }))
+  tab.visit(address_of(WholeBaby {
+    profile: Profile { typed_name: name },
+    game: grown(9000, 1800, 0),
+  }))
+
   expect tab.has_text(css("dialog[open]"), "Here: 9,000 wriggles and 0 cheers.")
   expect tab.has_text(css("dialog[open]"), "In the link: 9,000 wriggles and 1,800 cheers.")
   for box in tab.bounding_boxes(css("dialog[open], dialog[open] :is(h2, p, button)")) {

@@ -1,9 +1,9 @@
 // Opens the link that the page was loaded at, or one that's pasted in later.
 import router
-import widgets/dialog
 import widgets/toasts
 import ../teaching/book { write_up }
 import ./baby_book { tally }
+import ./erasing { admit_if_nothing_is_lost, ask_to_erase }
 import ./link { guest_in }
 import ./play
 
@@ -43,22 +43,17 @@ pub view Arrival(on.arrive) {
     await next_draw()
     guest = guest_in(fragment) else return refuse()
     play.catch_up()
-    if play.take_in(guest) { return await on.arrive() }
+    if admit_if_nothing_is_lost(guest) { return await on.arrive() }
 
     // Pasting a link declines any question, as Back does, so this one waits for that event to end.
     await sleep(0s)
     play.nap()
-    (profile, game) = (play.profile, play.game)
     question = "Replace {play.name} with {guest.profile.name()} from the link?"
     detail = """
-      Here: {tally(write_up(game))}.
+      Here: {tally(write_up(play.game))}.
       In the link: {tally(write_up(guest.game))}.
       {play.name}'s skills and baby book in this browser will be gone for good.
       """
-    if await dialog.confirm(question, detail: detail, accept: "Replace", is_destructive: true) {
-      play.catch_up()
-      play.replace_with(guest, profile, game)
-      await on.arrive()
-    }
+    if await ask_to_erase(:guest(guest), question, detail, "Replace") { await on.arrive() }
   }
 }

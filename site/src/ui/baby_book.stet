@@ -5,6 +5,7 @@ import extra/data_table
 import widgets/dialog
 import ../teaching/book { Book, HabitPage, MoveCount, write_up }
 import ./copy_link { CopyLink }
+import ./erasing { ask_to_erase }
 import ./growth_chart { GrowthChart }
 import ./play
 import ./snapshot { Portrait, Snapshot }
@@ -15,14 +16,9 @@ pub view BabyBook(on.close, on.new_baby) {
   action start_over() {
     skip if running
 
-    (profile, game) = (play.profile, play.game)
     question = "Start again with a new baby?"
     detail = "{play.name}'s skills and baby book will be gone for good."
-    if await dialog.confirm(question, detail: detail, accept: "Start again", is_destructive: true) {
-      play.catch_up()
-      play.start_over(profile, game)
-      await on.new_baby()
-    }
+    if await ask_to_erase(:newborn, question, detail, "Start again") { await on.new_baby() }
   }
 
   <dialog.Dialog class="book" aria-label="Baby book" on.close={on.close()}>

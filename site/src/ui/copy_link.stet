@@ -2,7 +2,7 @@
 import browser
 import icons { Icon }
 import ./arrival { plain_address }
-import ./link { Guest, fragment_for }
+import ./link { fragment_for }
 import ./play
 
 // A test's browser never refuses to copy, so a test puts a provider that does in this one's place.
@@ -34,11 +34,10 @@ pub view CopyLink() {
     skip if running
 
     // Copying changes nothing about the baby, since whatever does is saved or taken up.
-    claim play.save never called and play.take_up never called
+    claim play.save never called and play.swap_baby never called
 
     @outcome = :untried
-    guest = Guest { profile: play.profile, game: play.game }
-    link = "{window.origin}{plain_address()}#{fragment_for(guest)}"
+    link = "{window.origin}{plain_address()}#{fragment_for(play.whole_baby())}"
     @outcome = if await Copier.write(link) is :copied { :copied } else { :refused(link) }
   }
 

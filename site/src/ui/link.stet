@@ -7,11 +7,9 @@ import ../teaching/diary { diary_of }
 import ../teaching/entries { Entry, diary_from, entries_of }
 import ../teaching/game { Game }
 import ./profile { Profile, Skin }
+import ./whole_baby { WholeBaby }
 
 part proofs/link_text
-
-// A baby who's on its way to another browser.
-pub data Guest { profile: Profile, game: Game }
 
 // Links that have been sent rely on these letters.
 const letters: List<(Ascii, Entry)> = [
@@ -37,7 +35,7 @@ fn letter_for(entry: Entry) -> Ascii {
 
 fn entry_for(letter: u8) -> Entry? { letters.first_where(pair => pair.0 == letter)?.1 }
 
-pub fn fragment_for(guest: Guest) -> Text {
+pub fn fragment_for(guest: WholeBaby) -> Text {
   claim if entries_of(diary_of(guest.game)) returns told {
     result == written(
       guest.profile.skin.name,
@@ -53,7 +51,7 @@ pub fn fragment_for(guest: Guest) -> Text {
 fn sealed(body: Str) -> Text { "{body}-{crc.crc32(0, body)}" }
 
 // Returns none unless the fragment holds a whole baby.
-pub fn guest_in(fragment: Str) -> Guest? {
+pub fn guest_in(fragment: Str) -> WholeBaby? {
   claim if result is not none {
     fragment.parts('-') is [skin, name, story, _] and fragment == written(skin, name, story)
   }
@@ -67,12 +65,12 @@ pub fn guest_in(fragment: Str) -> Guest? {
   if entries.size != story.size { return none }
 
   game = try diary_from(entries).replay()
-  if game.baby.movements.is_empty() { none } else { Guest { profile, game } }
+  if game.baby.movements.is_empty() { none } else { WholeBaby { profile, game } }
 }
 
 // The baby that a link brings is the one that was copied, in its name, its skin and all of its
 // game.
-pub proof fn every_guest_arrives(guest: Guest) {
+pub proof fn every_guest_arrives(guest: WholeBaby) {
   require not guest.game.baby.movements.is_empty()
   claim if fragment_for(guest) returns fragment and guest_in(fragment) returns arrived {
     identical(arrived, some(guest))
@@ -89,7 +87,7 @@ pub proof fn every_guest_arrives(guest: Guest) {
 }
 
 // A link that's cut short never passes for a younger baby, or any other.
-pub proof fn no_part_will_do(guest: Guest, part: Str) {
+pub proof fn no_part_will_do(guest: WholeBaby, part: Str) {
   claim if fragment_for(guest) returns whole
       and part.size < whole.size
       and whole.starts_with(part)

@@ -1,15 +1,15 @@
 import ../teaching/histories { ada, ada_with, grown, played, rounds, sleepwalk }
 import ../teaching/tricks { Trick }
 
-pub fn as_ada(game: Game) -> Guest {
-  Guest { profile: Profile { typed_name: "Ada", skin: :deep }, game }
+pub fn as_ada(game: Game) -> WholeBaby {
+  WholeBaby { profile: Profile { typed_name: "Ada", skin: :deep }, game }
 }
 
-pub fn sleepwalking_ada() -> Guest { as_ada(ada_with(:sleepwalker, then: rounds(3))) }
+pub fn sleepwalking_ada() -> WholeBaby { as_ada(ada_with(:sleepwalker, then: rounds(3))) }
 
 test "any baby comes back from its link as it was" (profile: Profile, history: List<Entry>) {
   for start in [played([:cheer, :move(:lift)]), ada()] {
-    guest = Guest { profile, game: played(history, from: start) }
+    guest = WholeBaby { profile, game: played(history, from: start) }
     fragment = fragment_for(guest)
     expect guest_in(fragment) == guest
     expect fragment.bytes.all(byte => byte is 'a'..='z' | 'A'..='Z' | '0'..='9' | '-')
@@ -55,6 +55,6 @@ test "other text holds no baby" (text: Text) { expect guest_in(text) is none }
 test "a long childhood's link fits in a message, with the longest name that can be typed" {
   game = grown(1000, 200, 10)
   expect (game.baby.movements.size, game.baby.cheers.size, game.choices.size) == (1000, 200, 10)
-  guest = Guest { profile: Profile { typed_name: "明".repeat(16), skin: :light }, game }
+  guest = WholeBaby { profile: Profile { typed_name: "明".repeat(16), skin: :light }, game }
   expect fragment_for(guest).size < 2000 and guest_in(fragment_for(guest)) == guest
 }

@@ -1,5 +1,5 @@
-// Keeps the page from shrinking under the screen. The browser would then scroll it, which would move
-// the big button.
+// Keeps the page from shrinking under the screen. The browser would then scroll it, which would
+// move the big button.
 import browser
 
 // How far down the page the screen ends, in pixels, or 0 if the page isn't scrolled.

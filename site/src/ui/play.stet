@@ -10,12 +10,12 @@ import ../teaching/game { Game }
 import ../teaching/goals { Goal }
 import ../teaching/tricks { Trick }
 import ./focus
-import ./link { Guest }
 import ./profile { Profile, Skin }
 import ./rhythm { Beat }
 import ./settings
 import ./sound
 import ./warnings
+import ./whole_baby { WholeBaby }
 
 // A baby who hears nothing for this many movements dozes off, so a forgotten tab doesn't wear away
 // what it has learned.
@@ -70,6 +70,8 @@ pub var echo: Cheer? = none
 pub var verdict: Verdict? = none
 
 var unattended_movements = 0
+
+pub fn whole_baby() -> WholeBaby { WholeBaby { profile: @profile, game: @game } }
 
 pub live name: Text = @profile.name()
 pub live is_awake = @phase is :awake(_)
@@ -206,7 +208,11 @@ pub fn wake() {
   save()
 
   // A newborn's button may be hidden until play starts, and has to be brought into view.
-  if was_newborn { focus.big_button_and_scroll_to_it() } else { focus.big_button_without_scrolling() }
+  if was_newborn {
+    focus.big_button_and_scroll_to_it()
+  } else {
+    focus.big_button_without_scrolling()
+  }
 }
 
 pub fn nap() {
@@ -244,70 +250,18 @@ pub fn choose_skin(skin: Skin) {
   save()
 }
 
-// Erases the baby, unless another tab has changed it since the player was asked.
-pub fn start_over(asked_about: Profile, as_it_was: Game) {
-  spec is_as_it_was = asked_about == old @profile and as_it_was == old @game
-  claim (take_up called) == is_as_it_was and (save called) == is_as_it_was
+pub fn forget_unreadable_save() { @was_save_unreadable = false }
 
-  if asked_about != @profile or as_it_was != @game { return refuse_to_erase() }
-
-  @profile = Profile { skin: @profile.skin }
-  @was_save_unreadable = false
-  take_up(Game())
-  save()
-}
-
-// Takes in a link's baby if that erases nobody, and returns false otherwise.
-pub fn take_in(guest: Guest) -> Bool {
-  spec has_no_past = old @game.baby.movements.is_empty()
-    and old @game.baby.cheers.is_empty()
-    and old @game.choices.is_empty()
-  spec is_the_same = guest.profile == old @profile and guest.game == old @game
-  claim result == ((has_no_past and old @profile.typed_name.is_blank()) or is_the_same)
-  claim (settle_in called) == result
-  claim before settle_in(arrived) { identical(arrived, guest) }
-
-  is_blank = @profile.typed_name.is_blank() and diary_of(@game) == Diary {}
-  has_room = is_blank or (guest.profile == @profile and guest.game == @game)
-  if has_room { settle_in(guest) }
-  has_room
-}
-
-// Erases the baby for a link's, unless another tab has changed it since the player was asked.
-pub fn replace_with(guest: Guest, asked_about: Profile, as_it_was: Game) {
-  claim (settle_in called) == (asked_about == old @profile and as_it_was == old @game)
-  claim before settle_in(arrived) { identical(arrived, guest) }
-
-  if asked_about != @profile or as_it_was != @game { return refuse_to_erase() }
-
-  settle_in(guest)
-}
-
-fn refuse_to_erase() {
-  toasts.show("Nothing was erased. The baby has changed in another tab.", kind: :warning)
-}
-
-fn settle_in(guest: Guest) {
-  claim save called
-  claim before save() {
-    @profile == guest.profile and identical(@game, guest.game) and @phase is not :awake(_)
-  }
-
-  // A save can also be damaged after the page has loaded, or outlast play that couldn't be saved.
-  is_unreadable = Storage.get(:local, save_key) is some(text) and read_saved(text) is none
-  if is_unreadable or @was_save_unreadable { warnings.raise(:unreadable_save) }
-  @profile = guest.profile
-  @was_save_unreadable = false
-  take_up(guest.game)
-  save()
-  toasts.show("{@name} has come to play.")
+// A save can also be damaged after the page has loaded, or outlast play that couldn't be saved.
+pub fn has_unreadable_save() -> Bool {
+  @was_save_unreadable or (Storage.get(:local, save_key) is some(text) and read_saved(text) is none)
 }
 
 fn is_on_the_page(baby: SavedBaby) -> Bool {
   baby.profile == @profile and baby.diary == diary_of(@game)
 }
 
-fn save() {
+pub fn save() {
   // It writes whenever no other tab has saved unseen, and only then.
   claim before write() { last unseen_save returned none }
   claim after unseen_save returned none { write called }
@@ -356,12 +310,12 @@ pub fn catch_up() {
 
 fn load(found: SavedBaby) {
   // Play is never dropped without a word, and nothing is said if there was none to drop.
-  claim warnings.raised.has(:dropped_play) == (old warnings.raised.has(:dropped_play) or old @has_unsaved_play)
+  claim warnings.raised.has(:dropped_play)
+    == (old warnings.raised.has(:dropped_play) or old @has_unsaved_play)
 
   @latest = found
   @seen_text = Storage.get(:local, save_key)
-  @profile = found.profile
-  take_up(saved_game())
+  swap_baby(WholeBaby { profile: found.profile, game: saved_game() })
   if @phase != :newborn { @was_save_unreadable = false }
   if @has_unsaved_play { warnings.raise(:dropped_play) }
   @has_unsaved_play = false
@@ -374,9 +328,11 @@ fn saved_game() -> Game {
   @latest.diary.replay() else panic("read_saved lets no impossible diary in")
 }
 
-fn take_up(other: Game) {
-  @game = other
-  @phase = resting_phase(other)
+// Puts another baby on the rug, who isn't awake. It's up to the caller to save it.
+pub fn swap_baby(other: WholeBaby) {
+  @profile = other.profile
+  @game = other.game
+  @phase = resting_phase(other.game)
   @beat = Beat.at_rest()
   @echo = none
   @verdict = none
