@@ -15,6 +15,7 @@ import ./ui/lesson { Lesson }
 import ./ui/page_height
 import ./ui/play
 import ./ui/rhythm
+import ./ui/saving
 import ./ui/settings
 import ./ui/sound { Speaker, WebAudio }
 import ./ui/stage { Stage }
@@ -44,7 +45,11 @@ claim never uses game.Game.choose except [play.choose, diary.Diary.replay]
 claim never uses play.choose except [choices.Choices]
 
 // A baby is only replaced by a saved one, after a yes, or by a link's when that erases nobody.
-claim never uses play.swap_baby except [play.load, erasing.erase_if_unchanged, erasing.admit_guest]
+claim never uses play.swap_baby except [
+  saving.adopt,
+  erasing.erase_if_unchanged,
+  erasing.admit_guest,
+]
 
 claim never uses erasing.admit_guest except [
   erasing.erase_if_unchanged,
@@ -54,8 +59,8 @@ claim never uses erasing.admit_guest except [
 claim before erasing.erase_if_unchanged(_, _) { dialog.confirm returned true }
 
 // The baby is only written by `save`, which first looks for a save that this tab hasn't seen.
-claim never uses play.write except [play.save]
-claim never uses Storage.set except [play.write, settings.choose_pace, settings.toggle_sound]
+claim never uses saving.write except [saving.save]
+claim never uses Storage.set except [saving.write, settings.choose_pace, settings.toggle_sound]
 
 // Every sound is a note, which is where the sound is turned off.
 claim never uses Speaker.play except [sound.note]

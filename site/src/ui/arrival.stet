@@ -6,6 +6,7 @@ import ./baby_book { tally }
 import ./erasing { admit_if_nothing_is_lost, ask_to_erase }
 import ./link { guest_in }
 import ./play
+import ./saving
 
 // The page's path, with nothing after it.
 pub fn plain_address() -> Href { Href.on_this_site(router.url.cut('#').0.cut('?').0) else "/" }
@@ -42,7 +43,7 @@ pub view Arrival(on.arrive) {
     // The focus can't be moved until the address has settled.
     await next_draw()
     guest = guest_in(fragment) else return refuse()
-    play.catch_up()
+    saving.adopt_any_unseen_save()
     if admit_if_nothing_is_lost(guest) { return await on.arrive() }
 
     // Pasting a link declines any question, as Back does, so this one waits for that event to end.

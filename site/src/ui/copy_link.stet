@@ -4,6 +4,7 @@ import icons { Icon }
 import ./arrival { plain_address }
 import ./link { fragment_for }
 import ./play
+import ./saving
 
 // A test's browser never refuses to copy, so a test puts a provider that does in this one's place.
 pub port Copier {
@@ -33,8 +34,8 @@ pub view CopyLink() {
   action copy_link() {
     skip if running
 
-    // Copying changes nothing about the baby, since whatever does is saved or taken up.
-    claim play.save never called and play.swap_baby never called
+    // Copying changes nothing about the baby, since whatever does is saved or swaps it.
+    claim saving.save never called and play.swap_baby never called
 
     @outcome = :untried
     link = "{window.origin}{plain_address()}#{fragment_for(play.whole_baby())}"

@@ -5,7 +5,7 @@ import ../teaching/diary { Diary, diary_of }
 import ../teaching/game { Game }
 import ./play
 import ./profile { Profile }
-import ./warnings
+import ./saving
 import ./whole_baby { WholeBaby }
 
 pub type Successor = newborn | guest(WholeBaby)
@@ -15,7 +15,7 @@ pub fn ask_to_erase(successor: Successor, question: Str, detail: Str, accept: St
   asked_about = play.whole_baby()
   is_yes = await dialog.confirm(question, detail: detail, accept: accept, is_destructive: true)
   if is_yes {
-    play.catch_up()
+    saving.adopt_any_unseen_save()
     erase_if_unchanged(asked_about, successor)
   }
 
@@ -25,7 +25,7 @@ pub fn ask_to_erase(successor: Successor, question: Str, detail: Str, accept: St
 // Another tab may have played with the baby since the player was asked.
 fn erase_if_unchanged(asked_about: WholeBaby, successor: Successor) {
   spec is_unchanged = asked_about.profile == old play.profile and asked_about.game == old play.game
-  claim (play.swap_baby called) == is_unchanged and (play.save called) == is_unchanged
+  claim (play.swap_baby called) == is_unchanged and (saving.save called) == is_unchanged
   claim (admit_guest called) == (is_unchanged and successor is :guest(_))
   claim before admit_guest(arrived) { identical(successor, :guest(arrived)) }
 
@@ -60,23 +60,21 @@ fn is_on_the_rug(baby: WholeBaby) -> Bool {
 }
 
 fn start_newborn() {
-  play.forget_unreadable_save()
+  saving.forget_unreadable()
   play.swap_baby(WholeBaby { profile: Profile { skin: play.profile.skin }, game: Game() })
-  play.save()
+  saving.save()
 }
 
 fn admit_guest(guest: WholeBaby) {
-  claim play.save called
-  claim before play.save() {
+  claim saving.save called
+  claim before saving.save() {
     play.profile == guest.profile
       and identical(play.game, guest.game)
       and play.phase is not :awake(_)
   }
 
-  // A link's baby has no welcome card to tell of an unreadable save.
-  if play.has_unreadable_save() { warnings.raise(:unreadable_save) }
-  play.forget_unreadable_save()
+  saving.warn_if_unreadable()
   play.swap_baby(guest)
-  play.save()
+  saving.save()
   toasts.show("{play.name} has come to play.")
 }

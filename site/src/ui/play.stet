@@ -1,17 +1,15 @@
 // The state of the page, and everything that changes it.
-import json { Json }
-import storage
 import widgets/toasts
 import ../baby/baby { Baby, Cheer }
 import ../baby/body { Movement }
 import ../teaching/coach { Verdict, cheer_and_judge, way_there }
-import ../teaching/diary { Diary, diary_of }
 import ../teaching/game { Game }
 import ../teaching/goals { Goal }
 import ../teaching/tricks { Trick }
 import ./focus
 import ./profile { Profile, Skin }
 import ./rhythm { Beat }
+import ./saving { save }
 import ./settings
 import ./sound
 import ./warnings
@@ -24,46 +22,12 @@ const movements_before_dozing = 100
 // No press cheers for this long after a waking, so a double click teaches nothing.
 const time_to_stir = 500ms
 
-const save_key = "baby"
-
 pub type Phase = newborn | awake(since: MonotonicTime) | napping
 
-// `saves` makes every save a change, so other tabs hear even one that only wakes the baby.
-data SavedBaby { profile: Profile = Profile {}, diary: Diary = Diary {}, saves: Int = 0 }
-SavedBaby is Json
-
-// The slot sets aside a save that this refuses, so a new baby doesn't overwrite it.
-fn read_saved(text: Str) -> SavedBaby? {
-  found = try json.try_decode<SavedBaby>(text)
-  if found.diary.can_be_replayed() { found } else { none }
-}
-
-// When another tab plays with the baby, this one follows along and stays out of the way.
-live saved =
-  storage.slot(save_key, SavedBaby {}, from_text: read_saved, on.outside_change: follow())
-
-// A slot whose save has failed stops following, and keeps its own value. This carries on for it.
-live other_tabs = storage.watch(save_key, on.outside_change: catch_up())
-
-// What this tab last read, or last handed to the slot.
-var latest = @saved.value
-
-// What storage held when this tab last read it or managed to save. Any other save is another tab's.
-var seen_text = Storage.get(:local, save_key)
-
-// Unsaved play is dropped if another tab saves.
-var has_unsaved_play = false
-
-// This is set when a save finds that another tab has got there first.
-var must_give_way = false
-
-pub var profile = @latest.profile
-pub var game = saved_game()
+pub var profile = saving.latest.profile
+pub var game = saving.latest_game()
 pub var phase = resting_phase(@game)
 pub var beat = first_beat()
-
-// This lasts until play starts, whereas the slot forgets as soon as the newborn is given a name.
-pub var was_save_unreadable = @saved.is_unreadable
 
 // The latest cheer, for as long as it hangs in the air.
 pub var echo: Cheer? = none
@@ -77,10 +41,6 @@ pub live name: Text = @profile.name()
 pub live is_awake = @phase is :awake(_)
 pub live goal = @game.goal()
 pub live way = way_there(@game)
-
-// Whatever an event does to the baby has been handed to the slot by the time that the event is
-// over, or has given way to another tab's save.
-tested claim is_on_the_page(@latest)
 
 // This has a name so that app.stet can tell it from code that drops a swing.
 fn first_beat() -> Beat { Beat.at_rest() }
@@ -203,7 +163,7 @@ pub fn wake() {
 
   was_newborn = @phase == :newborn
   @phase = :awake(Clock.monotonic())
-  @was_save_unreadable = false
+  saving.forget_unreadable()
   @unattended_movements = 0
   save()
 
@@ -248,84 +208,6 @@ pub fn rename(typed_name: Str) {
 pub fn choose_skin(skin: Skin) {
   @profile.skin = skin
   save()
-}
-
-pub fn forget_unreadable_save() { @was_save_unreadable = false }
-
-// A save can also be damaged after the page has loaded, or outlast play that couldn't be saved.
-pub fn has_unreadable_save() -> Bool {
-  @was_save_unreadable or (Storage.get(:local, save_key) is some(text) and read_saved(text) is none)
-}
-
-fn is_on_the_page(baby: SavedBaby) -> Bool {
-  baby.profile == @profile and baby.diary == diary_of(@game)
-}
-
-pub fn save() {
-  // It writes whenever no other tab has saved unseen, and only then.
-  claim before write() { last unseen_save returned none }
-  claim after unseen_save returned none { write called }
-
-  if unseen_save() is none { return write() }
-
-  // The other tab's baby wins. It's taken up once this event has finished with ours.
-  if not is_on_the_page(@latest) { @has_unsaved_play = true }
-  @must_give_way = true
-}
-
-task give_way {
-  run while @must_give_way
-
-  catch_up()
-  @must_give_way = false
-}
-
-fn write() {
-  @saved.set(SavedBaby { profile: @profile, diary: diary_of(@game), saves: @latest.saves + 1 })
-  @latest = @saved.value
-  @has_unsaved_play = @saved.has_failed
-  if not @saved.has_failed { @seen_text = Storage.get(:local, save_key) }
-}
-
-// What another tab has saved since this one last read or saved, if it has.
-fn unseen_save() -> SavedBaby? {
-  claim Storage.get.calls.size == 1
-  claim every Storage.get(area, key) returned stored {
-    area == :local and key == save_key and match stored {
-      some(text) if text != @seen_text => result == read_saved(text)
-      else => result is none
-    }
-  }
-
-  text = try Storage.get(:local, save_key)
-  if text == @seen_text { none } else { read_saved(text) }
-}
-
-fn follow() { load(@saved.value) }
-
-// A frozen tab may have missed a save, so this looks at the storage itself.
-pub fn catch_up() {
-  if unseen_save() is some(found) { load(found) }
-}
-
-fn load(found: SavedBaby) {
-  // Play is never dropped without a word, and nothing is said if there was none to drop.
-  claim warnings.raised.has(:dropped_play)
-    == (old warnings.raised.has(:dropped_play) or old @has_unsaved_play)
-
-  @latest = found
-  @seen_text = Storage.get(:local, save_key)
-  swap_baby(WholeBaby { profile: found.profile, game: saved_game() })
-  if @phase != :newborn { @was_save_unreadable = false }
-  if @has_unsaved_play { warnings.raise(:dropped_play) }
-  @has_unsaved_play = false
-}
-
-fn saved_game() -> Game {
-  // Any other game would overwrite this diary at its first save.
-  claim diary_of(result) == @latest.diary
-
-  @latest.diary.replay() else panic("read_saved lets no impossible diary in")
 }
 
 // Puts another baby on the rug, who isn't awake. It's up to the caller to save it.

@@ -1,6 +1,7 @@
 // The card that explains the game, and lets the player name the baby.
 import ./play
 import ./profile { Skin }
+import ./saving
 
 // On a phone, the player has had to scroll away from the baby to get to this card's button.
 fn begin() {
@@ -10,7 +11,7 @@ fn begin() {
 
 pub view Welcome() {
   <form class="welcome" on.submit={begin()} on.keydown={event.stop_propagation()}>
-    if play.was_save_unreadable {
+    if saving.was_unreadable {
       <p class="unreadable" role="alert">
         "Your saved baby couldn't be read, so this is a new one. "
         "The old save is still kept in this browser."
