@@ -22,19 +22,20 @@ import ./ui/stage { Stage }
 import ./ui/strip { Strip }
 import ./ui/toolbar { Toolbar }
 import ./ui/welcome { Welcome }
+import ./ui/wriggling
 
 with Speaker = WebAudio {}, Copier = BrowserCopier {}
 
 // The page can't steer the baby. These leave just one route from the dice to the record, and the
-// claims in ui/play.stet say what happens along it.
+// claims in ui/wriggling.stet and ui/play.stet say what happens along it.
 claim never uses Random except [baby.Baby.pick]
-claim never uses baby.Baby.pick except [play.pass_time]
-claim never uses rhythm.Beat.advance except [play.pass_time]
-claim never uses play.land except [play.pass_time]
+claim never uses baby.Baby.pick except [wriggling.pass_time]
+claim never uses rhythm.Beat.advance except [wriggling.pass_time]
+claim never uses play.land except [wriggling.pass_time]
 claim never uses game.Game.make except [play.land, diary.Diary.replay]
 
 // A swing is only dropped along with its baby, for a new one, another tab's or a link's.
-claim never uses rhythm.Beat.at_rest except [play.swap_baby, play.first_beat]
+claim never uses rhythm.Beat.at_rest except [play.swap_baby, wriggling.first_beat]
 
 // Nor can the page teach the baby. Only the big button and the space bar cheer it.
 claim never uses game.Game.cheer except [play.press, diary.Diary.replay]

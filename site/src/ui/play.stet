@@ -1,4 +1,4 @@
-// The state of the page, and everything that changes it.
+// The baby that's on the page, and what its movements and the player's presses do to it.
 import widgets/toasts
 import ../baby/baby { Baby, Cheer }
 import ../baby/body { Movement }
@@ -10,10 +10,10 @@ import ./focus
 import ./profile { Profile, Skin }
 import ./rhythm { Beat }
 import ./saving { save }
-import ./settings
 import ./sound
 import ./warnings
 import ./whole_baby { WholeBaby }
+import ./wriggling
 
 // A baby who hears nothing for this many movements dozes off, so a forgotten tab doesn't wear away
 // what it has learned.
@@ -27,7 +27,6 @@ pub type Phase = newborn | awake(since: MonotonicTime) | napping
 pub var profile = saving.latest.profile
 pub var game = saving.latest_game()
 pub var phase = resting_phase(@game)
-pub var beat = first_beat()
 
 // The latest cheer, for as long as it hangs in the air.
 pub var echo: Cheer? = none
@@ -42,45 +41,7 @@ pub live is_awake = @phase is :awake(_)
 pub live goal = @game.goal()
 pub live way = way_there(@game)
 
-// This has a name so that app.stet can tell it from code that drops a swing.
-fn first_beat() -> Beat { Beat.at_rest() }
-
-task wriggle {
-  run while @is_awake
-
-  var last_frame = await Window.next_frame()
-  loop {
-    now = await Window.next_frame()
-
-    // A hidden tab gets no frames, so a long gap counts as a short one.
-    pass_time(min(now - last_frame, 100.0))
-    last_frame = now
-  }
-}
-
-// This file can see the lesson, so these claims keep it from favoring the goal.
-fn pass_time(ms: F64) {
-  // The dice aren't rolled again for a better answer.
-  claim Baby.pick.calls.size <= 1
-  claim every Baby.pick(baby) returned picked {
-    identical(baby, @game.baby) and @beat.swing == picked
-  }
-
-  // What was picked is never dropped or swapped, and is recorded once, when it lands.
-  claim land.calls.size <= 1
-  claim before land(movement) {
-    old @beat.swing == movement and last Beat.advance returned some(_)
-  }
-
-  claim if old @beat.swing is some(movement) {
-    land(movement) called or (@beat.swing == movement and Baby.pick never called)
-  }
-
-  if @beat.advance(ms) is some(movement) { land(movement) }
-  if @beat.is_over(settings.pace) { @beat = Beat.begin(@game.baby) }
-}
-
-fn land(movement: Movement) {
+pub fn land(movement: Movement) {
   claim Game.make.calls.size == 1 and Game.make(_, movement) called
   claim after Game.make returned _ { save called }
 
@@ -98,7 +59,7 @@ fn land(movement: Movement) {
 pub action celebrate(learned: Goal) {
   restart if running
 
-  @beat.linger(2000.0)
+  wriggling.linger(2000.0)
   sound.fanfare()
   toasts.show("{@name} learned the {learned.noun()}!", kind: :success)
   await sleep(2500ms)
@@ -135,7 +96,7 @@ fn cheer() {
   // The player is back, and this cheer's notices may need the room.
   warnings.dismiss_all()
   known_habits = @game.accidents.size
-  (heard, judged) = cheer_and_judge(edit @game, @beat.swing)
+  (heard, judged) = cheer_and_judge(edit @game, wriggling.beat.swing)
   for accident in @game.accidents[known_habits..] {
     toasts.show("New habit: {accident.habit.title}")
   }
@@ -158,7 +119,9 @@ pub fn wake() {
   // Each waking has a half second of its own, and leaves the baby's timing alone.
   claim save called
   claim before save() {
-    last Clock.monotonic returned now and @phase == :awake(now) and identical(@beat, old @beat)
+    last Clock.monotonic returned now
+      and @phase == :awake(now)
+      and identical(wriggling.beat, old wriggling.beat)
   }
 
   was_newborn = @phase == :newborn
@@ -191,7 +154,7 @@ pub fn choose(trick: Trick?) {
   claim before save() {
     @phase == old @phase
       and @unattended_movements == old @unattended_movements
-      and identical(@beat, old @beat)
+      and identical(wriggling.beat, old wriggling.beat)
       and @verdict is none
   }
 
@@ -215,7 +178,7 @@ pub fn swap_baby(other: WholeBaby) {
   @profile = other.profile
   @game = other.game
   @phase = resting_phase(other.game)
-  @beat = Beat.at_rest()
+  wriggling.come_to_rest()
   @echo = none
   @verdict = none
 }

@@ -7,6 +7,7 @@ import ./figure { Figure, Ghost, GhostArm, Mood }
 import ./play
 import ./rig { stance_of }
 import ./room { Room }
+import ./wriggling
 
 const cheer_words: List<Text> = ["Yay!", "Hooray!", "Clever you!", "Yes!", "Wow!", "Look at you!"]
 
@@ -30,7 +31,7 @@ pub view Stage() {
         if play.is_awake and play.way.last() is some(last) {
           <Ghost stance={stance_of(last.movement.to())}/>
         }
-        <Figure stance={play.beat.stance(@pose)} mood={@mood}/>
+        <Figure stance={wriggling.beat.stance(@pose)} mood={@mood}/>
         // Once the baby's own hand is there, it covers the shadow's, as its other limbs do.
         if play.is_awake
             and play.game.trick is some(trick)
