@@ -136,6 +136,10 @@ pub const young_ada = "/#deep-416461-usuYbuoYosYfusuYbuoYosYfusuYbuoYosYf-191738
 // Bo with 2 wriggles and 1 cheer.
 pub const bo = "/#fair-426f-usY-1424189974"
 
+// Two good kicks, a flop that's cheered by mistake, a lucky flagpole and a cheered thumb.
+pub const afternoon =
+  "lift straighten flop lift straighten flop lift straighten lift flop straighten bend arm_in"
+
 // Reads the book's first line. A closed book is opened for that and closed again, which puts the
 // baby down for a nap.
 pub fn totals(tab: BrowserTab) -> Text {

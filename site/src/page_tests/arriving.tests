@@ -1,5 +1,5 @@
 // Opening a link in a browser that has no baby to lose.
-import test_tabs { css, open_tab, wait }
+import test_tabs { css, wait }
 import ../app { address_of, charm, chosen, mood, muted_tab, open_at, resume, totals }
 import ../teaching/entries { Entry }
 import ../teaching/histories { ada_with, grown, sleepwalk }
@@ -95,13 +95,6 @@ test "a pasted link closes the book, and Back doesn't open it again" {
   wait(6s)
   tab.back()
   expect tab.address() == "/" and tab.is_visible("Cheer!") and not tab.is_visible(greeting)
-}
-
-test "a link's baby reaches this browser's other tabs, and a save that can't be read is set aside" {
-  other = open_at("/", save: `{"diary":`)
-  tab = open_tab(address_of(sleepwalking_ada()))
-  expect tab.is_visible(greeting) and tab.stored(:local, "baby.unread") == `{"diary":`
-  expect other.is_visible("Ada's likeliest way there") and not other.is_visible(greeting)
 }
 
 test "a baby who arrives when nothing can be saved is saved once there's room" {

@@ -109,12 +109,12 @@ test "the page draws any short game's book as it was written up" (history: List<
   expect_whole_book(played(history))
 }
 
-test "and a whole childhood's, with skills learned and habits outgrown" {
+test "the page draws a whole childhood's book, with skills learned and habits outgrown" {
   set_time_limit(120s)
   expect_whole_book(raised_by(each(Parent.all), each(1, 2)))
 }
 
-test "and a graduate's, as it's taught one trick after another" {
+test "the page draws a graduate's book, as it's taught one trick after another" {
   set_time_limit(120s)
   var game = ada()
   for trick in Trick.all[..each(0..=5)] { game = taught(game, trick, 1) }

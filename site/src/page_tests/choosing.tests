@@ -77,13 +77,3 @@ test "a choice that couldn't be saved is kept, and goes in the next save that fi
   tab.reload()
   expect chosen(tab) == ["Goalpost"]
 }
-
-test "a save with a choice that can't be true is set aside" {
-  tab = resume_game(ada_with(:thinker))
-  save = tab.stored(:local, "baby") else panic("nothing is saved")
-  (was, now) =
-    each((`"moves":27`, `"moves":28`), (`"cheers":9`, `"cheers":-1`), ("thinker", "juggler"))
-  tab.store(:local, "baby", save.replace(was, now), is_heard: false)
-  tab.reload()
-  expect tab.has_text(css("main"), "Your saved baby couldn't be read")
-}

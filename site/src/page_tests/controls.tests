@@ -47,16 +47,6 @@ test "the pace sets how often the baby moves" {
   expect tab.count(css("#recent li")) == movements
 }
 
-test "space cheers after a click on the toolbar, but not for someone who has tabbed there" {
-  tab = start()
-  wait(500ms)
-  tab.click("Wild")
-  tab.press("space")
-  expect charm(tab) == "7"
-  tab.press_in("Nap", "space")
-  expect charm(tab) == "7" and mood(tab) == "asleep"
-}
-
 test "a baby tries everything, and dozes off a hundred movements after the last cheer" {
   set_time_limit(120s)
   tab = start()

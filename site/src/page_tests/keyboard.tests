@@ -1,6 +1,7 @@
 // Using the page with only a keyboard, where the space bar is also the big button.
-import test_tabs { BrowserTab, css, open_tab }
-import ../app { big_button, charm, resume, resume_graduate, wake }
+import test_tabs { BrowserTab, css, open_tab, wait }
+import ../app { big_button, charm, chosen, mood, resume, resume_game, resume_graduate, start, wake }
+import ../teaching/histories { ada }
 
 with test_tabs
 
@@ -23,6 +24,25 @@ test "space still cheers after one of several notices is clicked away" {
   tab.click(css(".toast:first-child button"))
   tab.press("space")
   expect charm(tab) == "1" and tab.count(css(".toast")) == 2
+}
+
+test "space cheers after a click on the toolbar, but not for someone who has tabbed there" {
+  tab = start()
+  wait(500ms)
+  tab.click("Wild")
+  tab.press("space")
+  expect charm(tab) == "7"
+  tab.press_in("Nap", "space")
+  expect charm(tab) == "7" and mood(tab) == "asleep"
+}
+
+test "after a click on a trick, the space bar cheers" {
+  set_time_limit(120s)
+  tab = resume_game(ada())
+  wake(tab)
+  tab.click("Thinker")
+  tab.press("space")
+  expect charm(tab) == "3" and chosen(tab) == ["Thinker"] and tab.is_focused("Cheer!")
 }
 
 test "space wakes a baby who was put down for a nap by the keyboard" {

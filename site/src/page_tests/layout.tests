@@ -1,7 +1,7 @@
 // Where things are on the screen during play, whatever the page is saying.
 import test_tabs { BrowserTab, css, wait }
 import ../app {
-  Hand, Screen, address_of, big_button, bo, charm, chosen, muted_tab, open_at, press_by, resume,
+  Hand, Screen, address_of, big_button, bo, chosen, muted_tab, open_at, press_by, resume,
   resume_game, resume_graduate, wake,
 }
 import ../teaching/histories { ada, ada_with, grown, moving, rounds, sleepwalk }
@@ -109,7 +109,7 @@ test "on every screen, the baby, the button and the verdict stay in view and in 
   expect tab.has_text(css("#verdict"), words)
 }
 
-test "and they do for the longest verdict about a trick" {
+test "on every screen, the longest verdict about a trick leaves everything in view and in place" {
   set_time_limit(600s)
   history = moving([:arm_out, :arm_out, :lift, :straighten, :lift, :bend, :lift])
   tab = resume_game(ada_with(:sleepwalker, then: history), has_touch: true)
@@ -147,15 +147,6 @@ test "every trick can be read and chosen by any hand, and none moves the button"
   }
 
   expect places.size == 6 and places.all(place => place == places[0])
-}
-
-test "after a click on a trick, the space bar cheers" {
-  set_time_limit(120s)
-  tab = resume_game(ada())
-  wake(tab)
-  tab.click("Thinker")
-  tab.press("space")
-  expect charm(tab) == "3" and chosen(tab) == ["Thinker"] and tab.is_focused("Cheer!")
 }
 
 test "on every screen, the longest trick's name fits on one line of the strip and the way" {

@@ -1,11 +1,7 @@
 // Keeping the baby between visits.
 import random
 import test_tabs { BrowserTab, css, open_tab, wait }
-import ../app { big_button, charm, mood, points, resume, start, totals, totals_as_numbers }
-import ../baby/body { Move }
-import ../teaching/diary { diary_of }
-import ../teaching/entries { Entry }
-import ../teaching/histories { played }
+import ../app { big_button, charm, mood, points, resume, start, totals }
 
 with test_tabs
 
@@ -84,43 +80,6 @@ test "whatever two tabs do by turns, they show one baby, and no cheer is lost or
 
   expect cheers > 3
   for tab in tabs { expect totals(tab).contains(" and {cheers} cheer") }
-}
-
-test "a save that can't be true gives a new baby" {
-  expect resume(each("lift lift", "somersault"), []).is_visible("Start with a kick")
-}
-
-test "a save that can't be true is set aside, and isn't overwritten" {
-  tab = resume("lift straighten lift lift", [2], name: "Ada")
-  text = tab.stored(:local, "baby")
-  tab.click("Start with a kick")
-  wait(2s)
-  expect tab.stored(:local, "baby.unread") == text
-}
-
-test "any diary, damaged or not, either comes back whole, or is set aside with a word" (
-  history: List<Entry>,
-  stray_move: Move?,
-  stray_cheer: i8?,
-  at: u8,
-) {
-  set_time_limit(120s)
-  diary = diary_of(played(history))
-  var moves = copy diary.moves, cheers = copy diary.cheers
-  if stray_move is some(move) { moves.insert(Int(at) % (moves.size + 1), move) }
-  if stray_cheer is some(after) { cheers.insert(Int(at) % (cheers.size + 1), after) }
-
-  tab = resume(moves.map(move => move.name).join(" "), cheers)
-  text = tab.stored(:local, "baby")
-  was_told = tab.has_text(css("main"), "Your saved baby couldn't be read")
-  tab.press_in("Wake up", "enter")
-  tab.reload()
-  counted = totals_as_numbers(tab)
-  if counted == [moves.size, cheers.size] {
-    expect tab.stored(:local, "baby.unread") is none and not was_told
-  } else {
-    expect counted == [0, 0] and tab.stored(:local, "baby.unread") == text and was_told
-  }
 }
 
 test "the game goes on when nothing can be saved" {

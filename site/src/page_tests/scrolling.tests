@@ -53,7 +53,7 @@ test "a cheer that shortens the way leaves the button under the mouse" {
   expect totals(tab).ends_with(" and 11 cheers so far")
 }
 
-test "so does choosing a trick with a shorter way" {
+test "choosing a trick with a shorter way leaves the button where it was" {
   set_time_limit(120s)
   tab = open_at(long_way_ada, screen: Screen { width: 1280, height: 800 })
   scroll(tab, 80.0)

@@ -1,6 +1,13 @@
-// What the page says about a save that it can't read.
+// What becomes of a save that can't be read, and what the page says about it.
 import test_tabs { BrowserTab, css, open_tab, wait }
-import ../app { big_button, bo, cheer, muted_tab, open_at, resume }
+import ../app {
+  address_of, big_button, bo, cheer, muted_tab, open_at, resume, resume_game, totals_as_numbers,
+}
+import ../baby/body { Move }
+import ../teaching/diary { diary_of }
+import ../teaching/entries { Entry }
+import ../teaching/histories { ada_with, played }
+import ../ui/link { sleepwalking_ada }
 
 with test_tabs
 
@@ -11,6 +18,53 @@ const notice = "Your saved baby couldn't be read. The old save is still kept in 
 
 const cut_off = `{"profile":{"typed_name":"Ada"},"diary":{"moves":["lift","stra`
 const impossible = `{"profile":{"typed_name":"Ada"},"diary":{"moves":["lift","lift"],"cheers":[]}}`
+
+test "a save that can't be true gives a new baby" {
+  expect resume(each("lift lift", "somersault"), []).is_visible("Start with a kick")
+}
+
+test "a save that can't be true is set aside, and isn't overwritten" {
+  tab = resume("lift straighten lift lift", [2], name: "Ada")
+  text = tab.stored(:local, "baby")
+  tab.click("Start with a kick")
+  wait(2s)
+  expect tab.stored(:local, "baby.unread") == text
+}
+
+test "a save with a choice that can't be true is set aside" {
+  tab = resume_game(ada_with(:thinker))
+  save = tab.stored(:local, "baby") else panic("nothing is saved")
+  (was, now) =
+    each((`"moves":27`, `"moves":28`), (`"cheers":9`, `"cheers":-1`), ("thinker", "juggler"))
+  tab.store(:local, "baby", save.replace(was, now), is_heard: false)
+  tab.reload()
+  expect tab.has_text(css("main"), "Your saved baby couldn't be read")
+}
+
+test "any diary, damaged or not, either comes back whole, or is set aside with a word" (
+  history: List<Entry>,
+  stray_move: Move?,
+  stray_cheer: i8?,
+  at: u8,
+) {
+  set_time_limit(120s)
+  diary = diary_of(played(history))
+  var moves = copy diary.moves, cheers = copy diary.cheers
+  if stray_move is some(move) { moves.insert(Int(at) % (moves.size + 1), move) }
+  if stray_cheer is some(after) { cheers.insert(Int(at) % (cheers.size + 1), after) }
+
+  tab = resume(moves.map(move => move.name).join(" "), cheers)
+  text = tab.stored(:local, "baby")
+  was_told = tab.has_text(css("main"), "Your saved baby couldn't be read")
+  tab.press_in("Wake up", "enter")
+  tab.reload()
+  counted = totals_as_numbers(tab)
+  if counted == [moves.size, cheers.size] {
+    expect tab.stored(:local, "baby.unread") is none and not was_told
+  } else {
+    expect counted == [0, 0] and tab.stored(:local, "baby.unread") == text and was_told
+  }
+}
 
 test "an unreadable save is explained, in view, until play starts" {
   set_time_limit(120s)
@@ -101,6 +155,15 @@ test "a link's baby who takes the place of an unreadable save comes with a notic
   expect not has_the_notice(tab)
   tab.reload()
   expect tab.is_visible("Bo's likeliest way there") and tab.count(css(".toast")) == 0
+}
+
+test "a link's baby reaches this browser's other tabs, and a save that can't be read is set aside" {
+  other = open_at("/", save: `{"diary":`)
+  tab = open_tab(address_of(sleepwalking_ada()))
+  expect tab.is_visible("Ada has come to play.")
+    and tab.stored(:local, "baby.unread") == `{"diary":`
+  expect other.is_visible("Ada's likeliest way there")
+    and not other.is_visible("Ada has come to play.")
 }
 
 test "a link that's cut short leaves the welcome card to tell of an unreadable save" {

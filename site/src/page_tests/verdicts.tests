@@ -58,7 +58,7 @@ test "every verdict agrees with the way that was showing before the press" (hist
 }
 
 // Between these cheers, likings wear off and lessons are passed, and both can change the way.
-test "so does every verdict for a careless parent, whose baby moves between cheers" {
+test "every verdict agrees with the way that was showing, even if the baby moves between cheers" {
   set_time_limit(300s)
   tab = wake(resume("arm_in lift straighten flop", [3]))
   tab.set_frame_rate(10)

@@ -75,7 +75,7 @@ test "a movement that learned a trick is still right on time for that after a sw
   expect verdict_on(ada_with(:sleepwalker, then: sleepwalk + switch)).starts_with("Oops. “Stretch”")
 }
 
-test "so is the toe grab that passed its lesson, but not a later one" {
+test "after a switch, the toe grab that passed its lesson is right on time, but not a later one" {
   expect verdict_on(played([:choice(:pretzel)], from: ada(wriggles: 26)))
     == "Right on time! That toe grab got the most."
   expect verdict_on(played([:choice(:sleepwalker)], from: ada(wriggles: 35)))

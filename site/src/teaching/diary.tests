@@ -7,12 +7,15 @@ test "any game comes back from its diary as it was" (history: List<Entry>) {
   expect diary_of(game).replay() == game
 }
 
-test "so does a whole childhood" {
+test "a whole childhood comes back from its diary as it was" {
   game = raised_by(:attentive, 1)
   expect json.try_decode<Diary>(json.encode(diary_of(game)))?.replay() == game
 }
 
-test "so does a game with tricks, whenever they were chosen" (history: List<Entry>, at: u8) {
+test "a game with tricks comes back from its diary, whenever they were chosen" (
+  history: List<Entry>,
+  at: u8,
+) {
   teaching = rounds(4)
   cut = Int(at) % teaching.size
   game = ada_with(:sleepwalker, then: teaching[..cut] + history + teaching[cut..])
