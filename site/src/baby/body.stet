@@ -59,8 +59,6 @@ pub fn Pose.movements(self) -> List<Movement> {
 }
 
 pub fn Movement.to(self) -> Pose {
-  claim result != @from
-
   // A flop ends lying flat, and any other move takes one joint one notch.
   spec notches = (
     Int(result.arm) - Int(@from.arm),

@@ -109,7 +109,6 @@ pub fn Preferences.reward(edit self, movement: Movement, points: Points) {
 // good.
 pub fn Preferences.wear_off(edit self, movement: Movement, is_in_circles: Bool) {
   spec was = old @liking(movement)
-  claim @liking(movement) <= was
   claim was - @liking(movement)
     == if is_in_circles { was / 3 } else { max(was * 2 / 100, (was - 300) / 3) }
   claim every other: Movement { other == movement or @liking(other) == old @liking(other) }

@@ -24,7 +24,8 @@ pub fn cheer_and_judge(edit game: Game, swing: Movement?) -> (Cheer, Verdict) {
   spec latest = (old game).baby.movements.last()
   spec was_on_the_way = any step in way_there(old game) { step.movement == latest }
 
-  // The verdict goes by the way as it was before the cheer could change it.
+  // A player who follows the page's advice is never told that it was a mistake, or late. That goes
+  // by the way as it was before the cheer could change it.
   claim if was_on_the_way { result.1 is not :unhelpful(_, _) | :late(_, _) }
   claim if result.1 is :detour(_) { was_on_the_way }
 
@@ -68,9 +69,6 @@ pub fn cheer_and_judge(edit game: Game, swing: Movement?) -> (Cheer, Verdict) {
 // Judges the cheer that has just been given. `shown` is the way there as the player saw it.
 fn judge(game: Game, cheer: Cheer, swing: Movement?, shown: [Step]) -> Verdict {
   spec is_on_the_way = any step in shown { step.movement == game.baby.movements.last() }
-
-  // A player who follows the page's advice is never told that it was a mistake, or late.
-  claim if is_on_the_way { result is not :unhelpful(_, _) | :late(_, _) }
 
   // A step that gets no closer to the goal is called a detour, and nothing else is. Only a lack of
   // charm comes before that, or a goal that has landed or is about to.

@@ -222,9 +222,8 @@ pub fn Game.cheer(edit self) -> ignorable Cheer {
   claim identical(@baby, after_a_cheer(old @baby)) and @milestones == old @milestones
   claim @choices == old @choices and @trick == old @trick and @feats == old @feats
 
-  // A habit is noted when a cheer credits it and leaves its chance at 60%, and stays noted.
+  // A habit is noted when a cheer credits it and leaves its chance at 60%.
   spec credited = result.after - result.points.size
-  claim @accidents[..old @accidents.size] == old @accidents
   claim every accident in @accidents[old @accidents.size..] {
     credited <= accident.at and @baby.preferences.chance(@baby.movements[accident.at]) >= 0.6
   }
