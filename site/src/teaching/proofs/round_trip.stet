@@ -34,7 +34,5 @@ proof fn next_move_is_allowed(diary: Diary, entries: [Entry], done: Int, game: G
   tell_of_their_own_moves(entries[..done], moves_of(game), cheers_of(game), game.choices)
   record_could_be_true(game)
   prove entries == entries[..done] + [entries[done]] + entries[done + 1..]
-  prove diary.moves == moves_of(game) + [move] + moves_in(entries[done + 1..])
   prove diary.moves[..moves_of(game).size + 1] == moves_of(game) + [move]
-  prove pose_after(moves_of(game) + [move]) is not none
 }
